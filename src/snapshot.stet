@@ -1,0 +1,142 @@
+// Holds a whole folder in memory, where no batch can change it, and writes it out again.
+import file_details
+import io
+import system
+import unix
+
+pub type Content = file(List<u8>) | folder | link(List<u8>) | pipe | socket_or_device
+pub type Mode = Int where 0 <= it <= 0o7777
+
+pub data Entry {
+  content: Content,
+  mode: Mode = 0o644,
+  modified: system.FileTime = system.FileTime { seconds: 0, subsecond_nanos: 0 },
+  hard_link_to: Text? = none,  // an earlier path that names the same file
+}
+
+// The keys are paths below the folder, and a folder comes before what's in it.
+pub type Snapshot = Map<Text, Entry>
+
+pub fn read_folder(path: Path) -> Snapshot {
+  top = io.Folder.open_to_read(path)
+  var entries = Snapshot(), first_names = Map<(Int, Int), Text>()
+  for listed in top.walk(enter: _ => true) {
+    name = listed.name
+    details = file_details.metadata_in(top, name) else fail top.error(name, :missing)
+    var entry = Entry {
+      content: read_content(top, name, details.kind),
+      mode: details.mode,
+      modified: details.modified,
+    }
+
+    if details.kind is :file and details.links > 1 {
+      first_name = first_names.get_or_insert((details.device, details.inode), name)
+      if first_name != name { entry.hard_link_to = first_name }
+    }
+
+    entries[name] = entry
+  }
+
+  entries
+}
+
+fn read_content(top: io.Folder, name: Str, kind: system.FileKind) -> Content {
+  match kind {
+    :file => :file(top.read(name))
+    :folder => :folder
+    :link => :link(file_details.link_target_in(top, name))
+    :pipe => :pipe
+    :socket | :char_device | :block_device | :unknown => :socket_or_device
+  }
+}
+
+// Creates the folder `path`, which mustn't exist yet, so that nothing older can be mixed in.
+// Sockets and devices can't be copied, and are left out.
+pub fn write_folder(path: Path, entries: Snapshot) {
+  file_details.make_folder(path, 0o777, durable: false)
+  top = io.Folder.open_to_edit(path)
+  for name, entry in entries { create(top, name, entry) }
+
+  // These come last and deepest first, since a folder may be read-only, and filling it sets its
+  // time.
+  for name in reverse entries.keys() {
+    entry = entries[name]
+    if entry.content is :socket_or_device { continue }
+
+    // The copy belongs to this user, so a program in it mustn't stay set-user-ID.
+    mode: Int? = match entry.content {
+      :link(_) => none
+      :folder => entry.mode
+      else => entry.mode & 0o777
+    }
+
+    file_details.set_metadata(top, name, mode: mode, modified: entry.modified)
+  }
+}
+
+fn create(top: io.Folder, name: Str, entry: Entry) {
+  if entry.hard_link_to is some(first_name) {
+    file_details.make_hard_link_in(top, first_name, name)
+    return
+  }
+
+  match entry.content {
+    :file(bytes) => {
+      file = top.create_new(name, none)
+      file.add(bytes)
+      file.close()
+    }
+    :folder => top.make_folders(name, durable: false)
+    :link(target) => top.with_parent(name, (parent, last) => {
+      made = FileControl.any_link_in(target, parent.handle, system.raw_name_bytes(last))
+      if made is :failed(reason) { fail reason }
+    })
+    :pipe => top.with_parent(name, (parent, last) => {
+      made = FileControl.make_pipe_in(parent.handle, system.raw_name_bytes(last), 0o600)
+      if made is :failed(reason) { fail reason }
+    })
+    :socket_or_device => {}
+  }
+}
+
+// Removes the folder if it's there, even if parts of it are read-only.
+pub fn remove_folder(path: Path) {
+  if io.stat_no_follow(path)?.kind == :folder {
+    file_details.chmod(path, 0o700)
+    top = io.Folder.open_to_edit(path)
+    _ = top.walk(enter: below => {
+      file_details.set_metadata(top, below, mode: 0o700)
+      true
+    })
+  }
+
+  io.remove_tree(path, durable: false)
+}
+
+// Returns an entry that a copy would share with the original or lack. With one of those, trials
+// wouldn't all begin from the same files.
+pub fn first_uncopyable(entries: Snapshot) -> Text? {
+  for name, entry in entries {
+    if entry.content is :socket_or_device { return name }
+    if entry.content is :link(target) and may_lead_outside(name, target) { return name }
+  }
+
+  none
+}
+
+// A `..` after a name is refused, because that name could be another link.
+fn may_lead_outside(link: Str, target: [u8]) -> Bool {
+  if target.starts_with("/") { return true }
+
+  var levels_left = link.count("/")
+  for part in target.split('/') {
+    if part == "..".bytes {
+      if levels_left == 0 { return true }
+      levels_left -= 1
+    } else if not part.is_empty() and part != ".".bytes {
+      levels_left = 0
+    }
+  }
+
+  false
+}
