@@ -1,0 +1,75 @@
+// Finds how the files that a rerun left differ from those of an uninterrupted run.
+import ./records { Mismatch, Record, copies }
+import ./snapshot { Content }
+
+// What is compared: each path's content, without modes and times.
+pub type Files = Map<Text, Content>
+
+pub type Change =
+  | missing
+  | extra
+  | replaced  // It's another kind of thing, or a link that leads elsewhere.
+  | other_bytes(expected_size: Size, found_size: Size)
+  | other_records(List<Mismatch>)
+  | reordered
+
+pub data Difference { path: Text, change: Change }
+
+pub fn Difference.is_damage(self, order_matters: Bool) -> Bool {
+  order_matters or @change is not :reordered
+}
+
+// Whether two contents are the same, or are files that have each record equally often.
+pub spec fn same_records(expected: Content, found: Content) -> Bool {
+  if expected is :file(left) and found is :file(right) {
+    left == right or every record: Record {
+      copies(records.split(left), record) == copies(records.split(right), record)
+    }
+  } else {
+    expected == found
+  }
+}
+
+fn change_between(expected: Content, found: Content) -> Change? {
+  claim (result is none) == (expected == found)
+  claim if result is some(:reordered) { same_records(expected, found) }
+
+  if expected == found { return none }
+  (:file(left), :file(right)) = (expected, found) else return :replaced
+
+  // A file with a zero byte isn't text, so its lines mean nothing.
+  if left.has(0) { return :other_bytes(left.size, right.size) }
+
+  mismatches = records.mismatches(records.split(left), records.split(right))
+  if mismatches.is_empty() { :reordered } else { :other_records(mismatches) }
+}
+
+pub fn differences(reference: Files, actual: Files) -> List<Difference> {
+  // Unless damage is listed, no file was lost or left over, and each has the reference's records.
+  claim if result.all(difference => difference.change is :reordered) {
+    (every path, expected in reference {
+      actual.get(path) is some(found) and same_records(expected, found)
+    }) and every path, _ in actual { reference.has(path) }
+  }
+
+  // There are no false alarms.
+  claim every difference in result {
+    reference.get(difference.path) != actual.get(difference.path)
+  }
+
+  var listed = List<Difference>()
+  for path, expected in reference {
+    found = actual.get(path) else {
+      listed.push(Difference { path, change: :missing })
+      continue
+    }
+
+    if change_between(expected, found) is some(change) { listed.push(Difference { path, change }) }
+  }
+
+  for path, _ in actual {
+    if not reference.has(path) { listed.push(Difference { path, change: :extra }) }
+  }
+
+  listed
+}
