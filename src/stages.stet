@@ -1,0 +1,97 @@
+// Sorts what a batch was seen to do into stages, under names that are the same in every run.
+import ./filter
+
+pub table Action | verb: Str {
+  printed        | "printed"
+  created        | "created"
+  wrote          | "wrote to"
+  renamed        | "renamed a file to"
+  removed        | "removed"
+  touched        | "touched"
+}
+
+// One message or file change. The subject is the message, or the path below the work folder.
+pub data Event { action: Action, subject: Text }
+
+// Events that are alike, such as every write to ledger.csv, or every "paid #".
+pub data Stage { action: Action, name: Text }
+
+pub type Occurrence = Int where it >= 1
+
+// A place for a kill: just after a stage's first, second or later event.
+pub data Point { stage: Stage, occurrence: Occurrence }
+
+// With more names than this under one wildcard, they're taken for data, such as a slip for each
+// employee, and share a stage.
+const max_similar_names = 8
+const max_unrelated_names = 40
+
+data Name { is_message: Bool, text: Text }
+
+// The names that are specific enough to be useful, and that will come up again in the next run.
+pub type Vocabulary { names: Set<Name> = Set() }
+
+// A name that only one of two clean runs used, such as a temporary file's, can't be aimed at.
+pub fn Vocabulary.learn(first_run: [Event], second_run: [Event]) -> Vocabulary {
+  in_second_run = Set.of(second_run.flat_map(event => names_of(event)))
+  var narrower_names = Map<Name, Set<Name>>()
+  for event in first_run {
+    names = names_of(event)
+    for at in 1..names.size {
+      if not in_second_run.has(names[at]) { break }
+      narrower_names.get_or_insert(names[at - 1], Set()).add(names[at])
+    }
+  }
+
+  var vocabulary = Vocabulary {}
+  for wider, narrower in narrower_names {
+    limit = if wider.text == "*" { max_unrelated_names } else { max_similar_names }
+    if narrower.size <= limit { vocabulary.names.add_all(narrower) }
+  }
+
+  vocabulary
+}
+
+pub fn Vocabulary.stage_of(self, event: Event) -> Stage {
+  names = names_of(event)
+  var at = 0
+  while at + 1 < names.size and @names.has(names[at + 1]) { at += 1 }
+  Stage { action: event.action, name: names[at].text }
+}
+
+// How many events each stage has, in the order in which the stages began.
+pub fn Vocabulary.count(self, events: [Event]) -> Map<Stage, Int> {
+  var counts = Map<Stage, Int>()
+  for event in events { counts.increment(@stage_of(event)) }
+  counts
+}
+
+// The point that a run had reached after these events.
+pub fn Vocabulary.last_point(self, events: [Event]) -> Point? {
+  stage = @stage_of(try events.last())
+  Point { stage, occurrence: @count(events)[stage] }
+}
+
+// An event's possible names, from the widest to the narrowest.
+fn names_of(event: Event) -> List<Name> {
+  is_message = event.action is :printed
+  subject = filter.apply_mask("#", event.subject).utf8_lossy()
+  var texts: List<Text> = ["*"]
+  if is_message {
+    if subject.cut(' ') is (first_word, some(_)) { texts.push("{first_word} *") }
+  } else {
+    var folder = ""
+    parts = subject.split('/').list()
+    for part in parts[..parts.size - 1] {
+      folder.add("{part}/")
+      texts.push("{folder}*")
+    }
+
+    if subject[folder.size..].cut_last('.') is (_, some(extension)) {
+      texts.push("{folder}*.{extension}")
+    }
+  }
+
+  texts.push(subject)
+  texts.map(text => Name { is_message, text })
+}

@@ -1,0 +1,49 @@
+fn said(message: Str) -> Event { Event { action: :printed, subject: message } }
+fn wrote(path: Str) -> Event { Event { action: :wrote, subject: path } }
+
+fn names(subject: Str, action: Action) -> List<Text> {
+  names_of(Event { action, subject }).map(name => name.text)
+}
+
+test names {
+  "paid ann 1200", :printed  => ["*", "paid *", "paid ann #"]
+  "done", :printed           => ["*", "done"]
+  "out/2027/a.b.csv", :wrote => ["*", "out/*", "out/#/*", "out/#/*.csv", "out/#/a.b.csv"]
+  "out.d/lock", :created     => ["*", "out.d/*", "out.d/lock"]
+}
+
+fn stage_counts(first_run: [Event], second_run: [Event]) -> List<(Text, Int)> {
+  Vocabulary.learn(first_run, second_run)
+    .count(first_run)
+    .map((stage, count) => (stage.name, count))
+}
+
+test "events that differ only in their numbers share a stage" {
+  first_run = [said("began at 09:15"), wrote("ledger"), said("paid 1"), said("paid 2")]
+  second_run = [said("began at 09:16"), wrote("ledger"), said("paid 1"), said("paid 2")]
+  expect stage_counts(first_run, second_run) == [("began at #:#", 1), ("ledger", 1), ("paid #", 2)]
+}
+
+test "a temporary file is known by what stays the same in its name" {
+  first_run = [wrote("out/xKq.tmp"), wrote("tmp.aaa/part"), wrote("out/a.csv")]
+  second_run = [wrote("out/Pzz.tmp"), wrote("tmp.bbb/part"), wrote("out/a.csv")]
+  expect stage_counts(first_run, second_run) == [("out/*.tmp", 1), ("*", 1), ("out/a.csv", 1)]
+}
+
+test "a file or a message for each employee makes one stage" {
+  employees: List<Text> = ["ann", "bo", "cy", "di", "ed", "flo", "gus", "hal", "ida"]
+  run = employees.flat_map(name => [wrote("slips/{name}.txt"), wrote("a.csv"), said("paid {name}")])
+  expect stage_counts(run, run) == [("slips/*.txt", 9), ("a.csv", 9), ("paid *", 9)]
+}
+
+test "the last point counts only its own stage's events" {
+  run = [wrote("a"), wrote("b"), wrote("a")]
+  vocabulary = Vocabulary.learn(run, run)
+  expect vocabulary.last_point(run)
+    == Point { stage: Stage { action: :wrote, name: "a" }, occurrence: 2 }
+  expect vocabulary.last_point([]) is none
+}
+
+test "any run's events each fall in one stage" (first_run: List<Event>, later_run: List<Event>) {
+  expect Vocabulary.learn(first_run, first_run).count(later_run).values().sum() == later_run.size
+}
