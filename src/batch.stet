@@ -1,0 +1,186 @@
+// Runs the batch command once, watches what it does, and sees that all its processes are gone.
+import exec
+import file_watch { TreeWatch }
+import io
+import net
+import system
+import tasks
+import ./observer { Observer }
+import ./stages { Event }
+
+// Something that keeps the test from going on, in words for the user.
+pub data Trouble { message: Text }
+
+// The batch runs in `area`/work. The whole area is watched, and the tester alone uses the rest of
+// it.
+pub data Batch { program: Text, arguments: List<Text>, area: Path }
+
+pub type Ending = exited(Int) | crashed(signal: Int) | timed_out
+pub data Run { ending: Ending, events: List<Event>, output: List<u8>, took: Duration }
+
+const work_prefix = "work/"
+const end_marker = "ended"
+const read_size = 65536
+
+pub fn Batch.work_folder(self) -> Path { "{@area}/work" }
+
+// A run lasts until the command and everything that it started have ended.
+pub fn Batch.run(self, time_limit: Duration) -> Run {
+  // Nothing that comes after a run, such as its recovery, can overlap a process of that run.
+  claim if succeeds {
+    last Exec.adopted returned :ok(survivors) and survivors.is_empty()
+  }
+
+  claim after exec.start(_, _) returned :started(_) { fails or wait_until_gone returned _ }
+
+  // If the process that tracks the batch's descendants dies, they become this program's children.
+  if Exec.adopt_orphans() is :failed(reason) { fail trouble("can't track processes", reason) }
+
+  // Programs hold their messages back when they write to a pipe, but not on a terminal.
+  :ok(terminal, batch_side) = Exec.open_terminal(24, 200)
+    else fail Trouble { message: "can't open a terminal for the batch's messages" }
+
+  var watch = file_watch.watch_tree(@area, []), observer = Observer()
+  started_at = Clock.monotonic()
+  child = @start(take batch_side)
+  has_ended = tasks.limit_waits(time_limit, () => {
+    follow(child.id(), terminal.id(), edit watch, edit observer)
+  })
+
+  if not has_ended { kill(child.id()) }
+  status = wait_until_gone(child.id())
+  took = Clock.monotonic() - started_at
+  @catch_up(terminal.id(), edit watch, edit observer)
+
+  ending: Ending = match status {
+    _ if not has_ended => :timed_out
+    :exited(code) => :exited(code)
+    :killed(signal) => :crashed(signal)
+  }
+
+  Run { ending, events: observer.events, output: observer.output, took }
+}
+
+fn trouble(what: Str, reason: system.FsError) -> Trouble { Trouble { message: "{what}: {reason}" } }
+
+fn Batch.start(self, take terminal: net.Conn) -> exec.Child {
+  options = exec.Start {
+    output: :conn(terminal.id()),
+    error: :same_as_output,
+    input_permit: exec.any_input(),
+    folder: @work_folder(),
+    group: :tree(forever),
+    settings: [
+      exec.EnvVar { name: "TERM", value: "dumb" },
+      exec.EnvVar { name: "PAGER", value: "cat" },
+    ],
+  }
+
+  match exec.start(exec.any_program(@program, @arguments), options) {
+    :started(child) => child
+    :not_runnable => fail Trouble { message: "can't run {@program}: a script needs a #! line" }
+    :failed(reason) => fail trouble("can't run {@program} in a copy of the sample", reason)
+  }
+}
+
+// Records events as they happen. Returns whether the batch ended before the time was up.
+fn follow(
+  child: exec.ChildId,
+  terminal: net.ConnId,
+  edit watch: TreeWatch,
+  edit observer: Observer,
+) -> Bool {
+  while not tasks.is_canceled() {
+    var watch_failure: io.Error? = none
+    (changes, output, waited) = tasks.race(
+      () => watch.next() catch e {
+        watch_failure = e
+        none
+      },
+      () => next_output(terminal),
+      () => Exec.wait_without_reaping(child),
+    )
+
+    if watch_failure is some(e) { fail e }
+
+    // Messages go first, so that no file has changed since a run's last event.
+    observer.hear(output)
+    _ = hear_waiting_output(terminal, edit observer)
+    if changes is some(some_changes) { observer.see(some_changes, work_prefix) }
+    if waited is :exited { return true }
+  }
+
+  false
+}
+
+fn next_output(terminal: net.ConnId) -> List<u8> {
+  var bytes = List<u8>()
+
+  // Once the batch has closed its output, this mustn't win every race.
+  if Net.read(terminal, edit bytes, read_size) is :closed | :malformed { _ = tasks.sleep(forever) }
+  bytes
+}
+
+// Returns whether there was any.
+fn hear_waiting_output(terminal: net.ConnId, edit observer: Observer) -> Bool {
+  var bytes = List<u8>()
+  _ = Net.read_some(terminal, edit bytes, read_size)
+  observer.hear(bytes)
+  not bytes.is_empty()
+}
+
+// Records the events that were still queued when the batch ended. Notifications come in order, so
+// once the marker's has come, there are no more of the batch's.
+fn Batch.catch_up(self, terminal: net.ConnId, edit watch: TreeWatch, edit observer: Observer) {
+  while hear_waiting_output(terminal, edit observer) {}
+
+  marker: Path = "{@area}/{end_marker}"
+  _ = io.create_new(marker, none)
+  loop {
+    changes = watch.next() else fail Trouble { message: "stopped" }
+    observer.see(changes, work_prefix)
+    if changes.any(change => change.name == end_marker.bytes or change.kind is :events_lost) {
+      break
+    }
+  }
+
+  io.remove(marker, durable: false)
+}
+
+// Sends SIGKILL to the command and its descendants, even those that have left its group.
+fn kill(child: exec.ChildId) {
+  sent = Exec.signal(child, :kill, true)
+
+  // :missing means that it has just ended, which its status will show.
+  if sent is :failed(reason) and reason is not :missing {
+    fail trouble("can't kill the batch", reason)
+  }
+}
+
+type Status = exited(Int) | killed(Int)
+
+fn wait_until_gone(child: exec.ChildId) -> Status {
+  // It returns only once the command has ended, and the system lists no process left over.
+  claim if succeeds { exec.wait_for_end returned :exited(_) | :killed(_) }
+  claim if succeeds {
+    last Exec.adopted returned :ok(survivors) and survivors.is_empty()
+  }
+
+  claim before Exec.adopted() { exec.wait_for_end returned _ }
+
+  status: Status = match exec.wait_for_end(child) {
+    :exited(code) => :exited(code)
+    :killed(signal) => :killed(signal)
+    :gone | :timed_out => fail Trouble { message: "stopped" }
+  }
+
+  exec.stop_adopted(:kill, 0s) catch e {
+    fail trouble("can't kill all of the batch's processes", e)
+  }
+
+  if not (Exec.adopted() is :ok(survivors) and survivors.is_empty()) {
+    fail Trouble { message: "some of the batch's processes may still be running" }
+  }
+
+  status
+}

@@ -1,0 +1,56 @@
+// Turns a run's raw output and file notifications into one list of events.
+import system
+import unix
+import ./stages { Action, Event }
+
+pub type Observer {
+  pub readonly events: List<Event> = [],
+  pub readonly output: List<u8> = [],
+  unfinished_line: List<u8> = [],
+}
+
+pub fn Observer.new() -> Observer { Observer {} }
+
+// A message ends at a line feed, or at the carriage return with which a progress bar redraws.
+pub fn Observer.hear(edit self, bytes: [u8]) {
+  @output.extend(bytes)
+  for byte in bytes {
+    if byte is not '\n' | '\r' {
+      @unfinished_line.push(byte)
+      continue
+    }
+
+    message = @unfinished_line.trim().utf8_lossy()
+    @unfinished_line.clear()
+    if not message.is_empty() { @events.push(Event { action: :printed, subject: message }) }
+  }
+}
+
+// Takes the changes whose paths begin with `prefix`, and records them without it.
+pub fn Observer.see(edit self, changes: [unix.Change], prefix: Str) {
+  arrivals =
+    Set.of(changes.filter(change => change.kind is :moved_here).map(change => change.move_id))
+  for change in changes {
+    path = change.name.strip_prefix(prefix) else continue
+    action = action_of(change, is_half_of_rename: arrivals.has(change.move_id)) else continue
+    @events.push(Event { action, subject: system.decode_file_name(path) })
+  }
+}
+
+fn action_of(change: unix.Change, is_half_of_rename: Bool) -> Action? {
+  // The watch lists what's in a folder that has arrived, though nothing has happened to those
+  // files.
+  if change.was_listed { return none }
+
+  match change.kind {
+    :created => :created
+    :written => :wrote
+    :moved_here => :renamed
+    :moved_away => if is_half_of_rename { none } else { :removed }
+    :removed => :removed
+    :metadata_changed => :touched
+    // A close changes nothing, and the kill itself causes one for each open file.
+    :closed_after_write => none
+    :watch_ended | :events_lost | :unreadable => none
+  }
+}

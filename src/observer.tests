@@ -1,0 +1,37 @@
+import unix
+
+fn summary(observer: Observer) -> List<Text> {
+  observer.events.map(event => "{event.action.verb} {event.subject}")
+}
+
+test "messages are the same wherever the output is cut" {
+  output = "paid ann\r\n\r\n  10%\r 20%\runfinished"
+  cut = each(0..output.size)
+  var observer = Observer()
+  observer.hear(output[..cut])
+  observer.hear(output[cut..])
+  expect summary(observer) == ["printed paid ann", "printed 10%", "printed 20%"]
+  expect observer.output == output.bytes
+}
+
+fn change(kind: unix.ChangeKind, name: Str, move_id: Int = 0) -> unix.Change {
+  unix.Change { id: 1, kind, name: copy name.bytes, move_id }
+}
+
+test "a rename is one event, and a close is none" {
+  var observer = Observer()
+  observer.see(
+    [
+      change(:created, "work/a.tmp"),
+      change(:written, "work/a.tmp"),
+      change(:closed_after_write, "work/a.tmp"),
+      change(:moved_away, "work/a.tmp", move_id: 7),
+      change(:moved_here, "work/a", move_id: 7),
+      change(:moved_away, "work/b", move_id: 8),
+      change(:created, "elsewhere"),
+    ],
+    "work/",
+  )
+  expect summary(observer)
+    == ["created a.tmp", "wrote to a.tmp", "renamed a file to a", "removed b"]
+}
