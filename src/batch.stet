@@ -6,7 +6,7 @@ import net
 import system
 import tasks
 import ./observer { Observer }
-import ./stages { Event }
+import ./stages { Event, Trigger }
 
 // Something that keeps the test from going on, in words for the user.
 pub data Trouble { message: Text }
@@ -15,7 +15,13 @@ pub data Trouble { message: Text }
 // it.
 pub data Batch { program: Text, arguments: List<Text>, area: Path }
 
-pub type Ending = exited(Int) | crashed(signal: Int) | timed_out
+pub type Ending =
+  | exited(Int)
+  | crashed(signal: Int)  // A signal ended it, which the tester didn't send.
+  | timed_out
+  | interrupted    // The tester's kill ended it.
+  | kill_too_late  // The command had ended by itself when the kill arrived.
+
 pub data Run { ending: Ending, events: List<Event>, output: List<u8>, took: Duration }
 
 const work_prefix = "work/"
@@ -24,8 +30,14 @@ const read_size = 65536
 
 pub fn Batch.work_folder(self) -> Path { "{@area}/work" }
 
-// A run lasts until the command and everything that it started have ended.
-pub fn Batch.run(self, time_limit: Duration) -> Run {
+// A run lasts until the command and everything that it started have ended, or until the trigger
+// is due and they're killed.
+pub fn Batch.run(self, take trigger: Trigger?, time_limit: Duration) -> Run {
+  // An interruption is a kill that was sent, and that the system says the command died of.
+  claim if succeeds and result.ending is :interrupted {
+    Exec.signal(_, :kill, _) called and exec.wait_for_end returned :killed(9)
+  }
+
   // Nothing that comes after a run, such as its recovery, can overlap a process of that run.
   claim if succeeds {
     last Exec.adopted returned :ok(survivors) and survivors.is_empty()
@@ -43,22 +55,34 @@ pub fn Batch.run(self, time_limit: Duration) -> Run {
   var watch = file_watch.watch_tree(@area, []), observer = Observer()
   started_at = Clock.monotonic()
   child = @start(take batch_side)
-  has_ended = tasks.limit_waits(time_limit, () => {
-    follow(child.id(), terminal.id(), edit watch, edit observer)
+  stop = tasks.limit_waits(time_limit, () => {
+    follow(child.id(), terminal.id(), edit watch, edit observer, edit trigger)
   })
 
-  if not has_ended { kill(child.id()) }
+  if stop is not :ended { kill(child.id()) }
   status = wait_until_gone(child.id())
   took = Clock.monotonic() - started_at
   @catch_up(terminal.id(), edit watch, edit observer)
 
-  ending: Ending = match status {
-    _ if not has_ended => :timed_out
-    :exited(code) => :exited(code)
-    :killed(signal) => :crashed(signal)
-  }
+  Run { ending: ending_of(stop, status), events: observer.events, output: observer.output, took }
+}
 
-  Run { ending, events: observer.events, output: observer.output, took }
+// Why the tester stopped following a run.
+type Stop = ended | triggered | out_of_time
+
+// How the system says that the command ended.
+type Status = exited(Int) | killed(Int)
+
+const sigkill = 9
+
+fn ending_of(stop: Stop, status: Status) -> Ending {
+  match (stop, status) {
+    (:ended, :exited(code)) => :exited(code)
+    (:ended, :killed(signal)) => :crashed(signal)
+    (:triggered, :killed(signal)) if signal == sigkill => :interrupted
+    (:triggered, _) => :kill_too_late
+    (:out_of_time, _) => :timed_out
+  }
 }
 
 fn trouble(what: Str, reason: system.FsError) -> Trouble { Trouble { message: "{what}: {reason}" } }
@@ -83,13 +107,14 @@ fn Batch.start(self, take terminal: net.Conn) -> exec.Child {
   }
 }
 
-// Records events as they happen. Returns whether the batch ended before the time was up.
+// Records events as they happen.
 fn follow(
   child: exec.ChildId,
   terminal: net.ConnId,
   edit watch: TreeWatch,
   edit observer: Observer,
-) -> Bool {
+  edit trigger: Trigger?,
+) -> Stop {
   while not tasks.is_canceled() {
     var watch_failure: io.Error? = none
     (changes, output, waited) = tasks.race(
@@ -107,10 +132,11 @@ fn follow(
     observer.hear(output)
     _ = hear_waiting_output(terminal, edit observer)
     if changes is some(some_changes) { observer.see(some_changes, work_prefix) }
-    if waited is :exited { return true }
+    if waited is :exited { return :ended }
+    if edit trigger is some(armed) and armed.is_due(observer.events) { return :triggered }
   }
 
-  false
+  :out_of_time
 }
 
 fn next_output(terminal: net.ConnId) -> List<u8> {
@@ -156,8 +182,6 @@ fn kill(child: exec.ChildId) {
     fail trouble("can't kill the batch", reason)
   }
 }
-
-type Status = exited(Int) | killed(Int)
 
 fn wait_until_gone(child: exec.ChildId) -> Status {
   // It returns only once the command has ended, and the system lists no process left over.

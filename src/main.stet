@@ -76,7 +76,7 @@ fn run(options: Options) -> u8 {
   area = make_report_folder(options.report.path(), options.sample.path())
   command = Batch { program: options.command[0], arguments: copy options.command[1..], area }
   snapshot.write_folder(command.work_folder(), sample)
-  clean_run = command.run(options.timeout else forever)
+  clean_run = command.run(none, options.timeout else forever)
   snapshot.remove_folder(area)
   if clean_run.ending is not :exited(0) { fail Trouble { message: "the uninterrupted run failed" } }
 

@@ -72,6 +72,21 @@ pub fn Vocabulary.last_point(self, events: [Event]) -> Point? {
   Point { stage, occurrence: @count(events)[stage] }
 }
 
+// Tells when a run has reached the point at which it's to be killed.
+pub type Trigger { vocabulary: Vocabulary, point: Point, examined: Size = 0, seen: Int = 0 }
+
+pub fn Trigger.new(vocabulary: Vocabulary, point: Point) -> Trigger {
+  Trigger { vocabulary, point }
+}
+
+// Pass all the run's events so far. Only the new ones are examined, since the batch runs on
+// meanwhile.
+pub fn Trigger.is_due(edit self, events: [Event]) -> Bool {
+  @seen += events[@examined..].count(event => @vocabulary.stage_of(event) == @point.stage)
+  @examined = events.size
+  @seen >= @point.occurrence
+}
+
 // An event's possible names, from the widest to the narrowest.
 fn names_of(event: Event) -> List<Name> {
   is_message = event.action is :printed

@@ -47,3 +47,12 @@ test "the last point counts only its own stage's events" {
 test "any run's events each fall in one stage" (first_run: List<Event>, later_run: List<Event>) {
   expect Vocabulary.learn(first_run, first_run).count(later_run).values().sum() == later_run.size
 }
+
+test "a trigger is due from its point on" {
+  run = [wrote("a"), wrote("b"), wrote("a"), wrote("b")]
+  point = Point { stage: Stage { action: :wrote, name: "a" }, occurrence: 2 }
+  var trigger = Trigger(Vocabulary.learn(run, run), point)
+  expect not trigger.is_due(run[..1])
+  expect not trigger.is_due(run[..2])
+  expect trigger.is_due(run)
+}
