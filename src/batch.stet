@@ -11,6 +11,8 @@ import ./stages { Event, Trigger }
 // Something that keeps the test from going on, in words for the user.
 pub data Trouble { message: Text }
 
+pub fn stopped() -> Trouble { Trouble { message: "the test was stopped" } }
+
 // The batch runs in `area`/work. The whole area is watched, and the tester alone uses the rest of
 // it.
 pub data Batch { program: Text, arguments: List<Text>, area: Path }
@@ -163,7 +165,7 @@ fn Batch.catch_up(self, terminal: net.ConnId, edit watch: TreeWatch, edit observ
   marker: Path = "{@area}/{end_marker}"
   _ = io.create_new(marker, none)
   loop {
-    changes = watch.next() else fail Trouble { message: "stopped" }
+    changes = watch.next() else fail stopped()
     observer.see(changes, work_prefix)
     if changes.any(change => change.name == end_marker.bytes or change.kind is :events_lost) {
       break
@@ -195,7 +197,7 @@ fn wait_until_gone(child: exec.ChildId) -> Status {
   status: Status = match exec.wait_for_end(child) {
     :exited(code) => :exited(code)
     :killed(signal) => :killed(signal)
-    :gone | :timed_out => fail Trouble { message: "stopped" }
+    :gone | :timed_out => fail stopped()
   }
 
   exec.stop_adopted(:kill, 0s) catch e {

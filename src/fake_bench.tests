@@ -1,0 +1,109 @@
+// A payroll batch that runs in memory, on a bench whose kills land exactly where a test wants.
+import ./batch { Ending, Run }
+import ./filter { Filter }
+import ./snapshot { Entry, Snapshot }
+import ./stages { Action, Event, Point, Stage, Trigger, Vocabulary }
+import ./trial { Baseline, Bench, Remains, Trial }
+
+// Each design pays three employees into the file ledger.
+pub type Design =
+  | checks_ledger    // It's safe, as it skips whoever the ledger has.
+  | pays_then_notes  // A kill between the two pays someone twice.
+  | notes_then_pays  // A kill between the two loses a payment.
+  | hangs_on_lock    // A rerun waits forever for the killed run's lock.
+
+type Step = add(path: Text, line: Text) | remove(path: Text) | say(Text)
+
+pub data FakeBench {
+  design: Design,
+  delay: Size = 0,  // how many more steps the batch takes before a kill arrives
+  files: Snapshot = Map(),
+  preserved: List<(Trial, List<Remains>)> = [],
+}
+
+pub fn text_of(files: Snapshot, path: Str) -> Text {
+  if files.get(path)?.content is some(:file(bytes)) { bytes.utf8_lossy() } else { "" }
+}
+
+fn FakeBench.steps(self) -> List<Step> {
+  var steps = List<Step>()
+  if @design is :hangs_on_lock { steps.push(:add("lock", "")) }
+  for line in ["pay 1\n", "pay 2\n", "pay 3\n"] {
+    record = if @design is :pays_then_notes | :notes_then_pays { "done" } else { "ledger" }
+    if text_of(@files, record).contains(line) { continue }
+    match @design {
+      :checks_ledger | :hangs_on_lock => steps.push(:add("ledger", line))
+      :pays_then_notes => steps.extend([:add("ledger", line), :add("done", line)])
+      :notes_then_pays => steps.extend([:add("done", line), :add("ledger", line)])
+    }
+
+    steps.push(:say(line.trim()))
+  }
+
+  if @design is :hangs_on_lock { steps.push(:remove("lock")) }
+  steps
+}
+
+fn FakeBench.take_step(edit self, step: Step) -> Event {
+  match step {
+    :add(path, line) => {
+      @files[path] = Entry { content: :file(concat([text_of(@files, path), line])) }
+      Event { action: :wrote, subject: path }
+    }
+    :remove(path) => {
+      _ = @files.swap_remove(path)
+      Event { action: :removed, subject: path }
+    }
+    :say(message) => Event { action: :printed, subject: message }
+  }
+}
+
+fn FakeBench.play(edit self, take trigger: Trigger?) -> Run {
+  var run = Run { ending: :exited(0), events: [], output: [], took: 1s }, steps_overdue = 0
+  if @files.has("lock") { return Run { ..run, ending: :timed_out } }
+
+  for step in @steps() {
+    run.events.push(@take_step(step))
+    if edit trigger is some(armed) and armed.is_due(run.events) {
+      if steps_overdue == @delay { return Run { ..run, ending: :interrupted } }
+      steps_overdue += 1
+      run.ending = :kill_too_late
+    }
+  }
+
+  run
+}
+
+pub FakeBench is Bench {
+  fn reset(edit self) -> Bench.reset {
+    @files = Map()
+    :done
+  }
+
+  fn run(edit self, take trigger: Trigger?, _time_limit: Duration) -> Bench.run {
+    :ran(@play(trigger))
+  }
+
+  fn look(self) -> Bench.look { :found(@files) }
+
+  fn preserve(edit self, trial: Trial, remains: [Remains]) -> Bench.preserve {
+    @preserved.push((trial, copy remains))
+    :done
+  }
+}
+
+pub fn baseline_of(design: Design) -> Baseline {
+  var bench = FakeBench { design }
+  events = bench.play(none).events
+  Baseline {
+    reference: Filter([], []).apply(bench.files),
+    filter: Filter([], []),
+    order_matters: false,
+    vocabulary: Vocabulary.learn(events, events),
+    time_limit: 1m,
+  }
+}
+
+pub fn point(action: Action, name: Str, occurrence: Int) -> Point {
+  Point { stage: Stage { action, name }, occurrence }
+}

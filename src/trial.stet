@@ -1,0 +1,101 @@
+// One trial: lay out the sample, kill the batch, run it again, and compare the files.
+import ./batch { Ending, Run, Trouble }
+import ./compare { Difference, Files }
+import ./filter { Filter }
+import ./snapshot { Snapshot }
+import ./stages { Event, Point, Trigger, Vocabulary }
+
+// The work folder, and the batch that runs in it.
+pub port Bench {
+  // Makes the work folder a new copy of the sample.
+  reset() keeps within forever -> done | failed(Trouble)
+
+  run(take trigger: Trigger?, time_limit: Duration) keeps within forever
+    -> ran(Run) | failed(Trouble)
+
+  look() readonly within forever -> found(Snapshot) | failed(Trouble)
+
+  // Saves what each of a trial's runs left.
+  preserve(trial: Trial, remains: [Remains]) keeps within forever -> done | failed(Trouble)
+}
+
+// What the clean runs established, and how to compare with them.
+pub data Baseline {
+  reference: Files,
+  filter: Filter,
+  order_matters: Bool,
+  vocabulary: Vocabulary,
+  time_limit: Duration,
+}
+
+// A kill that interrupted a run. It's credited to where it landed, which may be past its aim.
+pub data Kill { landed: Point, last_event: Event, last_message: Text? }
+
+pub data Trial {
+  number: Int,
+  kills: List<Kill>,  // the first run's, and then that of its recovery, if that was killed too
+  rerun_ending: Ending,
+  differences: List<Difference>,
+  is_damaging: Bool,
+}
+
+pub data Remains { files: Snapshot, output: List<u8> }
+
+pub type Outcome = missed | tested(Trial)
+
+pub fn attempt(baseline: Baseline, number: Int, aim: Point) -> Outcome {
+  reset()
+  first_run = run(Trigger(baseline.vocabulary, aim), baseline.time_limit)
+  if first_run.ending is not :interrupted { return :missed }
+  kills: List<Kill> = [kill_of(first_run, baseline.vocabulary)]
+  var remains: List<Remains> = [Remains { files: look(), output: first_run.output }]
+
+  rerun = run(none, baseline.time_limit)
+  files = look()
+  differences = compare.differences(baseline.reference, baseline.filter.apply(files))
+  is_damaging = rerun.ending is :timed_out
+    or differences.any(difference => difference.is_damage(baseline.order_matters))
+  trial = Trial { number, kills, rerun_ending: rerun.ending, differences, is_damaging }
+  if is_damaging {
+    remains.push(Remains { files, output: rerun.output })
+    preserve(trial, remains)
+  }
+
+  :tested(trial)
+}
+
+fn kill_of(killed: Run, vocabulary: Vocabulary) -> Kill {
+  Kill {
+    landed: vocabulary.last_point(killed.events) else panic("an event set off the kill"),
+    last_event: killed.events[killed.events.size - 1],
+    last_message: killed.events.last_where(event => event.action is :printed)?.subject,
+  }
+}
+
+pub fn reset() {
+  answer = Bench.reset()
+  if answer is :failed(trouble) { fail trouble }
+  if answer is not :done { fail batch.stopped() }
+}
+
+pub fn run(take trigger: Trigger?, time_limit: Duration) -> Run {
+  match Bench.run(trigger, time_limit) {
+    :ran(ran) => ran
+    :failed(trouble) => fail trouble
+    else => fail batch.stopped()
+  }
+}
+
+pub fn look() -> Snapshot {
+  match Bench.look() {
+    :found(files) => files
+    :failed(trouble) => fail trouble
+    else => fail batch.stopped()
+  }
+}
+
+fn preserve(trial: Trial, remains: [Remains]) {
+  answer = Bench.preserve(trial, remains)
+  if answer is :failed(trouble) { fail trouble }
+  if answer is not :done { fail batch.stopped() }
+}
