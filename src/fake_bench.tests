@@ -92,6 +92,11 @@ pub FakeBench is Bench {
   }
 }
 
+pub fn clean_events(design: Design) -> List<Event> {
+  var bench = FakeBench { design }
+  bench.play(none).events
+}
+
 pub fn baseline_of(design: Design) -> Baseline {
   var bench = FakeBench { design }
   events = bench.play(none).events

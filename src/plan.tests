@@ -1,0 +1,21 @@
+test spread {
+  100, 5 => [1, 25, 50, 75, 100]
+  3, 5   => [1, 2, 3]
+  9, 1   => [1]
+  0, 5   => []
+}
+
+test "no point is chosen twice, and the last is never left out" (count: u8, wanted: u8) {
+  chosen = spread(count, wanted)
+  expect Set.of(chosen).size == min(count, wanted)
+  expect chosen.all(number => 1 <= number <= count)
+  if chosen.size > 1 { expect chosen.last() == Int(count) }
+}
+
+test "a rare stage gets its kill beside a busy one" {
+  busy = Stage { action: :wrote, name: "ledger" }
+  rare = Stage { action: :renamed, name: "bank" }
+  expect kill_points(Map.of_pairs([(busy, 5000), (rare, 1)]), 2)
+      .map(point => (point.stage, Int(point.occurrence)))
+    == [(busy, 1), (busy, 5000), (rare, 1)]
+}
