@@ -1,0 +1,168 @@
+// Words the results: a map of the stages, and what each damaging trial did to the records.
+import printf
+import unicode
+import ./batch { Ending }
+import ./campaign { Results, Verdict, verdict_of }
+import ./compare { Difference }
+import ./records { Mismatch }
+import ./stages { Action, Stage }
+import ./trial { Kill, Trial }
+
+// The report shows this much of a trial. The trial's own folder has it all.
+const max_lines_shown = 6
+
+pub fn folder_of(tested: Trial) -> Text { "trial-{tested.number.zero_pad(3)}" }
+
+pub fn render(results: Results) -> Text {
+  places = places_of(results)
+  sections = [stage_map(results, places), dangers(results, places), conclusion(results, places)]
+  sections.filter(section => not section.is_empty()).join("\n")
+}
+
+// Every stage of the uninterrupted run, and then any other place where a kill landed.
+fn places_of(results: Results) -> List<List<Stage>> {
+  var places = Set<List<Stage>>()
+  for stage, _ in results.event_counts { places.add([stage]) }
+  for tested in results.trials { places.add(campaign.stages_of(tested)) }
+  places.keys()
+}
+
+table verdict_text(verdict: Verdict) -> Str {
+  :safe      => "safe"
+  :dangerous => "DANGEROUS"
+  :untested  => "not tested"
+}
+
+fn stage_map(results: Results, places: [List<Stage>]) -> Text {
+  var rows: List<List<Text>> = [["Killed after it", "Points", "Kills", "Damaging", "Verdict"]]
+  for place in places {
+    trials = results.trials_in(place)
+    rows.push([
+      place_text(place),
+      "{results.event_counts.get(place[0]) else 0}",
+      "{trials.size}",
+      "{trials.count(tested => tested.is_damaging)}",
+      verdict_text(verdict_of(trials)),
+    ])
+  }
+
+  unicode.format_table(rows, [:left, :right, :right, :right])
+}
+
+fn place_text(place: [Stage]) -> Text { phrase(place[0].action, place[0].name) }
+
+fn phrase(action: Action, subject: Str) -> Text {
+  if action is :printed { "{action.verb} \"{subject}\"" } else { "{action.verb} {subject}" }
+}
+
+// The first damaging trial of each dangerous place, and where the others are.
+fn dangers(results: Results, places: [List<Stage>]) -> Text {
+  var sections = List<Text>()
+  for place in places {
+    damaging = results.trials_in(place).filter(tested => tested.is_damaging)
+    first = damaging.first() else continue
+    var lines = describe(first)
+    hidden = lines.size - max_lines_shown
+    if hidden > 0 {
+      lines.truncate(max_lines_shown)
+      lines.push("... and {hidden} more in {folder_of(first)}/differences.txt")
+    }
+
+    lines.push("Preserved in {damaging.map(tested => folder_of(tested)).join(", ")}")
+    sections.push(as_text(["Dangerous: after it {place_text(place)}"]) + as_text(lines, "  "))
+  }
+
+  sections.join("\n")
+}
+
+// The batch chose much of what's in these lines, so they mustn't control the reader's terminal.
+pub fn as_text(lines: [Text], indent: Str = "") -> Text {
+  lines.map(line => "{indent}{printf.replace_control_chars(line.replace("\t", "\\t"))}\n").join("")
+}
+
+// What happened in a trial, with every difference.
+pub fn describe(tested: Trial) -> List<Text> {
+  var lines = tested.kills.map(kill => "Killed {kill_text(kill)}")
+  lines.push("The rerun {ending_text(tested.rerun_ending)}.")
+  lines + tested.differences.flat_map(difference => difference_lines(difference))
+}
+
+fn kill_text(kill: Kill) -> Text {
+  event = kill.last_event
+  var text = "after it {phrase(event.action, event.subject)} (point {kill.landed.occurrence})."
+  if event.action is not :printed and kill.last_message is some(message) {
+    text.add(" Its last message was \"{message}\".")
+  }
+
+  text
+}
+
+pub fn ending_text(ending: Ending) -> Text {
+  match ending {
+    :exited(code) => "exited with {code}"
+    :crashed(signal) => "died of signal {signal}"
+    :timed_out => "didn't finish within the time limit (see --timeout)"
+    :interrupted | :kill_too_late => "was killed"
+  }
+}
+
+pub fn difference_lines(difference: Difference) -> List<Text> {
+  findings: List<Text> = match difference.change {
+    :missing => ["is missing"]
+    :extra => ["is left over: an uninterrupted run doesn't leave it"]
+    :replaced => ["is another kind of file, or a link to another place"]
+    :other_bytes(expected, found) => [
+      "isn't text, and differs ({found} bytes, expected {expected})",
+    ]
+    :other_records(mismatches) => mismatches.map(mismatch => mismatch_text(mismatch))
+    :reordered => ["has the same records in another order"]
+  }
+
+  findings.map(finding => "{difference.path} {finding}")
+}
+
+fn mismatch_text(mismatch: Mismatch) -> Text {
+  problem = if mismatch.expected == 0 {
+    "an unexpected"
+  } else if mismatch.found > mismatch.expected {
+    "a duplicated"
+  } else {
+    "a lost"
+  }
+
+  line = mismatch.record.utf8_lossy()
+  shown = if line.ends_with("\n") {
+    line.trim_suffix("\n").trim_suffix("\r")
+  } else {
+    "{line} (no line end)"
+  }
+
+  "has {problem} record (found {mismatch.found}, expected {mismatch.expected}): {shown}"
+}
+
+fn conclusion(results: Results, places: [List<Stage>]) -> Text {
+  harmless = results.trials.filter(tested => not tested.is_damaging)
+  caveats: List<(Int, Str)> = [
+    (results.missed_kills, "Kills that came after completion or never came, and don't count"),
+    (places.count(place => results.trials_in(place).is_empty()), "Stages in which no kill landed"),
+    (
+      harmless.count(tested => not tested.differences.is_empty()),
+      "Reruns that only changed the order of records (see --ordered)",
+    ),
+    (
+      harmless.count(tested => tested.rerun_ending is not :exited(0)),
+      "Reruns that failed, but left the right files",
+    ),
+  ]
+
+  var lines = caveats.filter(caveat => caveat.0 > 0).map(((count, what)) => "{what}: {count}")
+  trials = results.trials.size.with_noun("trial", "trials")
+  lines.push(match verdict_of(results.trials) {
+    :safe => "NO DAMAGE in {trials}."
+    :dangerous =>
+      "NOT SAFE to run again: damage in {results.trials.size - harmless.size} of {trials}."
+    :untested => "NOTHING WAS TESTED: no kill arrived before the batch completed."
+  })
+
+  as_text(lines)
+}

@@ -1,0 +1,48 @@
+import ./fake_bench { Design, FakeBench, baseline_of, clean_events }
+import ./trial { Bench }
+
+fn report_on(design: Design) -> Text {
+  render(campaign.run(baseline_of(design), clean_events(design), 2))
+}
+
+test "a report maps the stages, and shows the damage"
+    with Bench = FakeBench { design: :notes_then_pays } {
+  expect report_on(:notes_then_pays) == """
+    Killed after it  Points  Kills  Damaging  Verdict
+    wrote to done         3      2         2  DANGEROUS
+    wrote to ledger       3      2         0  safe
+    printed "pay #"       3      2         0  safe
+
+    Dangerous: after it wrote to done
+      Killed after it wrote to done (point 1).
+      The rerun exited with 0.
+      ledger has a lost record (found 0, expected 1): pay 1
+      Preserved in trial-001, trial-002
+
+    NOT SAFE to run again: damage in 2 of 6 trials.
+
+    """
+}
+
+test "a report says what wasn't tested"
+    with Bench = FakeBench { design: :checks_ledger, delay: 99 } {
+  expect report_on(:checks_ledger) == """
+    Killed after it  Points  Kills  Damaging  Verdict
+    wrote to ledger       3      0         0  not tested
+    printed "pay #"       3      0         0  not tested
+
+    Kills that came after completion or never came, and don't count: 12
+    Stages in which no kill landed: 2
+    NOTHING WAS TESTED: no kill arrived before the batch completed.
+
+    """
+}
+
+fn shown(record: Str, expected: Size, found: Size) -> Text {
+  as_text([mismatch_text(Mismatch { record: copy record.bytes, expected, found })])
+}
+
+test shown {
+  "a\tb\r\n", 2, 3  => "has a duplicated record (found 3, expected 2): a\\tb\n"
+  "\u{1b}[2J", 0, 1 => "has an unexpected record (found 1, expected 0): \u{fffd}[2J (no line end)\n"
+}
