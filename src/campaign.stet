@@ -1,6 +1,6 @@
 // The whole test: a trial for each chosen point, and what the trials say about each stage.
 import ./plan
-import ./stages { Event, Point, Stage }
+import ./stages { Point, Stage }
 import ./trial { Baseline, Trial }
 
 // A kill races with the batch, so one that misses its point is tried again.
@@ -12,8 +12,8 @@ pub data Results {
   missed_kills: Int = 0,
 }
 
-pub fn run(baseline: Baseline, clean_events: [Event], kills_per_stage: Size) -> Results {
-  var results = Results { event_counts: baseline.vocabulary.count(clean_events) }
+pub fn run(baseline: Baseline, kills_per_stage: Size) -> Results {
+  var results = Results { event_counts: baseline.vocabulary.count(baseline.events) }
   for point in plan.kill_points(results.event_counts, kills_per_stage) {
     results.try_point(baseline, point)
   }

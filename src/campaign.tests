@@ -1,7 +1,7 @@
-import ./fake_bench { Design, FakeBench, baseline_of, clean_events }
+import ./fake_bench { Design, FakeBench, baseline_of }
 import ./trial { Bench }
 
-fn run_on(design: Design) -> Results { run(baseline_of(design), clean_events(design), 5) }
+fn run_on(design: Design) -> Results { run(baseline_of(design), 5) }
 
 fn verdicts(results: Results) -> List<(Text, Verdict)> {
   results.event_counts.map((stage, _) => (stage.name, verdict_of(results.trials_in([stage]))))

@@ -92,11 +92,6 @@ pub FakeBench is Bench {
   }
 }
 
-pub fn clean_events(design: Design) -> List<Event> {
-  var bench = FakeBench { design }
-  bench.play(none).events
-}
-
 pub fn baseline_of(design: Design) -> Baseline {
   var bench = FakeBench { design }
   events = bench.play(none).events
@@ -104,6 +99,7 @@ pub fn baseline_of(design: Design) -> Baseline {
     reference: Filter([], []).apply(bench.files),
     filter: Filter([], []),
     order_matters: false,
+    events,
     vocabulary: Vocabulary.learn(events, events),
     time_limit: 1m,
   }

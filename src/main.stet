@@ -5,8 +5,13 @@ import io
 import system
 import unix
 import ./batch { Batch, Trouble }
+import ./campaign
+import ./clean_runs
+import ./disk_bench { DiskBench }
+import ./filter { Filter, Mask }
+import ./report
 import ./snapshot { Snapshot }
-import ./stages { Vocabulary }
+import ./trial { Bench }
 
 // Kills COMMAND at different stages in copies of the folder SAMPLE, runs it again, and checks that
 // the final files match those of an uninterrupted run. The results go in the new folder REPORT.
@@ -15,13 +20,25 @@ data Options {
   sample: cli.File,
   report: cli.File,
   command: Words,
-  timeout: TimeLimit?,  // the time limit of each run
+  kills: KillCount = 5,  // how many points to try in each stage
+  ignore: List<Text>,    // don't compare these files, named as in .gitignore
+  mask: List<Mask>,      // don't compare the numbers in this text, as in '#:#:#'
+  ordered: Bool,         // count records in another order as damage
+  // each run's time limit (default: for trials, ten times a clean run plus 10s)
+  timeout: TimeLimit?,
 }
 
 type Words = List<Text> where it.size > 0
+type KillCount = Size where it >= 1
 type TimeLimit = Duration where it > 0s, "has to be more than 0s"
 
-Options is cli.Cli { sample as "SAMPLE", report as "REPORT", command as "COMMAND" }
+Options is cli.Cli {
+  sample as "SAMPLE",
+  report as "REPORT",
+  command as "COMMAND",
+  ignore as "--ignore PATTERN",
+  mask as "--mask TEXT"
+}
 
 fn read_sample(path: Path) -> Snapshot {
   sample = snapshot.read_folder(path)
@@ -35,18 +52,18 @@ fn read_sample(path: Path) -> Snapshot {
 }
 
 // io.is_within would need the right to edit the sample, which the limits withhold.
-fn is_inside(report: Path, sample: Path) -> Bool {
-  place = if io.exists(report) {
-    io.real_path(report)
+fn is_inside(folder: Path, sample: Path) -> Bool {
+  place = if io.exists(folder) {
+    io.real_path(folder)
   } else {
-    parent = match FileInfo.open_parent(report, :read) {
-      :ok(folder) => folder
-      :failed(reason) => fail io.error(report, reason)
+    parent = match FileInfo.open_parent(folder, :read) {
+      :ok(opened) => opened
+      :failed(reason) => fail io.error(folder, reason)
     }
 
     match FileInfo.real_path_of(parent) {
       :ok(path) => path
-      :failed(reason) => fail io.error(report, reason)
+      :failed(reason) => fail io.error(folder, reason)
     }
   }
 
@@ -54,37 +71,61 @@ fn is_inside(report: Path, sample: Path) -> Bool {
 }
 
 // Returns the area that the batch runs in. Only one tester can create it.
-fn make_report_folder(report: Path, sample: Path) -> Path {
-  if is_inside(report, sample) {
+fn make_report_folder(folder: Path, sample: Path) -> Path {
+  if is_inside(folder, sample) {
     fail Trouble { message: "the report folder can't be inside the sample" }
   }
 
-  if io.exists(report) and not io.list_names(report).is_empty() {
+  if io.exists(folder) and not io.list_names(folder).is_empty() {
     fail Trouble {
-      message: "{report.display()} isn't empty, and a report needs a folder of its own",
+      message: "{folder.display()} isn't empty, and a report needs a folder of its own",
     }
   }
 
-  if not io.exists(report) { io.make_private_folders(report) }
-  area: Path = "{report}/running"
+  if not io.exists(folder) { io.make_private_folders(folder) }
+  area: Path = "{folder}/running"
   file_details.make_folder(area, 0o700)
   area
 }
 
 fn run(options: Options) -> u8 {
-  sample = read_sample(options.sample.path())
-  area = make_report_folder(options.report.path(), options.sample.path())
-  command = Batch { program: options.command[0], arguments: copy options.command[1..], area }
-  snapshot.write_folder(command.work_folder(), sample)
-  clean_run = command.run(none, options.timeout else forever)
-  snapshot.remove_folder(area)
-  if clean_run.ending is not :exited(0) { fail Trouble { message: "the uninterrupted run failed" } }
-
-  for stage, count in Vocabulary.learn(clean_run.events, clean_run.events).count(clean_run.events) {
-    Console.print("{stage.action.verb} {stage.name}: {count}")
+  sample_folder = options.sample.path()
+  report_folder = options.report.path()
+  sample = read_sample(sample_folder)
+  area = make_report_folder(report_folder, sample_folder)
+  batch = Batch { program: options.command[0], arguments: copy options.command[1..], area }
+  request = clean_runs.Request {
+    filter: Filter(options.ignore, options.mask),
+    order_matters: options.ordered,
+    timeout: options.timeout,
   }
 
-  0
+  results = {
+    with Bench = DiskBench { batch, sample, report_folder } {
+      (baseline, reference) = clean_runs.establish(sample, request)
+      if snapshot.read_folder(sample_folder) != sample {
+        fail Trouble {
+          message: "the sample itself has changed. The batch has to use relative paths",
+        }
+      }
+
+      disk_bench.save_remains(
+        "{report_folder}/reference",
+        "{report_folder}/reference.log",
+        reference,
+      )
+      campaign.run(baseline, options.kills)
+    }
+  } catch e {
+    snapshot.remove_folder(area)
+    fail e
+  }
+
+  snapshot.remove_folder(area)
+  text = report.render(results)
+  io.save("{report_folder}/report.txt", text)
+  io.write_stdout(text)
+  campaign.verdict_of(results.trials).exit_code
 }
 
 fn main() -> u8 {

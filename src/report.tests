@@ -1,9 +1,7 @@
-import ./fake_bench { Design, FakeBench, baseline_of, clean_events }
+import ./fake_bench { Design, FakeBench, baseline_of }
 import ./trial { Bench }
 
-fn report_on(design: Design) -> Text {
-  render(campaign.run(baseline_of(design), clean_events(design), 2))
-}
+fn report_on(design: Design) -> Text { render(campaign.run(baseline_of(design), 2)) }
 
 test "a report maps the stages, and shows the damage"
     with Bench = FakeBench { design: :notes_then_pays } {

@@ -24,6 +24,7 @@ pub data Baseline {
   reference: Files,
   filter: Filter,
   order_matters: Bool,
+  events: List<Event>,
   vocabulary: Vocabulary,
   time_limit: Duration,
 }

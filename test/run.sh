@@ -6,19 +6,43 @@ set -eu
 mkdir sample
 echo ann > sample/hours
 
-check 0 -- sh -c 'echo paid 1; cat hours > a.tmp; mv a.tmp ledger; echo paid 2 >&2'
-has out 'printed paid #: 2'
-has out 'renamed a file to ledger: 1'
+check 0 -- sh -c 'echo paid 1; cat hours > a.tmp; mv a.tmp ledger; echo paid 2 >&2; sleep 0.3'
+has out '^printed "paid #" +2 '
+has out '^renamed a file to ledger +1 '
+cmp out report/report.txt
 [ "$(ls sample)" = hours ]
+[ "$(ls report | xargs)" = 'reference reference.log report.txt' ]
 
-# A run isn't over until its background workers are.
-check 0 -- sh -c '(sleep 0.3; echo ann > late) &'
-has out 'wrote to late'
+# The kill comes during the sleep, so the rerun pays again.
+check 1 -- sh -c 'cat hours >> ledger; sleep 0.3'
+has out '^wrote to ledger .* DANGEROUS'
+has out 'ledger has a duplicated record \(found 2, expected 1\): ann'
+kept=report/$(sed -n 's/.*Preserved in \(trial-[0-9]*\).*/\1/p' out | tail -n 1)
+cmp sample/hours "$kept/after-kill-1/ledger"
+[ "$(xargs < "$kept/after-rerun/ledger")" = 'ann ann' ]
+
+# A run isn't over until its background workers are. But the command itself has completed by then,
+# so no kill counts.
+check 3 -- sh -c '(sleep 0.5; echo ann > late; sleep 0.1) &'
+has out '^wrote to late +1 +0 +0 +not tested'
+
+stamped='echo "ann at $(date +%s%N)" > ledger; echo $$ >> run.log; sleep 0.3'
+check 2 -- sh -c "$stamped"
+has err 'two uninterrupted runs left different files'
+check 0 --kills 1 --mask 'at #' --ignore '*.log' -- sh -c "$stamped"
 
 check 2 -- ./no-such-batch
 has err "can't run ./no-such-batch"
-check 2 -- sh -c 'exit 4'
+check 2 -- sh -c 'echo no hours >&2; exit 4'
+has err 'an uninterrupted run exited with 4'
+has err '^  no hours$'
+[ -z "$(ls report)" ]
 check 2 --timeout 200ms -- sleep 60
+has err "didn't finish within the time limit"
+check 2 -- true
+has err 'changed none of the compared files'
+check 2 -- sh -c "touch ledger; echo bo >> '$PWD/sample/hours'"
+has err 'the sample itself has changed'
 
 ln -s /etc/passwd sample/ledger
 check 2 -- true

@@ -1,0 +1,61 @@
+// The real bench: a work folder on disk, and the user's command.
+import io
+import ./batch { Batch, Trouble }
+import ./report
+import ./snapshot { Snapshot }
+import ./stages { Trigger }
+import ./trial { Bench, Remains, Trial }
+
+// Every run has the same work folder, so that a path that the batch records is the same too.
+pub data DiskBench { batch: Batch, sample: Snapshot, report_folder: Path }
+
+pub DiskBench is Bench {
+  fn reset(self) -> Bench.reset {
+    @lay_out_sample() catch e { return :failed(trouble(e)) }
+    :done
+  }
+
+  fn run(self, take trigger: Trigger?, time_limit: Duration) -> Bench.run {
+    :ran(@batch.run(trigger, time_limit) catch e {
+      return match e {
+        Trouble(cause) => :failed(cause)
+        io.Error(cause) => :failed(trouble(cause))
+      }
+    })
+  }
+
+  fn look(self) -> Bench.look {
+    :found(snapshot.read_folder(@batch.work_folder()) catch e { return :failed(trouble(e)) })
+  }
+
+  fn preserve(self, trial: Trial, remains: [Remains]) -> Bench.preserve {
+    @save_trial(trial, remains) catch e { return :failed(trouble(e)) }
+    :done
+  }
+}
+
+fn trouble(cause: io.Error) -> Trouble { Trouble { message: cause.unquoted() } }
+
+fn DiskBench.lay_out_sample(self) {
+  snapshot.remove_folder(@batch.work_folder())
+  snapshot.write_folder(@batch.work_folder(), @sample)
+}
+
+fn DiskBench.save_trial(self, trial: Trial, remains: [Remains]) {
+  folder: Path = "{@report_folder}/{report.folder_of(trial)}"
+  io.make_folders(folder, durable: false)
+  for index, left in remains {
+    name = if index < trial.kills.size { "after-kill-{index + 1}" } else { "after-rerun" }
+    log_name = "{name}.log"
+    save_remains("{folder}/{name}", "{folder}/{log_name}", left)
+  }
+
+  io.save("{folder}/differences.txt", report.as_text(report.describe(trial)), durable: false)
+}
+
+pub fn save_remains(folder: Path, log: Path, remains: Remains) {
+  snapshot.write_folder(folder, remains.files)
+
+  // The terminal added the carriage returns.
+  io.save(log, remains.output.replace("\r\n", "\n"), durable: false)
+}
