@@ -15,7 +15,12 @@ pub fn stopped() -> Trouble { Trouble { message: "the test was stopped" } }
 
 // The batch runs in `area`/work. The whole area is watched, and the tester alone uses the rest of
 // it.
-pub data Batch { program: Text, arguments: List<Text>, area: Path }
+pub data Batch { program: Text, arguments: List<Text>, area: Path, low_priority: i8? }
+
+pub type Purpose =
+  | observe  // Count every event of an uninterrupted run.
+  | kill(Trigger)
+  | finish  // This has the usual priority, so that a busy machine can't make it seem to hang.
 
 pub type Ending =
   | exited(Int)
@@ -32,9 +37,9 @@ const read_size = 65536
 
 pub fn Batch.work_folder(self) -> Path { "{@area}/work" }
 
-// A run lasts until the command and everything that it started have ended, or until the trigger
-// is due and they're killed.
-pub fn Batch.run(self, take trigger: Trigger?, time_limit: Duration) -> Run {
+// A run lasts until the command and everything that it started have ended, or until they're
+// killed.
+pub fn Batch.run(self, take purpose: Purpose, time_limit: Duration) -> Run {
   // An interruption is a kill that was sent, and that the system says the command died of.
   claim if succeeds and result.ending is :interrupted {
     Exec.signal(_, :kill, _) called and exec.wait_for_end returned :killed(9)
@@ -56,9 +61,9 @@ pub fn Batch.run(self, take trigger: Trigger?, time_limit: Duration) -> Run {
 
   var watch = file_watch.watch_tree(@area, []), observer = Observer()
   started_at = Clock.monotonic()
-  child = @start(take batch_side)
+  child = @start(take batch_side, if purpose is :finish { none } else { @low_priority })
   stop = tasks.limit_waits(time_limit, () => {
-    follow(child.id(), terminal.id(), edit watch, edit observer, edit trigger)
+    follow(child.id(), terminal.id(), edit watch, edit observer, edit purpose)
   })
 
   if stop is not :ended { kill(child.id()) }
@@ -89,13 +94,14 @@ fn ending_of(stop: Stop, status: Status) -> Ending {
 
 fn trouble(what: Str, reason: system.FsError) -> Trouble { Trouble { message: "{what}: {reason}" } }
 
-fn Batch.start(self, take terminal: net.Conn) -> exec.Child {
+fn Batch.start(self, take terminal: net.Conn, priority: i8?) -> exec.Child {
   options = exec.Start {
     output: :conn(terminal.id()),
     error: :same_as_output,
     input_permit: exec.any_input(),
     folder: @work_folder(),
     group: :tree(forever),
+    priority,
     settings: [
       exec.EnvVar { name: "TERM", value: "dumb" },
       exec.EnvVar { name: "PAGER", value: "cat" },
@@ -115,7 +121,7 @@ fn follow(
   terminal: net.ConnId,
   edit watch: TreeWatch,
   edit observer: Observer,
-  edit trigger: Trigger?,
+  edit purpose: Purpose,
 ) -> Stop {
   while not tasks.is_canceled() {
     var watch_failure: io.Error? = none
@@ -135,7 +141,7 @@ fn follow(
     _ = hear_waiting_output(terminal, edit observer)
     if changes is some(some_changes) { observer.see(some_changes, work_prefix) }
     if waited is :exited { return :ended }
-    if edit trigger is some(armed) and armed.is_due(observer.events) { return :triggered }
+    if edit purpose is :kill(trigger) and trigger.is_due(observer.events) { return :triggered }
   }
 
   :out_of_time

@@ -48,7 +48,7 @@ pub fn establish(sample: Snapshot, request: Request) -> (Baseline, Remains) {
 
 fn run_cleanly(time_limit: Duration) -> (Run, Snapshot) {
   trial.reset()
-  run = trial.run(none, time_limit)
+  run = trial.run(:observe, time_limit)
   if run.ending is not :exited(0) {
     last_lines = run.output.utf8_lossy().lines().last_items(max_lines_shown).map(line => copy line)
     fail trouble("an uninterrupted run {report.ending_text(run.ending)}", last_lines)

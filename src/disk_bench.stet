@@ -1,9 +1,8 @@
 // The real bench: a work folder on disk, and the user's command.
 import io
-import ./batch { Batch, Trouble }
+import ./batch { Batch, Purpose, Trouble }
 import ./report
 import ./snapshot { Snapshot }
-import ./stages { Trigger }
 import ./trial { Bench, Remains, Trial }
 
 // Every run has the same work folder, so that a path that the batch records is the same too.
@@ -15,8 +14,8 @@ pub DiskBench is Bench {
     :done
   }
 
-  fn run(self, take trigger: Trigger?, time_limit: Duration) -> Bench.run {
-    :ran(@batch.run(trigger, time_limit) catch e {
+  fn run(self, take purpose: Purpose, time_limit: Duration) -> Bench.run {
+    :ran(@batch.run(purpose, time_limit) catch e {
       return match e {
         Trouble(cause) => :failed(cause)
         io.Error(cause) => :failed(trouble(cause))

@@ -1,8 +1,8 @@
 // A payroll batch that runs in memory, on a bench whose kills land exactly where a test wants.
-import ./batch { Ending, Run }
+import ./batch { Purpose, Run }
 import ./filter { Filter }
 import ./snapshot { Entry, Snapshot }
-import ./stages { Action, Event, Point, Stage, Trigger, Vocabulary }
+import ./stages { Action, Event, Point, Stage, Vocabulary }
 import ./trial { Baseline, Bench, Remains, Trial }
 
 // Each design pays three employees into the file ledger.
@@ -58,13 +58,13 @@ fn FakeBench.take_step(edit self, step: Step) -> Event {
   }
 }
 
-fn FakeBench.play(edit self, take trigger: Trigger?) -> Run {
+fn FakeBench.play(edit self, take purpose: Purpose) -> Run {
   var run = Run { ending: :exited(0), events: [], output: [], took: 1s }, steps_overdue = 0
   if @files.has("lock") { return Run { ..run, ending: :timed_out } }
 
   for step in @steps() {
     run.events.push(@take_step(step))
-    if edit trigger is some(armed) and armed.is_due(run.events) {
+    if edit purpose is :kill(trigger) and trigger.is_due(run.events) {
       if steps_overdue == @delay { return Run { ..run, ending: :interrupted } }
       steps_overdue += 1
       run.ending = :kill_too_late
@@ -80,8 +80,8 @@ pub FakeBench is Bench {
     :done
   }
 
-  fn run(edit self, take trigger: Trigger?, _time_limit: Duration) -> Bench.run {
-    :ran(@play(trigger))
+  fn run(edit self, take purpose: Purpose, _time_limit: Duration) -> Bench.run {
+    :ran(@play(purpose))
   }
 
   fn look(self) -> Bench.look { :found(@files) }
@@ -94,7 +94,7 @@ pub FakeBench is Bench {
 
 pub fn baseline_of(design: Design) -> Baseline {
   var bench = FakeBench { design }
-  events = bench.play(none).events
+  events = bench.play(:observe).events
   Baseline {
     reference: Filter([], []).apply(bench.files),
     filter: Filter([], []),

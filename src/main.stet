@@ -9,6 +9,7 @@ import ./campaign
 import ./clean_runs
 import ./disk_bench { DiskBench }
 import ./filter { Filter, Mask }
+import ./pace
 import ./report
 import ./snapshot { Snapshot }
 import ./trial { Bench }
@@ -25,6 +26,7 @@ data Options {
   mask: List<Mask>,      // don't compare the numbers in this text, as in '#:#:#'
   ordered: Bool,         // count records in another order as damage
   // each run's time limit (default: for trials, ten times a clean run plus 10s)
+  full_speed: Bool,      // let the batch use every CPU, though more kills will land late
   timeout: TimeLimit?,
 }
 
@@ -93,7 +95,14 @@ fn run(options: Options) -> u8 {
   report_folder = options.report.path()
   sample = read_sample(sample_folder)
   area = make_report_folder(report_folder, sample_folder)
-  batch = Batch { program: options.command[0], arguments: copy options.command[1..], area }
+  low_priority = if options.full_speed { none } else { pace.share_one_cpu() }
+  batch = Batch {
+    program: options.command[0],
+    arguments: copy options.command[1..],
+    area,
+    low_priority,
+  }
+
   request = clean_runs.Request {
     filter: Filter(options.ignore, options.mask),
     order_matters: options.ordered,

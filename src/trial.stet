@@ -1,5 +1,5 @@
 // One trial: lay out the sample, kill the batch, run it again, and compare the files.
-import ./batch { Ending, Run, Trouble }
+import ./batch { Ending, Purpose, Run, Trouble }
 import ./compare { Difference, Files }
 import ./filter { Filter }
 import ./snapshot { Snapshot }
@@ -10,7 +10,7 @@ pub port Bench {
   // Makes the work folder a new copy of the sample.
   reset() keeps within forever -> done | failed(Trouble)
 
-  run(take trigger: Trigger?, time_limit: Duration) keeps within forever
+  run(take purpose: Purpose, time_limit: Duration) keeps within forever
     -> ran(Run) | failed(Trouble)
 
   look() readonly within forever -> found(Snapshot) | failed(Trouble)
@@ -46,12 +46,12 @@ pub type Outcome = missed | tested(Trial)
 
 pub fn attempt(baseline: Baseline, number: Int, aim: Point) -> Outcome {
   reset()
-  first_run = run(Trigger(baseline.vocabulary, aim), baseline.time_limit)
+  first_run = run(:kill(Trigger(baseline.vocabulary, aim)), baseline.time_limit)
   if first_run.ending is not :interrupted { return :missed }
   kills: List<Kill> = [kill_of(first_run, baseline.vocabulary)]
   var remains: List<Remains> = [Remains { files: look(), output: first_run.output }]
 
-  rerun = run(none, baseline.time_limit)
+  rerun = run(:finish, baseline.time_limit)
   files = look()
   differences = compare.differences(baseline.reference, baseline.filter.apply(files))
   is_damaging = rerun.ending is :timed_out
@@ -79,8 +79,8 @@ pub fn reset() {
   if answer is not :done { fail batch.stopped() }
 }
 
-pub fn run(take trigger: Trigger?, time_limit: Duration) -> Run {
-  match Bench.run(trigger, time_limit) {
+pub fn run(take purpose: Purpose, time_limit: Duration) -> Run {
+  match Bench.run(purpose, time_limit) {
     :ran(ran) => ran
     :failed(trouble) => fail trouble
     else => fail batch.stopped()

@@ -1,0 +1,14 @@
+#!/bin/sh
+# Tests the batches in example/, which don't pause for the tester's sake.
+set -eu
+. "$(dirname "$0")/common.sh"
+cp -R "$(dirname "$0")/../example/sample" sample
+
+check 1 -- ./careless.sh
+has out '^wrote to ledger.csv +6 .* DANGEROUS'
+has out '^wrote to done.txt +6 +[0-9]+ +0 +safe'
+has out 'ledger.csv has a duplicated record \(found 2, expected 1\)'
+
+check 0 -- ./careful.sh
+has out '^renamed a file to ledger.csv +1 +[0-9]+ +0 +safe'
+has out '^NO DAMAGE'
