@@ -23,7 +23,7 @@ pub fn run(baseline: Baseline, kills_per_stage: Size) -> Results {
 
 fn Results.try_point(edit self, baseline: Baseline, aim: Point) {
   for _ in 0..max_attempts {
-    :tested(tested) = trial.attempt(baseline, @trials.size + 1, aim) else {
+    :tested(tested, _) = trial.attempt(baseline, @trials.size + 1, [aim]) else {
       @missed_kills += 1
       continue
     }

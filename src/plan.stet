@@ -12,6 +12,35 @@ pub fn kill_points(event_counts: Map<Stage, Int>, per_stage: Size) -> List<Point
   points
 }
 
+// The order of an uninterrupted run's steps, for telling where a recovery departs from it.
+pub type Routine { stages: Set<Stage>, successions: Set<(Stage?, Stage)> }
+
+pub fn Routine.new(clean_run: [Point]) -> Routine {
+  var routine = Routine { stages: Set(), successions: Set() }, previous: Stage? = none
+  for point in clean_run { _ = routine.learn(point.stage, edit previous) }
+  routine
+}
+
+// Returns whether this step is new. `previous` is the latest file change. Only the order of those
+// is used, because messages arrive by another route, and may overtake them.
+fn Routine.learn(edit self, stage: Stage, edit previous: Stage?) -> Bool {
+  is_new_stage = @stages.add(stage)
+  if stage.action is :printed { return is_new_stage }
+  @successions.add((replace(edit previous, stage), stage))
+}
+
+// Up to `wanted` points at which to kill a recovery. Steps that an uninterrupted run never takes
+// come first, since those are the batch's recovery code. The rest are spread over the whole run.
+pub fn Routine.recovery_points(self, recovery: [Point], wanted: Size) -> List<Point> {
+  var known = copy self, previous: Stage? = none, points = List<Point>()
+  for point in recovery {
+    if points.size < wanted and known.learn(point.stage, edit previous) { points.push(point) }
+  }
+
+  others = recovery.filter(point => not points.has(point))
+  points + spread(others.size, wanted - points.size).map(number => others[number - 1])
+}
+
 // Up to `wanted` numbers from 1 to `count`, evenly spaced, beginning with the first and ending with
 // the last.
 fn spread(count: Int, wanted: Size) -> List<Int> {

@@ -19,3 +19,29 @@ test "a rare stage gets its kill beside a busy one" {
       .map(point => (point.stage, Int(point.occurrence)))
     == [(busy, 1), (busy, 5000), (rare, 1)]
 }
+
+fn wrote(name: Str, occurrence: Int) -> Point {
+  Point { stage: Stage { action: :wrote, name }, occurrence }
+}
+
+test "a recovery is killed first where it departs from the routine" {
+  routine = Routine([
+    wrote("log", 1),
+    wrote("log", 2),
+    wrote("journal", 1),
+    wrote("ledger", 1),
+    wrote("journal", 2),
+  ])
+  recovery = [
+    wrote("log", 1),
+    wrote("log", 2),
+    wrote("ledger", 1),
+    wrote("journal", 1),
+    wrote("ledger", 2),
+  ]
+  expect routine.recovery_points(recovery, 0).is_empty()
+  expect routine.recovery_points(recovery, 1) == [wrote("ledger", 1)]
+  expect routine.recovery_points(recovery, 3)
+    == [wrote("ledger", 1), wrote("log", 1), wrote("ledger", 2)]
+  expect routine.recovery_points(recovery, 99).size == recovery.size
+}

@@ -66,10 +66,16 @@ pub fn Vocabulary.count(self, events: [Event]) -> Map<Stage, Int> {
   counts
 }
 
-// The point that a run had reached after these events.
-pub fn Vocabulary.last_point(self, events: [Event]) -> Point? {
-  stage = @stage_of(try events.last())
-  Point { stage, occurrence: @count(events)[stage] }
+// The point that a run had reached after each of its events.
+pub fn Vocabulary.points(self, events: [Event]) -> List<Point> {
+  var counts = Map<Stage, Int>(), points = List<Point>()
+  for event in events {
+    stage = @stage_of(event)
+    counts.increment(stage)
+    points.push(Point { stage, occurrence: counts[stage] })
+  }
+
+  points
 }
 
 // Tells when a run has reached the point at which it's to be killed.

@@ -39,9 +39,9 @@ test "a file or a message for each employee makes one stage" {
 test "the last point counts only its own stage's events" {
   run = [wrote("a"), wrote("b"), wrote("a")]
   vocabulary = Vocabulary.learn(run, run)
-  expect vocabulary.last_point(run)
+  expect vocabulary.points(run).last()
     == Point { stage: Stage { action: :wrote, name: "a" }, occurrence: 2 }
-  expect vocabulary.last_point([]) is none
+  expect vocabulary.points([]).is_empty()
 }
 
 test "any run's events each fall in one stage" (first_run: List<Event>, later_run: List<Event>) {

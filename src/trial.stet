@@ -42,14 +42,23 @@ pub data Trial {
 
 pub data Remains { files: Snapshot, output: List<u8> }
 
-pub type Outcome = missed | tested(Trial)
+pub type Outcome = missed | tested(Trial, rerun_events: List<Event>)
 
-pub fn attempt(baseline: Baseline, number: Int, aim: Point) -> Outcome {
+// Kills the first run at the first aim, its recovery at the second, and so on. The last run is left
+// to finish.
+pub fn attempt(baseline: Baseline, number: Int, aims: [Point]) -> Outcome {
   reset()
-  first_run = run(:kill(Trigger(baseline.vocabulary, aim)), baseline.time_limit)
-  if first_run.ending is not :interrupted { return :missed }
-  kills: List<Kill> = [kill_of(first_run, baseline.vocabulary)]
-  var remains: List<Remains> = [Remains { files: look(), output: first_run.output }]
+  var kills = List<Kill>(), remains = List<Remains>()
+  for aim in aims {
+    killed = run(:kill(Trigger(baseline.vocabulary, aim)), baseline.time_limit)
+    if killed.ending is not :interrupted { return :missed }
+    kill = kill_of(killed, baseline.vocabulary)
+    kills.push(kill)
+    remains.push(Remains { files: look(), output: killed.output })
+
+    // The next aim was chosen for another state, and would take the blame for this one's damage.
+    if kill.landed.stage != aim.stage { break }
+  }
 
   rerun = run(:finish, baseline.time_limit)
   files = look()
@@ -62,12 +71,12 @@ pub fn attempt(baseline: Baseline, number: Int, aim: Point) -> Outcome {
     preserve(trial, remains)
   }
 
-  :tested(trial)
+  :tested(trial, rerun.events)
 }
 
 fn kill_of(killed: Run, vocabulary: Vocabulary) -> Kill {
   Kill {
-    landed: vocabulary.last_point(killed.events) else panic("an event set off the kill"),
+    landed: vocabulary.points(killed.events).last() else panic("an event set off the kill"),
     last_event: killed.events[killed.events.size - 1],
     last_message: killed.events.last_where(event => event.action is :printed)?.subject,
   }

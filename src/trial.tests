@@ -2,13 +2,13 @@ import ./fake_bench { FakeBench, baseline_of, point, text_of }
 import ./records { Mismatch }
 
 fn tested(outcome: Outcome) -> Trial {
-  :tested(trial) = outcome else panic("the kill missed")
+  :tested(trial, _) = outcome else panic("the kill missed")
   trial
 }
 
 test "a double payment is found, and its folders are preserved"
     with Bench = FakeBench { design: :pays_then_notes } {
-  trial = tested(attempt(baseline_of(:pays_then_notes), 1, point(:wrote, "ledger", 2)))
+  trial = tested(attempt(baseline_of(:pays_then_notes), 1, [point(:wrote, "ledger", 2)]))
   expect trial.is_damaging
   expect trial.kills[0].last_message == "pay 1"
   expect trial.differences.map(difference => difference.change)
@@ -20,14 +20,14 @@ test "a double payment is found, and its folders are preserved"
 test "a trial isn't affected by the damage of the one before"
     with Bench = FakeBench { design: :notes_then_pays } {
   baseline = baseline_of(:notes_then_pays)
-  expect tested(attempt(baseline, 1, point(:wrote, "done", 1))).is_damaging
-  expect not tested(attempt(baseline, 2, point(:wrote, "ledger", 1))).is_damaging
+  expect tested(attempt(baseline, 1, [point(:wrote, "done", 1)])).is_damaging
+  expect not tested(attempt(baseline, 2, [point(:wrote, "ledger", 1)])).is_damaging
   expect Bench.preserved.size == 1
 }
 
 test "a slow kill is credited to where it landed"
     with Bench = FakeBench { design: :pays_then_notes, delay: 1 } {
-  trial = tested(attempt(baseline_of(:pays_then_notes), 1, point(:wrote, "ledger", 2)))
+  trial = tested(attempt(baseline_of(:pays_then_notes), 1, [point(:wrote, "ledger", 2)]))
   expect trial.kills.map(kill => kill.landed) == [point(:wrote, "done", 2)]
   expect not trial.is_damaging
 }
@@ -35,20 +35,41 @@ test "a slow kill is credited to where it landed"
 test "a kill after completion, or at a point that never comes, isn't a trial"
     with Bench = FakeBench { design: :pays_then_notes, delay: 1 } {
   aim = each(point(:printed, "pay #", 3), point(:printed, "pay #", 4))
-  expect attempt(baseline_of(:pays_then_notes), 1, aim) is :missed
+  expect attempt(baseline_of(:pays_then_notes), 1, [aim]) is :missed
   expect Bench.run.calls.size == 1
 }
 
 test "a rerun that never ends is damage, even if the files match"
     with Bench = FakeBench { design: :hangs_on_lock } {
   baseline = Baseline { ..baseline_of(:hangs_on_lock), filter: Filter(["lock"], []) }
-  trial = tested(attempt(baseline, 1, point(:wrote, "ledger", 3)))
+  trial = tested(attempt(baseline, 1, [point(:wrote, "ledger", 3)]))
   expect trial.differences.is_empty() and trial.is_damaging
 }
 
 test "nothing runs if the sample couldn't be laid out"
     with Bench = FakeBench { design: :checks_ledger } {
   Bench.reset.answer_next(each(:failed(Trouble { message: "full" }), :canceled))
-  expect attempt(baseline_of(:checks_ledger), 1, point(:wrote, "ledger", 1)) fails Trouble { .. }
+  expect attempt(baseline_of(:checks_ledger), 1, [point(:wrote, "ledger", 1)]) fails Trouble { .. }
   expect Bench.run never called
+}
+
+test "a recovery can be killed too, and both folders are preserved"
+    with Bench = FakeBench { design: :pays_then_notes } {
+  aims = [point(:wrote, "done", 1), point(:wrote, "ledger", 1)]
+  trial = tested(attempt(baseline_of(:pays_then_notes), 1, aims))
+  expect trial.kills.map(kill => kill.landed) == aims
+  expect Bench.preserved[0].1.map(remains => text_of(remains.files, "ledger"))
+    == ["pay 1\n", "pay 1\npay 2\n", "pay 1\npay 2\npay 2\npay 3\n"]
+}
+
+test "a recovery that completes doesn't count as interrupted"
+    with Bench = FakeBench { design: :checks_ledger } {
+  aims = [point(:wrote, "ledger", 3), point(:wrote, "ledger", 1)]
+  expect attempt(baseline_of(:checks_ledger), 1, aims) is :missed
+}
+
+test "a recovery isn't killed if the first kill landed in another stage"
+    with Bench = FakeBench { design: :pays_then_notes, delay: 1 } {
+  aims = [point(:printed, "pay #", 1), point(:wrote, "ledger", 1)]
+  expect tested(attempt(baseline_of(:pays_then_notes), 1, aims)).kills.size == 1
 }
