@@ -1,6 +1,6 @@
 // The whole test: a trial for each chosen point, and what the trials say about each stage.
 import ./plan
-import ./stages { Point, Stage }
+import ./stages { Event, Point, Stage }
 import ./trial { Baseline, Trial }
 
 // A kill races with the batch, so one that misses its point is tried again.
@@ -12,24 +12,49 @@ pub data Results {
   missed_kills: Int = 0,
 }
 
-pub fn run(baseline: Baseline, kills_per_stage: Size) -> Results {
+// How many points to try in each stage, and in the recovery from each safe stage.
+pub data Effort { kills: Size, recovery_kills: Size }
+
+// A recovery that worked when it was left alone, and where to kill it.
+data Recovery { after: Point, points: List<Point> }
+
+pub fn run(baseline: Baseline, effort: Effort) -> Results {
   var results = Results { event_counts: baseline.vocabulary.count(baseline.events) }
-  for point in plan.kill_points(results.event_counts, kills_per_stage) {
-    results.try_point(baseline, point)
+  routine = plan.Routine(baseline.vocabulary.points(baseline.events))
+  var recoveries = Map<Stage, List<Recovery>>()
+  for aim in plan.kill_points(results.event_counts, effort.kills) {
+    results.try_aims(baseline, [aim], (tested, rerun_events) => {
+      landed = tested.kills[0].landed
+      points =
+        routine.recovery_points(baseline.vocabulary.points(rerun_events), effort.recovery_kills)
+      recoveries.get_or_insert(landed.stage, []).push(Recovery { after: landed, points })
+    })
+  }
+
+  for stage, candidates in recoveries {
+    // Where one kill does damage already, a second would show nothing new.
+    if verdict_of(results.trials_in([stage])) is not :safe { continue }
+
+    // Halfway through a stage, a recovery has both work to skip and work to do.
+    recovery = candidates[candidates.size / 2]
+    for aim in recovery.points {
+      results.try_aims(baseline, [recovery.after, aim], (_, _) => {})
+    }
   }
 
   results
 }
 
-fn Results.try_point(edit self, baseline: Baseline, aim: Point) {
+fn Results.try_aims(edit self, baseline: Baseline, aims: [Point], on_trial: fn(Trial, [Event])) {
   for _ in 0..max_attempts {
-    :tested(tested, _) = trial.attempt(baseline, @trials.size + 1, [aim]) else {
+    :tested(tested, rerun_events) = trial.attempt(baseline, @trials.size + 1, aims) else {
       @missed_kills += 1
       continue
     }
 
+    on_trial(tested, rerun_events)
     @trials.push(tested)
-    if tested.kills[0].landed == aim { return }
+    if tested.kills.map(kill => kill.landed) == aims { return }
   }
 }
 

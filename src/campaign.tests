@@ -1,7 +1,9 @@
 import ./fake_bench { Design, FakeBench, baseline_of }
 import ./trial { Bench }
 
-fn run_on(design: Design) -> Results { run(baseline_of(design), 5) }
+fn run_on(design: Design, recovery_kills: Size = 0) -> Results {
+  run(baseline_of(design), Effort { kills: 5, recovery_kills })
+}
 
 fn verdicts(results: Results) -> List<(Text, Verdict)> {
   results.event_counts.map((stage, _) => (stage.name, verdict_of(results.trials_in([stage]))))
@@ -24,4 +26,17 @@ test "if every kill comes too late, nothing is called safe"
   results = run_on(:checks_ledger)
   expect verdict_of(results.trials) is :untested
   expect results.missed_kills == 6 * max_attempts
+}
+
+test "a batch that only a second kill can damage is found"
+    with Bench = FakeBench { design: :forgets_in_recovery } {
+  expect verdict_of(run_on(:forgets_in_recovery).trials) is :safe
+  damaging =
+    run_on(:forgets_in_recovery, recovery_kills: 3).trials.filter(tested => tested.is_damaging)
+  expect not damaging.is_empty() and damaging.all(tested => tested.kills.size == 2)
+}
+
+test "killing a safe batch's recoveries raises no false alarm"
+    with Bench = FakeBench { design: :checks_ledger, delay: each(0..3) } {
+  expect verdict_of(run_on(:checks_ledger, recovery_kills: 3).trials) is :safe
 }

@@ -7,12 +7,13 @@ import ./trial { Baseline, Bench, Remains, Trial }
 
 // Each design pays three employees into the file ledger.
 pub type Design =
-  | checks_ledger    // It's safe, as it skips whoever the ledger has.
-  | pays_then_notes  // A kill between the two pays someone twice.
-  | notes_then_pays  // A kill between the two loses a payment.
-  | hangs_on_lock    // A rerun waits forever for the killed run's lock.
+  | checks_ledger        // It's safe, as it skips whoever the ledger has.
+  | pays_then_notes      // A kill between the two pays someone twice.
+  | notes_then_pays      // A kill between the two loses a payment.
+  | hangs_on_lock        // A rerun waits forever for the killed run's lock.
+  | forgets_in_recovery  // A recovery removes the pending batch before it has paid it.
 
-type Step = add(path: Text, line: Text) | remove(path: Text) | say(Text)
+type Step = add(path: Text, line: Text) | remove(path: Text) | say(Text) | take_batch
 
 pub data FakeBench {
   design: Design,
@@ -26,13 +27,15 @@ pub fn text_of(files: Snapshot, path: Str) -> Text {
 }
 
 fn FakeBench.steps(self) -> List<Step> {
+  if @design is :forgets_in_recovery { return @steps_with_pending_batch() }
+
   var steps = List<Step>()
   if @design is :hangs_on_lock { steps.push(:add("lock", "")) }
   for line in ["pay 1\n", "pay 2\n", "pay 3\n"] {
     record = if @design is :pays_then_notes | :notes_then_pays { "done" } else { "ledger" }
     if text_of(@files, record).contains(line) { continue }
     match @design {
-      :checks_ledger | :hangs_on_lock => steps.push(:add("ledger", line))
+      :checks_ledger | :hangs_on_lock | :forgets_in_recovery => steps.push(:add("ledger", line))
       :pays_then_notes => steps.extend([:add("ledger", line), :add("done", line)])
       :notes_then_pays => steps.extend([:add("done", line), :add("ledger", line)])
     }
@@ -44,6 +47,16 @@ fn FakeBench.steps(self) -> List<Step> {
   steps
 }
 
+// Writing the batch takes it from the inbox for good, which here is noted in the same step.
+fn FakeBench.steps_with_pending_batch(self) -> List<Step> {
+  pay = Step.add("ledger", "pay 1\npay 2\npay 3\n")
+  if not @files.has("batch") {
+    return if @files.has("taken") { [] } else { [:take_batch, pay, :remove("batch")] }
+  }
+
+  if @files.has("ledger") { [:remove("batch")] } else { [:remove("batch"), pay] }
+}
+
 fn FakeBench.take_step(edit self, step: Step) -> Event {
   match step {
     :add(path, line) => {
@@ -53,6 +66,10 @@ fn FakeBench.take_step(edit self, step: Step) -> Event {
     :remove(path) => {
       _ = @files.swap_remove(path)
       Event { action: :removed, subject: path }
+    }
+    :take_batch => {
+      for path in ["batch", "taken"] { @files[path] = Entry { content: :file([]) } }
+      Event { action: :wrote, subject: "batch" }
     }
     :say(message) => Event { action: :printed, subject: message }
   }

@@ -21,12 +21,13 @@ data Options {
   sample: cli.File,
   report: cli.File,
   command: Words,
-  kills: KillCount = 5,  // how many points to try in each stage
-  ignore: List<Text>,    // don't compare these files, named as in .gitignore
-  mask: List<Mask>,      // don't compare the numbers in this text, as in '#:#:#'
-  ordered: Bool,         // count records in another order as damage
+  kills: KillCount = 5,      // how many points to try in each stage
+  recovery_kills: Size = 3,  // how many points to try in the recovery from each safe stage
+  ignore: List<Text>,        // don't compare these files, named as in .gitignore
+  mask: List<Mask>,          // don't compare the numbers in this text, as in '#:#:#'
+  ordered: Bool,             // count records in another order as damage
   // each run's time limit (default: for trials, ten times a clean run plus 10s)
-  full_speed: Bool,      // let the batch use every CPU, though more kills will land late
+  full_speed: Bool,          // let the batch use every CPU, though more kills will land late
   timeout: TimeLimit?,
 }
 
@@ -109,6 +110,7 @@ fn run(options: Options) -> u8 {
     timeout: options.timeout,
   }
 
+  effort = campaign.Effort { kills: options.kills, recovery_kills: options.recovery_kills }
   results = {
     with Bench = DiskBench { batch, sample, report_folder } {
       (baseline, reference) = clean_runs.establish(sample, request)
@@ -123,7 +125,7 @@ fn run(options: Options) -> u8 {
         "{report_folder}/reference.log",
         reference,
       )
-      campaign.run(baseline, options.kills)
+      campaign.run(baseline, effort)
     }
   } catch e {
     snapshot.remove_folder(area)

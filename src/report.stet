@@ -15,7 +15,12 @@ pub fn folder_of(tested: Trial) -> Text { "trial-{tested.number.zero_pad(3)}" }
 
 pub fn render(results: Results) -> Text {
   places = places_of(results)
-  sections = [stage_map(results, places), dangers(results, places), conclusion(results, places)]
+  sections = [
+    stage_map(results, places),
+    recovery_map(results, places),
+    dangers(results),
+    conclusion(results, places),
+  ]
   sections.filter(section => not section.is_empty()).join("\n")
 }
 
@@ -36,31 +41,64 @@ table verdict_text(verdict: Verdict) -> Str {
 fn stage_map(results: Results, places: [List<Stage>]) -> Text {
   var rows: List<List<Text>> = [["Killed after it", "Points", "Kills", "Damaging", "Verdict"]]
   for place in places {
-    trials = results.trials_in(place)
-    rows.push([
-      place_text(place),
-      "{results.event_counts.get(place[0]) else 0}",
-      "{trials.size}",
-      "{trials.count(tested => tested.is_damaging)}",
-      verdict_text(verdict_of(trials)),
-    ])
+    [stage] = place else continue
+    points = results.event_counts.get(stage) else 0
+    rows.push([stage_text(stage), "{points}"] + tally(results.trials_in(place)))
   }
 
   unicode.format_table(rows, [:left, :right, :right, :right])
 }
 
-fn place_text(place: [Stage]) -> Text { phrase(place[0].action, place[0].name) }
+fn recovery_map(results: Results, places: [List<Stage>]) -> Text {
+  var rows: List<List<Text>> = [
+    ["Killed after it", "and in recovery after it", "Kills", "Damaging", "Verdict"],
+  ]
+  for place in places {
+    [first, _] = place else continue
+    trials = results.trials_in(place)
+    rows.push([stage_text(first), last_kill_text(trials[0])] + tally(trials))
+  }
+
+  if rows.size == 1 { "" } else { unicode.format_table(rows, [:left, :left, :right, :right]) }
+}
+
+fn tally(trials: [Trial]) -> List<Text> {
+  [
+    "{trials.size}",
+    "{trials.count(tested => tested.is_damaging)}",
+    verdict_text(verdict_of(trials)),
+  ]
+}
+
+fn stage_text(stage: Stage) -> Text { phrase(stage.action, stage.name) }
+
+// What only a recovery does has no name from the clean runs, so it's shown by an example.
+fn last_kill_text(tested: Trial) -> Text {
+  kill = tested.kills[tested.kills.size - 1]
+  if tested.kills.size > 1 and kill.landed.stage.name == "*" {
+    phrase(kill.last_event.action, kill.last_event.subject)
+  } else {
+    stage_text(kill.landed.stage)
+  }
+}
 
 fn phrase(action: Action, subject: Str) -> Text {
   if action is :printed { "{action.verb} \"{subject}\"" } else { "{action.verb} {subject}" }
 }
 
-// The first damaging trial of each dangerous place, and where the others are.
-fn dangers(results: Results, places: [List<Stage>]) -> Text {
+// One damaging trial for each dangerous stage, and where the others are. Recoveries that were
+// killed in the same stage go together, wherever their first kills landed.
+fn dangers(results: Results) -> Text {
+  var groups = Map<Text, List<Trial>>()
+  for tested in results.trials {
+    if not tested.is_damaging { continue }
+    during = if tested.kills.size > 1 { "in recovery, " } else { "" }
+    groups.get_or_insert("{during}after it {last_kill_text(tested)}", []).push(tested)
+  }
+
   var sections = List<Text>()
-  for place in places {
-    damaging = results.trials_in(place).filter(tested => tested.is_damaging)
-    first = damaging.first() else continue
+  for place, damaging in groups {
+    first = damaging[0]
     var lines = describe(first)
     hidden = lines.size - max_lines_shown
     if hidden > 0 {
@@ -69,7 +107,7 @@ fn dangers(results: Results, places: [List<Stage>]) -> Text {
     }
 
     lines.push("Preserved in {damaging.map(tested => folder_of(tested)).join(", ")}")
-    sections.push(as_text(["Dangerous: after it {place_text(place)}"]) + as_text(lines, "  "))
+    sections.push(as_text(["Dangerous: {place}"]) + as_text(lines, "  "))
   }
 
   sections.join("\n")
@@ -82,7 +120,13 @@ pub fn as_text(lines: [Text], indent: Str = "") -> Text {
 
 // What happened in a trial, with every difference.
 pub fn describe(tested: Trial) -> List<Text> {
-  var lines = tested.kills.map(kill => "Killed {kill_text(kill)}")
+  var lines = List<Text>()
+  for index, kill in tested.kills {
+    lines.push(
+      "The {if index == 0 { "first run" } else { "recovery" }} was killed {kill_text(kill)}"
+    )
+  }
+
   lines.push("The rerun {ending_text(tested.rerun_ending)}.")
   lines + tested.differences.flat_map(difference => difference_lines(difference))
 }

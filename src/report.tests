@@ -1,7 +1,9 @@
 import ./fake_bench { Design, FakeBench, baseline_of }
 import ./trial { Bench }
 
-fn report_on(design: Design) -> Text { render(campaign.run(baseline_of(design), 2)) }
+fn report_on(design: Design, recovery_kills: Size = 0) -> Text {
+  render(campaign.run(baseline_of(design), campaign.Effort { kills: 2, recovery_kills }))
+}
 
 test "a report maps the stages, and shows the damage"
     with Bench = FakeBench { design: :notes_then_pays } {
@@ -12,7 +14,7 @@ test "a report maps the stages, and shows the damage"
     printed "pay #"       3      2         0  safe
 
     Dangerous: after it wrote to done
-      Killed after it wrote to done (point 1).
+      The first run was killed after it wrote to done (point 1).
       The rerun exited with 0.
       ledger has a lost record (found 0, expected 1): pay 1
       Preserved in trial-001, trial-002
@@ -43,4 +45,18 @@ fn shown(record: Str, expected: Size, found: Size) -> Text {
 test shown {
   "a\tb\r\n", 2, 3  => "has a duplicated record (found 3, expected 2): a\\tb\n"
   "\u{1b}[2J", 0, 1 => "has an unexpected record (found 1, expected 0): \u{fffd}[2J (no line end)\n"
+}
+
+test "a report maps the kills of recoveries too"
+    with Bench = FakeBench { design: :forgets_in_recovery } {
+  text = report_on(:forgets_in_recovery, recovery_kills: 1)
+  expect text.contains("""
+    Killed after it  and in recovery after it  Kills  Damaging  Verdict
+    wrote to batch   removed batch                 1         1  DANGEROUS
+    """)
+  expect text.contains("""
+    Dangerous: in recovery, after it removed batch
+      The first run was killed after it wrote to batch (point 1).
+      The recovery was killed after it removed batch (point 1).
+    """)
 }

@@ -12,3 +12,9 @@ has out 'ledger.csv has a duplicated record \(found 2, expected 1\)'
 check 0 -- ./careful.sh
 has out '^renamed a file to ledger.csv +1 +[0-9]+ +0 +safe'
 has out '^NO DAMAGE'
+
+check 0 --recovery-kills 0 -- ./journaled.sh
+check 1 -- ./journaled.sh
+has out 'journal.csv +removed journal.csv .* DANGEROUS'
+has out 'ledger.csv is missing'
+ls report/trial-*/after-kill-2 > /dev/null
