@@ -6,6 +6,7 @@ import net
 import system
 import tasks
 import ./observer { Observer }
+import ./pace { Pace }
 import ./stages { Event, Trigger }
 
 // Something that keeps the test from going on, in words for the user.
@@ -15,7 +16,7 @@ pub fn stopped() -> Trouble { Trouble { message: "the test was stopped" } }
 
 // The batch runs in `area`/work. The whole area is watched, and the tester alone uses the rest of
 // it.
-pub data Batch { program: Text, arguments: List<Text>, area: Path, low_priority: i8? }
+pub data Batch { program: Text, arguments: List<Text>, area: Path, pace: Pace }
 
 pub type Purpose =
   | observe  // Count every event of an uninterrupted run.
@@ -61,7 +62,7 @@ pub fn Batch.run(self, take purpose: Purpose, time_limit: Duration) -> Run {
 
   var watch = file_watch.watch_tree(@area, []), observer = Observer()
   started_at = Clock.monotonic()
-  child = @start(take batch_side, if purpose is :finish { none } else { @low_priority })
+  child = @start(take batch_side, if purpose is :finish { :usual } else { @pace })
   stop = tasks.limit_waits(time_limit, () => {
     follow(child.id(), terminal.id(), edit watch, edit observer, edit purpose)
   })
@@ -94,24 +95,31 @@ fn ending_of(stop: Stop, status: Status) -> Ending {
 
 fn trouble(what: Str, reason: system.FsError) -> Trouble { Trouble { message: "{what}: {reason}" } }
 
-fn Batch.start(self, take terminal: net.Conn, priority: i8?) -> exec.Child {
+fn Batch.start(self, take terminal: net.Conn, pace: Pace) -> exec.Child {
   options = exec.Start {
     output: :conn(terminal.id()),
     error: :same_as_output,
     input_permit: exec.any_input(),
     folder: @work_folder(),
     group: :tree(forever),
-    priority,
+    priority: if pace is :nice(niceness) { niceness } else { none },
     settings: [
       exec.EnvVar { name: "TERM", value: "dumb" },
       exec.EnvVar { name: "PAGER", value: "cat" },
     ],
   }
 
-  match exec.start(exec.any_program(@program, @arguments), options) {
+  cannot_run = "can't run {@program} in a copy of the sample"
+  var command = exec.any_program(@program, @arguments)
+  exec.check_exists(command, options) catch e { fail trouble(cannot_run, e) }
+  if pace is :idle {
+    command = exec.any_program("chrt", ["--idle", "0", @program] + @arguments)
+  }
+
+  match exec.start(command, options) {
     :started(child) => child
-    :not_runnable => fail Trouble { message: "can't run {@program}: a script needs a #! line" }
-    :failed(reason) => fail trouble("can't run {@program} in a copy of the sample", reason)
+    :not_runnable => fail Trouble { message: "{cannot_run}: a script needs a #! line" }
+    :failed(reason) => fail trouble(cannot_run, reason)
   }
 }
 

@@ -38,7 +38,9 @@ pub fn establish(sample: Snapshot, request: Request) -> (Baseline, Remains) {
     reference,
     filter: request.filter,
     order_matters: request.order_matters,
-    events: first.events,
+    // The system merges writes to a file that the tester hasn't yet seen, so the longer list is
+    // truer.
+    events: if second.events.size > first.events.size { second.events } else { first.events },
     vocabulary: Vocabulary.learn(first.events, second.events),
     time_limit: request.timeout else (max(first.took, second.took) * 10 + 10s),
   }

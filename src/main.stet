@@ -9,7 +9,7 @@ import ./campaign
 import ./clean_runs
 import ./disk_bench { DiskBench }
 import ./filter { Filter, Mask }
-import ./pace
+import ./pace { Pace }
 import ./report
 import ./snapshot { Snapshot }
 import ./trial { Bench }
@@ -96,12 +96,12 @@ fn run(options: Options) -> u8 {
   report_folder = options.report.path()
   sample = read_sample(sample_folder)
   area = make_report_folder(report_folder, sample_folder)
-  low_priority = if options.full_speed { none } else { pace.share_one_cpu() }
+  batch_pace = if options.full_speed { Pace.usual } else { pace.share_one_cpu() }
   batch = Batch {
     program: options.command[0],
     arguments: copy options.command[1..],
     area,
-    low_priority,
+    pace: batch_pace,
   }
 
   request = clean_runs.Request {

@@ -1,5 +1,9 @@
 # Helpers for the scripts here, each of which starts in an empty folder.
 
+# The scripts take turns, since a tester needs an idle CPU.
+exec 9< "$PROGRAM"
+flock 9
+
 # Runs the tester with the sample folder, and checks its exit code. Its report is then in the file
 # out, and its other messages in err. Usage: check CODE [OPTIONS] -- COMMAND...
 check() {
@@ -7,7 +11,7 @@ check() {
   shift
   rm -rf report
   code=0
-  "$PROGRAM" sample report "$@" > out 2> err || code=$?
+  "$PROGRAM" sample report "$@" > out 2> err 9<&- || code=$?
   [ "$code" = "$expected_code" ] || fail "$*: expected exit code $expected_code, but got $code"
 }
 
@@ -20,3 +24,13 @@ fail() {
 # Usage: has FILE EXTENDED_REGEX
 has() { grep -qE -- "$2" "$1" || fail "expected '$2' in $1"; }
 lacks() { ! grep -qE -- "$2" "$1" || fail "didn't expect '$2' in $1"; }
+
+# Skips a script whose kills have to be exact, if the tester finds that they can't be on this machine.
+needs_idle_cpu() {
+  mkdir empty
+  "$PROGRAM" empty probe -- true 2> err || true
+  if grep -q 'no idle CPU' err || ! chrt --idle 0 true; then
+    echo "exact kills need an idle CPU and chrt" > "$SKIP_FILE"
+    exit 0
+  fi
+}
