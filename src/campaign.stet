@@ -85,3 +85,23 @@ pub fn verdict_of(trials: [Trial]) -> Verdict {
   if trials.any(tested => tested.is_damaging) { return :dangerous }
   if trials.is_empty() { :untested } else { :safe }
 }
+
+// The verdict on the batch as a whole. Messages needn't all have been hit, because the files after
+// a message are those after the last change before it.
+pub fn Results.verdict(self) -> Verdict {
+  // One damaging trial condemns the batch, and passing takes a kill after every kind of file
+  // change.
+  claim (result is :dangerous) == any tested in @trials { tested.is_damaging }
+  claim if result is :safe {
+    @trials.size > 0 and every stage, _ in @event_counts {
+      stage.action is :printed or any tested in @trials { stages_of(tested) == [stage] }
+    }
+  }
+
+  verdict = verdict_of(@trials)
+  has_gap = @event_counts.any((stage, _) => {
+    stage.action is not :printed and not @trials.any(tested => stages_of(tested) == [stage])
+  })
+
+  if verdict is :safe and has_gap { :untested } else { verdict }
+}

@@ -40,3 +40,12 @@ test "killing a safe batch's recoveries raises no false alarm"
     with Bench = FakeBench { design: :checks_ledger, delay: each(0..3) } {
   expect verdict_of(run_on(:checks_ledger, recovery_kills: 3).trials) is :safe
 }
+
+test "a batch doesn't pass if no kill landed after one of its file changes"
+    with Bench = FakeBench { design: :checks_ledger } {
+  var results = run_on(:checks_ledger)
+  results.event_counts[Stage { action: :printed, name: "goodbye" }] = 1
+  expect results.verdict() is :safe
+  results.event_counts[Stage { action: :removed, name: "lock" }] = 1
+  expect results.verdict() is :untested
+}

@@ -136,7 +136,7 @@ fn run(options: Options) -> u8 {
   text = report.render(results)
   io.save("{report_folder}/report.txt", text)
   io.write_stdout(text)
-  campaign.verdict_of(results.trials).exit_code
+  results.verdict().exit_code
 }
 
 fn main() -> u8 {

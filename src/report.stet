@@ -201,11 +201,13 @@ fn conclusion(results: Results, places: [List<Stage>]) -> Text {
 
   var lines = caveats.filter(caveat => caveat.0 > 0).map(((count, what)) => "{what}: {count}")
   trials = results.trials.size.with_noun("trial", "trials")
-  lines.push(match verdict_of(results.trials) {
+  lines.push(match results.verdict() {
     :safe => "NO DAMAGE in {trials}."
     :dangerous =>
       "NOT SAFE to run again: damage in {results.trials.size - harmless.size} of {trials}."
-    :untested => "NOTHING WAS TESTED: no kill arrived before the batch completed."
+    :untested if results.trials.is_empty() =>
+      "NOTHING WAS TESTED: no kill arrived before the batch completed."
+    :untested => "INCOMPLETE: no damage in {trials}, but some file changes weren't tested."
   })
 
   as_text(lines)

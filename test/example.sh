@@ -2,6 +2,7 @@
 # Tests the batches in example/, which don't pause for the tester's sake.
 set -eu
 . "$(dirname "$0")/common.sh"
+needs_idle_cpu
 cp -R "$(dirname "$0")/../example/sample" sample
 
 check 1 -- ./careless.sh

@@ -6,11 +6,16 @@ set -eu
 mkdir sample
 echo ann > sample/hours
 
-check 0 -- sh -c 'echo paid 1; cat hours > a.tmp; mv a.tmp ledger; echo paid 2 >&2; sleep 0.3'
+# These batches pause after each change, so that kills land in time even on a busy machine.
+touch sample/ledger sample/run.log
+
+check 0 --recovery-kills 0 -- sh -c '
+  echo paid 1; : > a.tmp; sleep 0.1; cat hours >> a.tmp; sleep 0.1; mv a.tmp ledger
+  echo paid 2 >&2; sleep 0.1'
 has out '^printed "paid #" +2 '
 has out '^renamed a file to ledger +1 '
 cmp out report/report.txt
-[ "$(ls sample)" = hours ]
+[ "$(ls sample | xargs)" = 'hours ledger run.log' ] && [ ! -s sample/ledger ] || fail "the sample changed"
 [ "$(ls report | xargs)" = 'reference reference.log report.txt' ]
 
 # The kill comes during the sleep, so the rerun pays again.
@@ -26,10 +31,10 @@ cmp sample/hours "$kept/after-kill-1/ledger"
 check 3 -- sh -c '(sleep 0.5; echo ann > late; sleep 0.1) &'
 has out '^wrote to late +1 +0 +0 +not tested'
 
-stamped='echo "ann at $(date +%s%N)" > ledger; echo $$ >> run.log; sleep 0.3'
+stamped='echo "ann at $(date +%s%N)" > ledger; sleep 0.1; echo $$ >> run.log; sleep 0.1'
 check 2 -- sh -c "$stamped"
 has err 'two uninterrupted runs left different files'
-check 0 --kills 1 --mask 'at #' --ignore '*.log' -- sh -c "$stamped"
+check 0 --kills 1 --recovery-kills 0 --mask 'at #' --ignore '*.log' -- sh -c "$stamped"
 
 check 2 -- ./no-such-batch
 has err "can't run ./no-such-batch"
@@ -41,9 +46,9 @@ check 2 --timeout 200ms -- sleep 60
 has err "didn't finish within the time limit"
 check 2 -- true
 has err 'changed none of the compared files'
-check 2 -- sh -c "touch ledger; echo bo >> '$PWD/sample/hours'"
+check 2 -- sh -c "touch new; echo bo >> '$PWD/sample/hours'"
 has err 'the sample itself has changed'
 
-ln -s /etc/passwd sample/ledger
+ln -sf /etc/passwd sample/ledger
 check 2 -- true
 has err 'ledger is .* a link out of the sample'

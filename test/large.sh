@@ -1,0 +1,16 @@
+#!/bin/sh
+# Tests a payroll of 200,000 records, beside 2,000 other files.
+set -eu
+. "$(dirname "$0")/common.sh"
+mkdir -p sample/staff
+seq 200000 | sed 's/$/,employee,160/' > sample/hours
+(cd sample/staff && seq 2000 | xargs touch)
+touch sample/ledger
+export HERE="$PWD"
+
+# The rerun pays one employee again, somewhere in the middle.
+check 1 --kills 1 --recovery-kills 0 -- sh -c '
+  if [ -s ledger ]; then echo 123456,employee,160; fi | cat - hours > "$HERE/next"
+  mv "$HERE/next" ledger; sleep 0.3'
+has out 'duplicated record \(found 2, expected 1\): 123456,employee,160'
+lacks out 'more in'

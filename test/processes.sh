@@ -1,0 +1,43 @@
+#!/bin/sh
+# Tests that no process or file of one run reaches the next, and that a hung rerun is ended.
+set -eu
+. "$(dirname "$0")/common.sh"
+mkdir sample
+touch sample/ledger
+export HERE="$PWD"
+
+# Each run's worker has left the process group, ignores other signals, and has lost its parent.
+# A run notes if the last run's worker still exists, even as a zombie.
+cat > worker.sh <<'EOF2'
+trap '' TERM HUP INT
+echo $$ > "$HERE/pid"
+echo ann > ledger
+sleep 0.4
+EOF2
+check 0 -- sh -c '
+  if [ -s "$HERE/pid" ] && [ -e "/proc/$(cat "$HERE/pid")" ]; then touch "$HERE/overlap"; fi
+  (setsid sh "$HERE/worker.sh" &)
+  sleep 0.3'
+has out '^wrote to ledger .* safe'
+[ ! -e overlap ] || fail "a run began while an earlier run's worker was alive"
+
+# Every run notes what it began with. A first run leaves junk, so each that finds none is a trial's
+# start or a clean run, and has to have found the same files, modes and times.
+mkdir sample/in
+echo ann > sample/in/hours
+touch -d 2001-02-03 sample/in/hours
+check 1 --recovery-kills 0 -- sh -c '
+  if [ ! -e junk ]; then
+    find . -mindepth 1 -printf "%p %m %s %T@\n" | sort | xargs >> "$HERE/starts"
+    mkdir junk; sleep 0.1
+  fi
+  echo more >> in/hours; sleep 0.1'
+trials=$(sed -n 's/.* of \([0-9]*\) trials.*/\1/p' out)
+[ "$(wc -l < starts)" -ge $((trials + 2)) ] || fail "a trial began with an earlier one's junk"
+[ "$(sort -u starts)" = "$(cd sample && find . -mindepth 1 -printf "%p %m %s %T@\n" | sort | xargs)" ]
+
+check 1 --timeout 2s --recovery-kills 0 -- sh -c '
+  while [ -e lock ]; do sleep 0.1; done
+  mkdir lock; sleep 0.1; rmdir lock; sleep 0.1; echo ann > ledger; sleep 0.1'
+has out '^created lock .* DANGEROUS'
+has out "The rerun didn't finish within the time limit"
