@@ -68,7 +68,10 @@ pub fn Batch.run(self, take purpose: Purpose, time_limit: Duration) -> Run {
   })
 
   if stop is not :ended { kill(child.id()) }
-  status = wait_until_gone(child.id())
+  status = as_cleanup(() => wait_until_gone(child.id()))
+
+  // Ctrl-C ends the wait just as the time limit does, and mustn't be taken for a hang.
+  if tasks.is_canceled() { fail stopped() }
   took = Clock.monotonic() - started_at
   @catch_up(terminal.id(), edit watch, edit observer)
 

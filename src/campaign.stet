@@ -22,7 +22,9 @@ pub fn run(baseline: Baseline, effort: Effort) -> Results {
   var results = Results { event_counts: baseline.vocabulary.count(baseline.events) }
   routine = plan.Routine(baseline.vocabulary.points(baseline.events))
   var recoveries = Map<Stage, List<Recovery>>()
-  for aim in plan.kill_points(results.event_counts, effort.kills) {
+  aims = plan.kill_points(results.event_counts, effort.kills)
+  for index, aim in aims {
+    if aim.occurrence == 1 { Log.line("Tried {index} of {aims.size} points.") }
     results.try_aims(baseline, [aim], (tested, rerun_events) => {
       landed = tested.kills[0].landed
       points =
@@ -31,6 +33,7 @@ pub fn run(baseline: Baseline, effort: Effort) -> Results {
     })
   }
 
+  if effort.recovery_kills > 0 { Log.line("Now killing recoveries.") }
   for stage, candidates in recoveries {
     // Where one kill does damage already, a second would show nothing new.
     if verdict_of(results.trials_in([stage])) is not :safe { continue }

@@ -2,6 +2,7 @@
 import cli
 import file_details
 import io
+import sockets
 import system
 import unix
 import ./batch { Batch, Trouble }
@@ -26,9 +27,8 @@ data Options {
   ignore: List<Text>,        // don't compare these files, named as in .gitignore
   mask: List<Mask>,          // don't compare the numbers in this text, as in '#:#:#'
   ordered: Bool,             // count records in another order as damage
-  // each run's time limit (default: for trials, ten times a clean run plus 10s)
   full_speed: Bool,          // let the batch use every CPU, though more kills will land late
-  timeout: TimeLimit?,
+  timeout: TimeLimit?,       // each run's time limit (a trial's default: 10 clean runs + 10s)
 }
 
 type Words = List<Text> where it.size > 0
@@ -128,7 +128,7 @@ fn run(options: Options) -> u8 {
       campaign.run(baseline, effort)
     }
   } catch e {
-    snapshot.remove_folder(area)
+    as_cleanup(() => snapshot.remove_folder(area))
     fail e
   }
 
@@ -139,8 +139,7 @@ fn run(options: Options) -> u8 {
   results.verdict().exit_code
 }
 
-fn main() -> u8 {
-  options = cli.read<Options>("safe-to-run-again") catch e { return cli.report(e) }
+fn run_or_complain(options: Options) -> u8 {
   run(options) catch e {
     message = match e {
       Trouble(trouble) => trouble.message
@@ -150,4 +149,12 @@ fn main() -> u8 {
     io.print_error("safe-to-run-again: {message}")
     2
   }
+}
+
+fn main() -> u8 {
+  options = cli.read<Options>("safe-to-run-again") catch e { return cli.report(e) }
+  (exit_code, received) =
+    sockets.until_signal([:int, :term, :hup], 10s, () => run_or_complain(options))
+  if received is some(signal) { Signals.exit_with_signal(signal) }
+  exit_code
 }

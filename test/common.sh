@@ -34,3 +34,12 @@ needs_idle_cpu() {
     exit 0
   fi
 }
+
+# Waits up to 10 s for a shell condition.
+wait_until() {
+  for _ in $(seq 100); do
+    if eval "$1"; then return; fi
+    sleep 0.1
+  done
+  fail "never became true: $1"
+}

@@ -41,3 +41,15 @@ check 1 --timeout 2s --recovery-kills 0 -- sh -c '
   mkdir lock; sleep 0.1; rmdir lock; sleep 0.1; echo ann > ledger; sleep 0.1'
 has out '^created lock .* DANGEROUS'
 has out "The rerun didn't finish within the time limit"
+
+# However the tester is stopped, the batch stops too. Given the chance, it also tidies up.
+for signal in TERM KILL; do
+  rm -rf pid report
+  "$PROGRAM" sample report -- sh -c 'setsid sleep 20 & echo $! > "$HERE/pid"; wait' > out 2> err 9<&- &
+  tester=$!
+  wait_until '[ -s pid ]'
+  kill -s $signal $tester
+  ! wait $tester 2> /dev/null || fail "a stopped test passed"
+  wait_until '[ ! -e "/proc/$(cat pid)" ]'
+  [ $signal = KILL ] || [ -z "$(ls report)" ] || fail "the work folder was left behind"
+done
