@@ -221,6 +221,9 @@ fn wait_until_gone(child: exec.ChildId) -> Status {
     fail trouble("can't kill all of the batch's processes", e)
   }
 
+  // Until it's reaped, a dead process still looks alive to a batch that checks a lock's owner.
+  while Exec.reap() is :exited(_, _) | :killed(_, _) {}
+
   if not (Exec.adopted() is :ok(survivors) and survivors.is_empty()) {
     fail Trouble { message: "some of the batch's processes may still be running" }
   }

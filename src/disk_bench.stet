@@ -36,7 +36,8 @@ pub DiskBench is Bench {
 fn trouble(cause: io.Error) -> Trouble { Trouble { message: cause.unquoted() } }
 
 fn DiskBench.lay_out_sample(self) {
-  snapshot.remove_folder(@batch.work_folder())
+  // This takes whatever the last run put beside its work folder too.
+  for name in io.list_names(@batch.area) { snapshot.remove_folder("{@batch.area}/{name}") }
   snapshot.write_folder(@batch.work_folder(), @sample)
 }
 

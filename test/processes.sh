@@ -27,9 +27,9 @@ mkdir sample/in
 echo ann > sample/in/hours
 touch -d 2001-02-03 sample/in/hours
 check 1 --recovery-kills 0 -- sh -c '
-  if [ ! -e junk ]; then
+  if [ ! -e junk ] && [ ! -e ../junk ]; then
     find . -mindepth 1 -printf "%p %m %s %T@\n" | sort | xargs >> "$HERE/starts"
-    mkdir junk; sleep 0.1
+    mkdir ../junk junk; sleep 0.1
   fi
   echo more >> in/hours; sleep 0.1'
 trials=$(sed -n 's/.* of \([0-9]*\) trials.*/\1/p' out)
@@ -41,6 +41,15 @@ check 1 --timeout 2s --recovery-kills 0 -- sh -c '
   mkdir lock; sleep 0.1; rmdir lock; sleep 0.1; echo ann > ledger; sleep 0.1'
 has out '^created lock .* DANGEROUS'
 has out "The rerun didn't finish within the time limit"
+
+# If the process that tracks a run is killed, the run's other processes are still ended and reaped.
+rm pid
+check 0 --recovery-kills 0 -- sh -c '
+  if [ -s "$HERE/pid" ] && [ -e "/proc/$(cat "$HERE/pid")" ]; then touch "$HERE/overlap"; fi
+  if [ -s ledger ]; then setsid sleep 20 & echo $! > "$HERE/pid"; kill -9 $PPID; exit; fi
+  echo ann >> ledger; sleep 0.1; echo done; sleep 0.1'
+has out '^Reruns that failed, but left the right files: [2-9]'
+[ ! -e overlap ] || fail "a run began while an untracked process was alive"
 
 # However the tester is stopped, the batch stops too. Given the chance, it also tidies up.
 for signal in TERM KILL; do
