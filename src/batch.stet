@@ -36,6 +36,9 @@ const work_prefix = "work/"
 const end_marker = "ended"
 const read_size = 65536
 
+// A rerun's events only serve to choose where to kill it next time, and it may be stuck in a loop.
+const max_rerun_events = 100_000
+
 pub fn Batch.work_folder(self) -> Path { "{@area}/work" }
 
 // A run lasts until the command and everything that it started have ended, or until they're
@@ -60,7 +63,8 @@ pub fn Batch.run(self, take purpose: Purpose, time_limit: Duration) -> Run {
   :ok(terminal, batch_side) = Exec.open_terminal(24, 200)
     else fail Trouble { message: "can't open a terminal for the batch's messages" }
 
-  var watch = file_watch.watch_tree(@area, []), observer = Observer()
+  var watch = file_watch.watch_tree(@area, [])
+  var observer = if purpose is :finish { Observer(max_rerun_events) } else { Observer() }
   started_at = Clock.monotonic()
   child = @start(take batch_side, if purpose is :finish { :usual } else { @pace })
   stop = tasks.limit_waits(time_limit, () => {

@@ -13,7 +13,7 @@ pub data Results {
 }
 
 // How many points to try in each stage, and in the recovery from each safe stage.
-pub data Effort { kills: Size, recovery_kills: Size }
+pub data Effort { kills: plan.Count, recovery_kills: plan.Count }
 
 // A recovery that worked when it was left alone, and where to kill it.
 data Recovery { after: Point, points: List<Point> }

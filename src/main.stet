@@ -11,6 +11,7 @@ import ./clean_runs
 import ./disk_bench { DiskBench }
 import ./filter { Filter, Mask }
 import ./pace { Pace }
+import ./plan { Count }
 import ./report
 import ./snapshot { Snapshot }
 import ./trial { Bench }
@@ -22,17 +23,17 @@ data Options {
   sample: cli.File,
   report: cli.File,
   command: Words,
-  kills: KillCount = 5,      // how many points to try in each stage
-  recovery_kills: Size = 3,  // how many points to try in the recovery from each safe stage
-  ignore: List<Text>,        // don't compare these files, named as in .gitignore
-  mask: List<Mask>,          // don't compare the numbers in this text, as in '#:#:#'
-  ordered: Bool,             // count records in another order as damage
-  full_speed: Bool,          // let the batch use every CPU, though more kills will land late
-  timeout: TimeLimit?,       // each run's time limit (a trial's default: 10 clean runs + 10s)
+  kills: KillCount = 5,       // how many points to try in each stage
+  recovery_kills: Count = 3,  // how many points to try in the recovery from each safe stage
+  ignore: List<Text>,         // don't compare these files, named as in .gitignore
+  mask: List<Mask>,           // don't compare the numbers in this text, as in '#:#:#'
+  ordered: Bool,              // count records in another order as damage
+  full_speed: Bool,           // let the batch use every CPU, though more kills will land late
+  timeout: TimeLimit?,        // each run's time limit (a trial's default: 10 clean runs + 10s)
 }
 
 type Words = List<Text> where it.size > 0
-type KillCount = Size where it >= 1
+type KillCount = Int where it >= 1
 type TimeLimit = Duration where it > 0s, "has to be more than 0s"
 
 Options is cli.Cli {

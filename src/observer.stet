@@ -3,26 +3,36 @@ import system
 import unix
 import ./stages { Action, Event }
 
+// A rerun that's stuck in a loop can print until its time is up, so only part of its output is
+// kept.
+const kept_output_bytes = 16 << 20
+const kept_message_bytes = 500
+
 pub type Observer {
+  max_events: Int,  // Any later ones are dropped.
   pub readonly events: List<Event> = [],
   pub readonly output: List<u8> = [],
   unfinished_line: List<u8> = [],
 }
 
-pub fn Observer.new() -> Observer { Observer {} }
+pub fn Observer.new(max_events: Int = system.no_limit) -> Observer { Observer { max_events } }
 
 // A message ends at a line feed, or at the carriage return with which a progress bar redraws.
 pub fn Observer.hear(edit self, bytes: [u8]) {
   @output.extend(bytes)
+  if @output.size > 2 * kept_output_bytes {
+    @output = concat(["[earlier output was left out]\n", @output.last_items(kept_output_bytes)])
+  }
+
   for byte in bytes {
     if byte is not '\n' | '\r' {
-      @unfinished_line.push(byte)
+      if @unfinished_line.size < kept_message_bytes { @unfinished_line.push(byte) }
       continue
     }
 
     message = @unfinished_line.trim().utf8_lossy()
     @unfinished_line.clear()
-    if not message.is_empty() { @events.push(Event { action: :printed, subject: message }) }
+    if not message.is_empty() { @record(Event { action: :printed, subject: message }) }
   }
 }
 
@@ -33,8 +43,12 @@ pub fn Observer.see(edit self, changes: [unix.Change], prefix: Str) {
   for change in changes {
     path = change.name.strip_prefix(prefix) else continue
     action = action_of(change, is_half_of_rename: arrivals.has(change.move_id)) else continue
-    @events.push(Event { action, subject: system.decode_file_name(path) })
+    @record(Event { action, subject: system.decode_file_name(path) })
   }
+}
+
+fn Observer.record(edit self, take event: Event) {
+  if @events.size < @max_events { @events.push(event) }
 }
 
 fn action_of(change: unix.Change, is_half_of_rename: Bool) -> Action? {

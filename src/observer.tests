@@ -35,3 +35,9 @@ test "a rename is one event, and a close is none" {
   expect summary(observer)
     == ["created a.tmp", "wrote to a.tmp", "renamed a file to a", "removed b"]
 }
+
+test "a flood of output is kept only in part" {
+  var observer = Observer(max_events: 2)
+  observer.hear("{"x".repeat(600)}\ny\nz\n")
+  expect observer.events.map(event => event.subject) == ["x".repeat(kept_message_bytes), "y"]
+}

@@ -1,9 +1,11 @@
 // Chooses where to kill.
 import ./stages { Point, Stage }
 
+pub type Count = Int where it >= 0
+
 // Up to `per_stage` points in every stage, so that a step that happens once is never crowded out by
 // one that happens for each employee.
-pub fn kill_points(event_counts: Map<Stage, Int>, per_stage: Size) -> List<Point> {
+pub fn kill_points(event_counts: Map<Stage, Int>, per_stage: Count) -> List<Point> {
   var points = List<Point>()
   for stage, count in event_counts {
     for occurrence in spread(count, per_stage) { points.push(Point { stage, occurrence }) }
@@ -31,7 +33,7 @@ fn Routine.learn(edit self, stage: Stage, edit previous: Stage?) -> Bool {
 
 // Up to `wanted` points at which to kill a recovery. Steps that an uninterrupted run never takes
 // come first, since those are the batch's recovery code. The rest are spread over the whole run.
-pub fn Routine.recovery_points(self, recovery: [Point], wanted: Size) -> List<Point> {
+pub fn Routine.recovery_points(self, recovery: [Point], wanted: Count) -> List<Point> {
   var known = copy self, previous: Stage? = none, points = List<Point>()
   for point in recovery {
     if points.size < wanted and known.learn(point.stage, edit previous) { points.push(point) }
@@ -43,7 +45,7 @@ pub fn Routine.recovery_points(self, recovery: [Point], wanted: Size) -> List<Po
 
 // Up to `wanted` numbers from 1 to `count`, evenly spaced, beginning with the first and ending with
 // the last.
-fn spread(count: Int, wanted: Size) -> List<Int> {
+fn spread(count: Int, wanted: Count) -> List<Int> {
   chosen = min(count, wanted)
   List.filled_by(chosen, index => if index == 0 {
     1

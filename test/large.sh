@@ -14,3 +14,10 @@ check 1 --kills 1 --recovery-kills 0 -- sh -c '
   mv "$HERE/next" ledger; sleep 0.3'
 has out 'duplicated record \(found 2, expected 1\): 123456,employee,160'
 lacks out 'more in'
+
+# A rerun floods its output with 60 MB, of which the end is kept.
+check 1 --kills 1 --recovery-kills 0 -- sh -c '
+  if [ -s ledger ]; then head -c 60000000 /dev/zero; echo the end; fi
+  echo ann >> ledger; sleep 0.3'
+[ "$(wc -c < report/trial-001/after-rerun.log)" -lt 34000000 ]
+[ "$(tail -c 8 report/trial-001/after-rerun.log)" = 'the end' ]
