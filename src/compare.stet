@@ -44,12 +44,17 @@ fn change_between(expected: Content, found: Content) -> Change? {
   if mismatches.is_empty() { :reordered } else { :other_records(mismatches) }
 }
 
+// No file was lost or left over, and each has the reference's records.
+pub spec fn has_same_records(reference: Files, actual: Files) -> Bool {
+  (every path, expected in reference {
+    actual.get(path) is some(found) and same_records(expected, found)
+  }) and every path, _ in actual { reference.has(path) }
+}
+
 pub fn differences(reference: Files, actual: Files) -> List<Difference> {
-  // Unless damage is listed, no file was lost or left over, and each has the reference's records.
+  // Any difference other than the order is listed as more than that.
   claim if result.all(difference => difference.change is :reordered) {
-    (every path, expected in reference {
-      actual.get(path) is some(found) and same_records(expected, found)
-    }) and every path, _ in actual { reference.has(path) }
+    has_same_records(reference, actual)
   }
 
   // There are no false alarms.

@@ -13,10 +13,14 @@ pub fn split(contents: [u8]) -> List<Record> {
     record.size > 0 and every at in 0..record.size - 1 { record[at] != '\n' }
   }
 
+  // Nor does one stop short of a line end, unless it's the last.
+  claim every at in 0..result.size - 1 { result[at].last() == '\n' }
+
   var records = List<Record>(), record = List<u8>()
   for at, byte in contents {
     invariant records.flat_map(each => each) + record == contents[..at]
     invariant not record.has('\n')
+    invariant every whole in records { whole.last() == '\n' }
 
     record.push(byte)
     if byte == '\n' { records.push(replace(edit record, [])) }

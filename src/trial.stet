@@ -47,6 +47,39 @@ pub type Outcome = missed | tested(Trial, rerun_events: List<Event>)
 // Kills the first run at the first aim, its recovery at the second, and so on. The last run is left
 // to finish.
 pub fn attempt(baseline: Baseline, number: Int, aims: [Point]) -> Outcome {
+  require aims.size > 0
+
+  // Nothing runs until the sample has been laid out afresh, and a crash's files are then left be.
+  claim before Bench.run(_, _) { Bench.reset returned :done }
+  claim before Bench.reset() { Bench.run never called }
+
+  // A trial counts only if a kill interrupted it, and it lists as many kills as did.
+  claim if succeeds and result is :tested(tested, _) {
+    tested.kills.size > 0 and tested.kills.size + 1 == Bench.run.calls.size
+  }
+
+  claim before Bench.run(_, _) {
+    every Bench.run(_, _) returned earlier {
+      earlier is :ran(killed) and killed.ending is :interrupted
+    }
+  }
+
+  // A trial is harmless only if the files that were last seen have the reference's records.
+  claim if succeeds and result is :tested(tested, _) and not tested.is_damaging {
+    last Bench.look returned seen
+      and seen is :found(last_files)
+      and compare.has_same_records(baseline.reference, baseline.filter.apply(last_files))
+  }
+
+  claim after Bench.run(_, _) returned _ { fails or result is :missed or Bench.look called }
+
+  // A damaging trial is preserved, with a folder for each kill and one for the rerun.
+  claim if succeeds and result is :tested(tested, _) and tested.is_damaging {
+    Bench.preserve returned :done
+  }
+
+  claim before Bench.preserve(kept, folders) { folders.size == kept.kills.size + 1 }
+
   reset()
   var kills = List<Kill>(), remains = List<Remains>()
   for aim in aims {
