@@ -57,6 +57,12 @@ for signal in TERM KILL; do
   "$PROGRAM" sample report -- sh -c 'setsid sleep 20 & echo $! > "$HERE/pid"; wait' > out 2> err 9<&- &
   tester=$!
   wait_until '[ -s pid ]'
+
+  # Meanwhile, a second tester can't have the same report folder, and leaves the first one's alone.
+  ! "$PROGRAM" sample report -- true 2> second_err || fail "two testers shared a folder"
+  has second_err 'a report needs a folder of its own'
+  [ -d report/running/work ]
+
   kill -s $signal $tester
   ! wait $tester 2> /dev/null || fail "a stopped test passed"
   wait_until '[ ! -e "/proc/$(cat pid)" ]'
