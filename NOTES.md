@@ -18,3 +18,21 @@
 4. A kill that arrives after completion doesn't count as a tested interruption.
 5. Nothing is called safe unless a kill landed there, and no such kill did damage.
 6. Each folder that led to damage is preserved as the kill left it.
+
+## Other rules that a user would notice
+- There are two clean runs. Both have to exit with 0, agree with each other, change a compared file
+  and leave the original sample alone, or the test is refused.
+- A sample with a socket, a device, or a link that may lead out of it is refused.
+- REPORT has to be new or empty, in a folder that exists, and outside the sample. A new one is private.
+- Copies keep modes (apart from set-ID bits on files), modification times and links, but not owners.
+  They're held in memory, so the sample and its results have to fit there a few times over.
+- A missing or left-over file or folder is damage, even an empty one. Modes and times aren't compared.
+- A run lasts until its background processes have ended too, so a batch that starts a daemon never
+  finishes. Clean runs have no time limit without `--timeout`.
+- The batch gets no input. Its output is a terminal, with TERM=dumb and PAGER=cat.
+- Events share a stage if they differ only in their numbers, in a name that changes from run to run,
+  or in one of more than 8 similar names (40 unrelated ones). The report shows those as # and *.
+- A kill is credited to the last event before it, and not to its aim. A missed aim gets 3 tries.
+- A recovery is killed first at the steps that a clean run never takes.
+- A log of over 32 MB keeps only its end, and a message counts only to its 500th byte.
+- If the test is stopped or fails partway, the trials preserved so far stay, but there's no report.
