@@ -43,10 +43,11 @@ has out '^created lock .* DANGEROUS'
 has out "The rerun didn't finish within the time limit"
 
 # If the process that tracks a run is killed, the run's other processes are still ended and reaped.
+# The pause lets it report the start first, or the tester rightly gives up for a failed start.
 rm pid
 check 0 --recovery-kills 0 -- sh -c '
   if [ -s "$HERE/pid" ] && [ -e "/proc/$(cat "$HERE/pid")" ]; then touch "$HERE/overlap"; fi
-  if [ -s ledger ]; then setsid sleep 20 & echo $! > "$HERE/pid"; kill -9 $PPID; exit; fi
+  if [ -s ledger ]; then setsid sleep 20 & echo $! > "$HERE/pid"; sleep 0.3; kill -9 $PPID; exit; fi
   echo ann >> ledger; sleep 0.1; echo done; sleep 0.1'
 has out '^Reruns that failed, but left the right files: [2-9]'
 [ ! -e overlap ] || fail "a run began while an untracked process was alive"
