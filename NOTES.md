@@ -26,6 +26,9 @@
 - REPORT has to be new or empty, in a folder that exists, and outside the sample. A new one is private.
 - Copies keep modes (apart from set-ID bits on files), modification times and links, but not owners.
   They're held in memory, so the sample and its results have to fit there a few times over.
+- The top folder's own mode isn't copied, so a batch can write in its copy of a read-only sample.
+- A sample that its user can't read in full is refused. What a run leaves unreadable is still
+  compared and preserved, and keeps its mode for the rerun.
 - A missing or left-over file or folder is damage, even an empty one. Modes and times aren't compared.
 - A run lasts until its background processes have ended too, so a batch that starts a daemon never
   finishes. Clean runs have no time limit without `--timeout`.

@@ -24,7 +24,7 @@ pub DiskBench is Bench {
   }
 
   fn look(self) -> Bench.look {
-    :found(snapshot.read_folder(@batch.work_folder()) catch e { return :failed(trouble(e)) })
+    :found(snapshot.read_own_folder(@batch.work_folder()) catch e { return :failed(trouble(e)) })
   }
 
   fn preserve(self, trial: Trial, remains: [Remains]) -> Bench.preserve {

@@ -22,7 +22,7 @@ pub fn read_folder(path: Path) -> Snapshot {
   var entries = Snapshot(), first_names = Map<(Int, Int), Text>()
   for listed in top.walk(enter: _ => true) {
     name = listed.name
-    details = file_details.metadata_in(top, name) else fail top.error(name, :missing)
+    details = details_of(top, name)
     var entry = Entry {
       content: read_content(top, name, details.kind),
       mode: details.mode,
@@ -38,6 +38,58 @@ pub fn read_folder(path: Path) -> Snapshot {
   }
 
   entries
+}
+
+// Reads a folder that the tester may change, even if a batch has closed parts of it to their owner.
+// Those are opened for the moment, and then closed again, so that a rerun finds them as they were.
+pub fn read_own_folder(path: Path) -> Snapshot {
+  read_folder(path) catch io.Error { reason: :denied, .. } { read_closed_folder(path) }
+}
+
+const to_read_file = 0o400
+const to_read_folder = 0o500
+
+fn read_closed_folder(path: Path) -> Snapshot {
+  top_details = file_details.metadata(path, follow: false) else fail io.error(path, :missing)
+  file_details.chmod(path, top_details.mode | to_read_folder)
+  top = io.Folder.open_to_edit(path)
+
+  var true_modes = Map<Text, Mode>()
+  listing = top.walk(enter: below => {
+    mode = details_of(top, below).mode
+    if (mode & to_read_folder) != to_read_folder {
+      true_modes[below] = mode
+      file_details.set_metadata(top, below, mode: mode | to_read_folder)
+    }
+
+    true
+  })
+
+  // Every file's mode is noted before any is changed, since two names may share one.
+  closed_files = listing.filter_map(listed => {
+    details = details_of(top, listed.name)
+    is_closed = details.kind is :file and (details.mode & to_read_file) == 0
+    if is_closed { (copy listed.name, details.mode) } else { none }
+  })
+
+  for (name, mode) in closed_files {
+    true_modes[name] = mode
+    file_details.set_metadata(top, name, mode: mode | to_read_file)
+  }
+
+  var entries = read_folder(path)
+  for name in reverse true_modes.keys() {
+    edit entry = entries.get(name) else fail top.error(name, :missing)
+    entry.mode = true_modes[name]
+    file_details.set_metadata(top, name, mode: entry.mode)
+  }
+
+  file_details.chmod(path, top_details.mode)
+  entries
+}
+
+fn details_of(top: io.Folder, name: Str) -> unix.Metadata {
+  file_details.metadata_in(top, name) else fail top.error(name, :missing)
 }
 
 fn read_content(top: io.Folder, name: Str, kind: system.FileKind) -> Content {

@@ -30,6 +30,42 @@ test "a copy is never written over older files" {
   expect read_folder("copy").is_empty()
 }
 
+// The fake disk holds a file's owner to its mode, as a real one does an ordinary user.
+fn nested(outer: Mode, inner: Mode, file: Mode) -> Snapshot {
+  Map.of_pairs([
+    ("a", Entry { content: :folder, mode: outer }),
+    ("a/b", Entry { content: :folder, mode: inner }),
+    ("a/b/ledger", Entry { content: :file("ann\n"), mode: file }),
+    ("same", Entry { content: :file("ann\n"), mode: file, hard_link_to: "a/b/ledger" }),
+  ])
+}
+
+test "whatever its modes, a folder can be copied, read without changing them, and removed" {
+  entries = nested(
+    outer: each(0, 0o300, 0o600, 0o555),
+    inner: each(0, 0o555, 0o755),
+    file: each(0, 0o200, 0o444),
+  )
+  top_mode = each(0, 0o555)
+  write_folder("copy", entries)
+  file_details.chmod("copy", top_mode)
+  expect read_own_folder("copy") == entries
+  expect file_details.metadata("copy", follow: false)?.mode == top_mode
+
+  // This is what root would find there now.
+  Fs.ignores_modes = true
+  expect read_folder("copy") == entries
+  Fs.ignores_modes = false
+
+  remove_folder("copy")
+  expect not io.exists("copy")
+}
+
+test "a sample with an unreadable part is refused, and not opened or read in part" {
+  write_folder("sample", each(nested(0o755, 0o300, 0o644), nested(0o755, 0o755, 0o200)))
+  expect read_folder("sample") fails io.Error { reason: :denied, .. }
+}
+
 test "a link that leaves the folder can't be copied" {
   var entries = every_kind()
   expect first_uncopyable(entries) is none

@@ -13,7 +13,8 @@ pub port Bench {
   run(take purpose: Purpose, time_limit: Duration) keeps within forever
     -> ran(Run) | failed(Trouble)
 
-  look() readonly within forever -> found(Snapshot) | failed(Trouble)
+  // Leaves the folder as it found it, though it may have to open what a run has closed.
+  look() within forever -> found(Snapshot) | failed(Trouble)
 
   // Saves what each of a trial's runs left.
   preserve(trial: Trial, remains: [Remains]) keeps within forever -> done | failed(Trouble)

@@ -1,0 +1,68 @@
+#!/bin/sh
+# Tests read-only and unreadable files and folders, which only get in an ordinary user's way.
+set -eu
+. "$(dirname "$0")/common.sh"
+export HERE="$PWD"
+
+# Root is held to a file's mode like any other owner, once it has given up its capabilities.
+held_to_modes=
+[ "$(id -u)" != 0 ] || held_to_modes='setpriv --bounding-set=-all --inh-caps=-all'
+touch probe
+chmod 0 probe
+if ! $held_to_modes true || $held_to_modes cat probe 2> /dev/null; then
+  echo "modes can't be enforced here" > "$SKIP_FILE"
+  exit 0
+fi
+
+printf '#!/bin/sh\nexec %s "%s" "$@"\n' "$held_to_modes" "$PROGRAM" > tester
+chmod +x tester
+PROGRAM=$PWD/tester
+open_up() { chmod -R u+rwX "$@"; }
+trap 'open_up .' EXIT
+has_mode() { [ "$(stat -c %a "$1")" = "$2" ] || fail "expected mode $2 on $1"; }
+
+# A read-only sample is copied with its modes for every run, and is left as it was.
+mkdir -p sample/in
+echo ann > sample/in/hours
+touch sample/ledger
+chmod 444 sample/in/hours
+chmod 555 sample/in sample
+listing() { find sample -printf '%p %m %s %T@ %C@\n'; }
+before=$(listing)
+check 1 --recovery-kills 0 -- sh -c '
+  if [ -w in ] || [ -w in/hours ]; then touch "$HERE/writable"; fi
+  cat in/hours >> ledger; sleep 0.3'
+has out 'ledger has a duplicated record \(found 2, expected 1\): ann'
+[ ! -e writable ] || fail "a run could write to what's read-only in the sample"
+[ "$(listing)" = "$before" ] || fail "the sample changed"
+has_mode report/trial-001/after-kill-1/in 555
+has_mode report/trial-001/after-kill-1/in/hours 444
+[ ! -e report/running ]
+open_up report sample
+
+# A kill leaves the ledger read-only, so the rerun can't finish it.
+check 1 --kills 1 --recovery-kills 0 -- sh -c '
+  set -e; echo ann > ledger; chmod 444 ledger; sleep 0.2; chmod 644 ledger; echo bo >> ledger'
+has out '^touched ledger .* DANGEROUS'
+has out 'ledger has a lost record \(found 0, expected 1\): bo'
+has_mode "$(preserved 'touched ledger')/after-kill-1/ledger" 444
+open_up report
+
+# The same with a ledger and a folder that can't even be read. The rerun finds them still closed.
+check 1 --kills 1 --recovery-kills 0 -- sh -c '
+  [ -w ledger ] || [ -x in ] || exit 7
+  echo ann > ledger; chmod 0 ledger in; sleep 0.2; chmod 755 ledger in; echo bo >> ledger'
+has out '^touched in .* DANGEROUS'
+has out 'The rerun exited with 7'
+[ ! -e report/running ]
+kept=$(preserved 'touched in')/after-kill-1
+has_mode "$kept/ledger" 0
+has_mode "$kept/in" 0
+open_up report
+[ "$(cat "$kept/ledger" "$kept/in/hours" | xargs)" = 'ann ann' ]
+
+# The tester opens nothing in the sample.
+chmod 200 sample/in/hours
+check 2 -- true
+has err 'hours: access is denied'
+has_mode sample/in/hours 200
