@@ -37,5 +37,7 @@
   or in one of more than 8 similar names (40 unrelated ones). The report shows those as # and *.
 - A kill is credited to the last event before it, and not to its aim. A missed aim gets 3 tries.
 - A recovery is killed first at the steps that a clean run never takes.
+- If a recovery ends before its kill is due, any damage counts against the first kill. One that got a
+  late kill or ran out of time isn't judged, since the tester may have cut its work short.
 - A log of over 32 MB keeps only its end, and a message counts only to its 500th byte.
 - If the test is stopped or fails partway, the trials preserved so far stay, but there's no report.

@@ -85,7 +85,13 @@ pub fn attempt(baseline: Baseline, number: Int, aims: [Point]) -> Outcome {
   var kills = List<Kill>(), remains = List<Remains>()
   for aim in aims {
     killed = run(:kill(Trigger(baseline.vocabulary, aim)), baseline.time_limit)
-    if killed.ending is not :interrupted { return :missed }
+    if killed.ending is not :interrupted {
+      // A recovery that never reached its aim was a rerun like any other, and its damage counts.
+      if kills.is_empty() or killed.ending is not :exited(_) | :crashed(_) { return :missed }
+      trial = judge(baseline, number, kills, remains, killed)
+      return if trial.is_damaging { :tested(trial, killed.events) } else { :missed }
+    }
+
     kill = kill_of(killed, baseline.vocabulary)
     kills.push(kill)
     remains.push(Remains { files: look(), output: killed.output })
@@ -95,6 +101,17 @@ pub fn attempt(baseline: Baseline, number: Int, aims: [Point]) -> Outcome {
   }
 
   rerun = run(:finish, baseline.time_limit)
+  :tested(judge(baseline, number, kills, remains, rerun), rerun.events)
+}
+
+// Compares the files that the rerun has just left, and preserves the trial if it did damage.
+fn judge(
+  baseline: Baseline,
+  number: Int,
+  take kills: List<Kill>,
+  take remains: List<Remains>,
+  rerun: Run,
+) -> Trial {
   files = look()
   differences = compare.differences(baseline.reference, baseline.filter.apply(files))
   is_damaging = rerun.ending is :timed_out
@@ -105,7 +122,7 @@ pub fn attempt(baseline: Baseline, number: Int, aims: [Point]) -> Outcome {
     preserve(trial, remains)
   }
 
-  :tested(trial, rerun.events)
+  trial
 }
 
 fn kill_of(killed: Run, vocabulary: Vocabulary) -> Kill {

@@ -73,3 +73,12 @@ test "a recovery isn't killed if the first kill landed in another stage"
   aims = [point(:printed, "pay #", 1), point(:wrote, "ledger", 1)]
   expect tested(attempt(baseline_of(:pays_then_notes), 1, aims)).kills.size == 1
 }
+
+test "damage isn't overlooked because the recovery ended before its own kill was due"
+    with Bench = FakeBench { design: :pays_then_notes } {
+  aims = [point(:wrote, "ledger", 2), point(:wrote, "ledger", 3)]
+  trial = tested(attempt(baseline_of(:pays_then_notes), 1, aims))
+  expect trial.is_damaging and trial.kills.map(kill => kill.landed) == aims[..1]
+  expect Bench.preserved[0].1.map(remains => text_of(remains.files, "ledger"))
+    == ["pay 1\npay 2\n", "pay 1\npay 2\npay 2\npay 3\n"]
+}
