@@ -19,12 +19,13 @@ pub fn Difference.is_damage(self, order_matters: Bool) -> Bool {
   order_matters or @change is not :reordered
 }
 
-// Whether two contents are the same, or are files that have each record equally often.
+// Whether two contents are the same, or are text files that have each record equally often.
 pub spec fn same_records(expected: Content, found: Content) -> Bool {
   if expected is :file(left) and found is :file(right) {
-    left == right or every record: Record {
-      copies(records.split(left), record) == copies(records.split(right), record)
-    }
+    left == right
+      or (not left.has(0) and every record: Record {
+        copies(records.split(left), record) == copies(records.split(right), record)
+      })
   } else {
     expected == found
   }
@@ -32,7 +33,7 @@ pub spec fn same_records(expected: Content, found: Content) -> Bool {
 
 fn change_between(expected: Content, found: Content) -> Change? {
   claim (result is none) == (expected == found)
-  claim if result is some(:reordered) { same_records(expected, found) }
+  claim (result is none | some(:reordered)) == same_records(expected, found)
 
   if expected == found { return none }
   (:file(left), :file(right)) = (expected, found) else return :replaced
@@ -51,13 +52,34 @@ pub spec fn has_same_records(reference: Files, actual: Files) -> Bool {
   }) and every path, _ in actual { reference.has(path) }
 }
 
+// No file was lost or left over, and each has the reference's bytes.
+pub spec fn has_same_bytes(reference: Files, actual: Files) -> Bool {
+  (every path, expected in reference { actual.get(path) == expected })
+    and every path, _ in actual { reference.has(path) }
+}
+
+// What a rerun has to leave.
+pub spec fn is_intact(reference: Files, actual: Files, order_matters: Bool) -> Bool {
+  if order_matters {
+    has_same_bytes(reference, actual)
+  } else {
+    has_same_records(reference, actual)
+  }
+}
+
 pub fn differences(reference: Files, actual: Files) -> List<Difference> {
   // Any difference other than the order is listed as more than that.
   claim if result.all(difference => difference.change is :reordered) {
     has_same_records(reference, actual)
   }
 
+  claim result.is_empty() == has_same_bytes(reference, actual)
+
   // There are no false alarms.
+  claim if has_same_records(reference, actual) {
+    result.all(difference => difference.change is :reordered)
+  }
+
   claim every difference in result {
     reference.get(difference.path) != actual.get(difference.path)
   }

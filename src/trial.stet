@@ -45,6 +45,22 @@ pub data Remains { files: Snapshot, output: List<u8> }
 
 pub type Outcome = missed | tested(Trial, rerun_events: List<Event>)
 
+spec fn has_last_run_timed_out() -> Bool {
+  last Bench.run returned answer and answer is :ran(ran) and ran.ending is :timed_out
+}
+
+spec fn was_last_seen_intact(baseline: Baseline) -> Bool {
+  last Bench.look returned seen
+    and seen is :found(files)
+    and compare.is_intact(baseline.reference, baseline.filter.apply(files), baseline.order_matters)
+}
+
+spec fn are_all_that_was_seen(folders: [Remains]) -> Bool {
+  folders.size == Bench.look.calls.size and every at in 0..folders.size {
+    Bench.look.calls[at].result is some(:found(files)) and identical(files, folders[at].files)
+  }
+}
+
 // Kills the first run at the first aim, its recovery at the second, and so on. The last run is left
 // to finish.
 pub fn attempt(baseline: Baseline, number: Int, aims: [Point]) -> Outcome {
@@ -72,18 +88,46 @@ pub fn attempt(baseline: Baseline, number: Int, aims: [Point]) -> Outcome {
       and compare.has_same_records(baseline.reference, baseline.filter.apply(last_files))
   }
 
+  // It's damaging exactly if its rerun hung, or those files aren't what a rerun has to leave.
+  claim if succeeds and result is :tested(tested, _) {
+    tested.number == number
+      and tested.is_damaging == (has_last_run_timed_out() or not was_last_seen_intact(baseline))
+  }
+
   claim after Bench.run(_, _) returned _ { fails or result is :missed or Bench.look called }
+
+  // An attempt is given up only over a kill that missed, and never over a rerun that did damage.
+  claim if succeeds and result is :missed {
+    last Bench.run returned answer and answer is :ran(ran) and match ran.ending {
+      :interrupted => false
+      :exited(_) | :crashed(_) => Bench.run.calls.size == 1 or was_last_seen_intact(baseline)
+      :timed_out | :kill_too_late => true
+    }
+  }
+
+  claim if succeeds and result is :missed {
+    last Bench.run(purpose, _) returned _ and purpose is :kill(_)
+  }
 
   // A damaging trial is preserved, with a folder for each kill and one for the rerun.
   claim if succeeds and result is :tested(tested, _) and tested.is_damaging {
     Bench.preserve returned :done
   }
 
-  claim before Bench.preserve(kept, folders) { folders.size == kept.kills.size + 1 }
+  claim before Bench.preserve(kept, folders) {
+    kept.number == number and folders.size == kept.kills.size + 1
+  }
+
+  // Those are the folders as each run left them, in order.
+  claim before Bench.look() { Bench.look.calls.size + 1 == Bench.run.calls.size }
+  claim before Bench.run(_, _) { Bench.look.calls.size == Bench.run.calls.size }
+  claim before Bench.preserve(_, folders) { are_all_that_was_seen(folders) }
 
   reset()
   var kills = List<Kill>(), remains = List<Remains>()
   for aim in aims {
+    invariant are_all_that_was_seen(remains)
+
     killed = run(:kill(Trigger(baseline.vocabulary, aim)), baseline.time_limit)
     if killed.ending is not :interrupted {
       // A recovery that never reached its aim was a rerun like any other, and its damage counts.

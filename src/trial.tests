@@ -82,3 +82,13 @@ test "damage isn't overlooked because the recovery ended before its own kill was
   expect Bench.preserved[0].1.map(remains => text_of(remains.files, "ledger"))
     == ["pay 1\npay 2\n", "pay 1\npay 2\npay 2\npay 3\n"]
 }
+
+test "the same payments in another order are damage exactly if order matters"
+    with Bench = FakeBench { design: :checks_ledger } {
+  order_matters = each(false, true)
+  var baseline = Baseline { ..baseline_of(:checks_ledger), order_matters }
+  baseline.reference["ledger"] = :file("pay 3\npay 2\npay 1\n")
+  trial = tested(attempt(baseline, 1, [point(:wrote, "ledger", 1)]))
+  expect trial.differences == [Difference { path: "ledger", change: :reordered }]
+  expect trial.is_damaging == order_matters
+}
