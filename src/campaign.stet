@@ -1,7 +1,7 @@
 // The whole test: a trial for each chosen point, and what the trials say about each stage.
 import ./plan
 import ./stages { Event, Point, Stage }
-import ./trial { Baseline, Trial }
+import ./trial { Baseline, Bench, Trial }
 
 // A kill races with the batch, so one that misses its point is tried again.
 const max_attempts = 3
@@ -18,7 +18,33 @@ pub data Effort { kills: plan.Count, recovery_kills: plan.Count }
 // A recovery that worked when it was left alone, and where to kill it.
 data Recovery { after: Point, points: List<Point> }
 
+// Every attempt so far is among the trials or counted as missed, and no trial is made up.
+spec fn accounts_for_attempts(results: Results) -> Bool {
+  results.trials.size + results.missed_kills == trial.attempt.calls.size
+    and (every trial.attempt(_, _, _) returned outcome {
+      if outcome is :tested(tested, _) { results.trials.has(tested) }
+    })
+    and every tested in results.trials {
+      any trial.attempt(_, _, _) returned outcome { outcome is :tested(made, _) and made == tested }
+    }
+}
+
 pub fn run(baseline: Baseline, effort: Effort) -> Results {
+  claim if succeeds { accounts_for_attempts(result) and trial.attempt never failed }
+
+  // A trial's number names its folder, so no two may share one.
+  claim if succeeds {
+    every at, tested in result.trials { tested.number == at + 1 }
+  }
+
+  // Every trial is held to the clean runs, and every stage of theirs is in the results.
+  claim before trial.attempt(used, _, _) { identical(used, baseline) }
+  claim if succeeds {
+    result.event_counts == baseline.vocabulary.count(baseline.events)
+  }
+
+  claim never uses Bench except [trial.attempt]
+
   var results = Results { event_counts: baseline.vocabulary.count(baseline.events) }
   routine = plan.Routine(baseline.vocabulary.points(baseline.events))
   var recoveries = Map<Stage, List<Recovery>>()

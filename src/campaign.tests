@@ -1,4 +1,4 @@
-import ./fake_bench { Design, FakeBench, baseline_of }
+import ./fake_bench { Design, FakeBench, baseline_of, point }
 import ./trial { Bench }
 
 fn run_on(design: Design, recovery_kills: Size = 0) -> Results {
@@ -48,4 +48,26 @@ test "a batch doesn't pass if no kill landed after one of its file changes"
   expect results.verdict() is :safe
   results.event_counts[Stage { action: :removed, name: "lock" }] = 1
   expect results.verdict() is :untested
+}
+
+type Delay = Size where it <= 4
+
+test "however late each kill is, every trial that the bench saw reaches the results" (
+  design: Design,
+  jitter: List<Delay>,
+) with Bench = FakeBench { design, jitter: jitter.map(delay => Size(delay)) } {
+  results = run_on(design, recovery_kills: 3)
+  expect results.trials.size + results.missed_kills == Bench.reset.calls.size
+  expect results.trials.filter(tested => tested.is_damaging) == Bench.preserved.map(kept => kept.0)
+  expect (results.verdict() is :dangerous) == not Bench.preserved.is_empty()
+  if design is :checks_ledger { expect Bench.preserved.is_empty() }
+}
+
+test "a trial that was meant to have two kills still counts if it had one"
+    with Bench = FakeBench { design: :pays_then_notes, delay: 1 } {
+  var results = Results { event_counts: Map() }
+  aims = [point(:printed, "pay #", 1), point(:wrote, "ledger", 1)]
+  results.try_aims(baseline_of(:pays_then_notes), aims, (_, _) => {})
+  expect results.trials_in([point(:wrote, "ledger", 2).stage]).size == max_attempts
+  expect results.verdict() is :dangerous
 }

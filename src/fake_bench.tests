@@ -17,7 +17,9 @@ type Step = add(path: Text, line: Text) | remove(path: Text) | say(Text) | take_
 
 pub data FakeBench {
   design: Design,
-  delay: Size = 0,  // how many more steps the batch takes before a kill arrives
+  delay: Size = 0,          // how many more steps the batch takes before a kill arrives
+  jitter: List<Size> = [],  // Each run in turn adds one of these to the delay.
+  runs: Size = 0,
   files: Snapshot = Map(),
   preserved: List<(Trial, List<Remains>)> = [],
 }
@@ -79,10 +81,12 @@ fn FakeBench.play(edit self, take purpose: Purpose) -> Run {
   var run = Run { ending: :exited(0), events: [], output: [], took: 1s }, steps_overdue = 0
   if @files.has("lock") { return Run { ..run, ending: :timed_out } }
 
+  delay = @delay + if @jitter.is_empty() { 0 } else { @jitter[@runs % @jitter.size] }
+  @runs += 1
   for step in @steps() {
     run.events.push(@take_step(step))
     if edit purpose is :kill(trigger) and trigger.is_due(run.events) {
-      if steps_overdue == @delay { return Run { ..run, ending: :interrupted } }
+      if steps_overdue == delay { return Run { ..run, ending: :interrupted } }
       steps_overdue += 1
       run.ending = :kill_too_late
     }
