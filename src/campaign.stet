@@ -62,7 +62,7 @@ pub fn run(baseline: Baseline, effort: Effort) -> Results {
   if effort.recovery_kills > 0 { Log.line("Now killing recoveries.") }
   for stage, candidates in recoveries {
     // Where one kill does damage already, a second would show nothing new.
-    if verdict_of(results.trials_in([stage])) is not :safe { continue }
+    if results.verdict_in([stage]) is not :safe { continue }
 
     // Halfway through a stage, a recovery has both work to skip and work to do.
     recovery = candidates[candidates.size / 2]
@@ -88,10 +88,25 @@ fn Results.try_aims(edit self, baseline: Baseline, aims: [Point], on_trial: fn(T
 }
 
 // The stages in which a trial's kills landed.
-pub fn stages_of(tested: Trial) -> List<Stage> { tested.kills.map(kill => kill.landed.stage) }
+pub fn stages_of(tested: Trial) -> List<Stage> {
+  claim result.size == tested.kills.size
+  claim every at, kill in tested.kills { result[at] == kill.landed.stage }
+
+  tested.kills.map(kill => kill.landed.stage)
+}
 
 pub fn Results.trials_in(self, place: [Stage]) -> List<Trial> {
   @trials.filter(tested => stages_of(tested) == place)
+}
+
+// The verdict on one row of the map.
+pub fn Results.verdict_in(self, place: [Stage]) -> Verdict {
+  // It's safe only if a kill landed there, and no such kill did damage.
+  claim (result is :untested) == every tested in @trials { stages_of(tested) != place }
+  claim (result is :dangerous)
+    == any tested in @trials { stages_of(tested) == place and tested.is_damaging }
+
+  verdict_of(@trials_in(place))
 }
 
 pub table Verdict | exit_code: u8 {
@@ -121,10 +136,11 @@ pub fn Results.verdict(self) -> Verdict {
   // One damaging trial condemns the batch, and passing takes a kill after every kind of file
   // change.
   claim (result is :dangerous) == any tested in @trials { tested.is_damaging }
-  claim if result is :safe {
-    @trials.size > 0 and every stage, _ in @event_counts {
-      stage.action is :printed or any tested in @trials { stages_of(tested) == [stage] }
-    }
+  claim if result is not :dangerous {
+    (result is :safe)
+      == (@trials.size > 0 and every stage, _ in @event_counts {
+        stage.action is :printed or any tested in @trials { stages_of(tested) == [stage] }
+      })
   }
 
   verdict = verdict_of(@trials)

@@ -2,7 +2,7 @@
 import printf
 import unicode
 import ./batch { Ending }
-import ./campaign { Results, Verdict, verdict_of }
+import ./campaign { Results, Verdict }
 import ./compare { Difference }
 import ./records { Mismatch }
 import ./stages { Action, Stage }
@@ -43,7 +43,7 @@ fn stage_map(results: Results, places: [List<Stage>]) -> Text {
   for place in places {
     [stage] = place else continue
     points = results.event_counts.get(stage) else 0
-    rows.push([stage_text(stage), "{points}"] + tally(results.trials_in(place)))
+    rows.push([stage_text(stage), "{points}"] + tally(results, place))
   }
 
   unicode.format_table(rows, [:left, :right, :right, :right])
@@ -55,18 +55,19 @@ fn recovery_map(results: Results, places: [List<Stage>]) -> Text {
   ]
   for place in places {
     [first, _] = place else continue
-    trials = results.trials_in(place)
-    rows.push([stage_text(first), last_kill_text(trials[0])] + tally(trials))
+    example = results.trials_in(place)[0]
+    rows.push([stage_text(first), last_kill_text(example)] + tally(results, place))
   }
 
   if rows.size == 1 { "" } else { unicode.format_table(rows, [:left, :left, :right, :right]) }
 }
 
-fn tally(trials: [Trial]) -> List<Text> {
+fn tally(results: Results, place: [Stage]) -> List<Text> {
+  trials = results.trials_in(place)
   [
     "{trials.size}",
     "{trials.count(tested => tested.is_damaging)}",
-    verdict_text(verdict_of(trials)),
+    verdict_text(results.verdict_in(place)),
   ]
 }
 

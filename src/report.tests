@@ -60,3 +60,48 @@ test "a report maps the kills of recoveries too"
       The recovery was killed after it removed batch (point 1).
     """)
 }
+
+type Delay = Size where it <= 4
+
+// The Kills, Damaging and Verdict columns of both maps.
+fn tallies(text: Str) -> List<(Int, Int, Text)> {
+  text.replace("not tested", "untested").lines().filter_map(line => {
+    [kills, damaging, verdict] = line.words().list().last_items(3) else return none
+    (try kills.to_int(), try damaging.to_int(), copy verdict)
+  })
+}
+
+test "the maps count every trial once, and the report names every preserved folder" (
+  design: Design,
+  jitter: List<Delay>,
+) with Bench = FakeBench { design, jitter: jitter.map(delay => Size(delay)) } {
+  results = campaign.run(baseline_of(design), campaign.Effort { kills: 3, recovery_kills: 3 })
+  text = render(results)
+  rows = tallies(text)
+  expect rows.sum(row => row.0) == results.trials.size
+  expect rows.sum(row => row.1) == Bench.preserved.size
+  for (kills, damaging, verdict) in rows {
+    expect verdict
+      == if damaging > 0 { "DANGEROUS" } else if kills > 0 { "safe" } else { "untested" }
+  }
+
+  named = text.lines().filter_map(line => line.strip_prefix("  Preserved in "))
+  expect named.flat_map(line => line.split_text(", ").map(name => copy name)).sorted()
+    == Bench.preserved.map(kept => folder_of(kept.0)).sorted()
+  expect text.contains("NOT SAFE") == not Bench.preserved.is_empty()
+  expect text.contains("NO DAMAGE") == (results.verdict() is :safe)
+}
+
+test "a report doesn't pass a batch with a file change that no kill landed after"
+    with Bench = FakeBench { design: :checks_ledger } {
+  var results =
+    campaign.run(baseline_of(:checks_ledger), campaign.Effort { kills: 1, recovery_kills: 0 })
+  results.event_counts[Stage { action: :removed, name: "lock" }] = 1
+  expect render(results).ends_with("""
+    removed lock          1      0         0  not tested
+
+    Stages in which no kill landed: 1
+    INCOMPLETE: no damage in 2 trials, but some file changes weren't tested.
+
+    """)
+}
