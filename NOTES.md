@@ -26,6 +26,7 @@
 - REPORT has to be new or empty, in a folder that exists, and outside the sample. A new one is private.
 - Copies keep modes (apart from set-ID bits on files), modification times and links, but not owners.
   They're held in memory, so the sample and its results have to fit there a few times over.
+- A socket or a device that a run leaves is compared, but can't be preserved.
 - The top folder's own mode isn't copied, so a batch can write in its copy of a read-only sample.
 - A sample that its user can't read in full is refused. What a run leaves unreadable is still
   compared and preserved, and keeps its mode for the rerun.

@@ -10,11 +10,19 @@ pub data DiskBench { batch: Batch, sample: Snapshot, report_folder: Path }
 
 pub DiskBench is Bench {
   fn reset(self) -> Bench.reset {
+    // A reset is done only once the sample, as it was first read, has been written out afresh.
+    claim if result is :done { snapshot.write_folder returned _ }
+    claim before snapshot.write_folder(_, entries) { identical(entries, @sample) }
+
     @lay_out_sample() catch e { return :failed(trouble(e)) }
     :done
   }
 
   fn run(self, take purpose: Purpose, time_limit: Duration) -> Bench.run {
+    // What's proved of a batch's run holds of the bench's.
+    claim Batch.run.calls.size <= 1
+    claim if result is :ran(ran) { last Batch.run returned made and made == ran }
+
     :ran(@batch.run(purpose, time_limit) catch e {
       return match e {
         Trouble(cause) => :failed(cause)
@@ -28,6 +36,15 @@ pub DiskBench is Bench {
   }
 
   fn preserve(self, trial: Trial, remains: [Remains]) -> Bench.preserve {
+    // Each run's files are written in turn, and none is left out.
+    claim before snapshot.write_folder(_, entries) {
+      remains.get(snapshot.write_folder.calls.size) is some(left) and identical(entries, left.files)
+    }
+
+    claim if result is :done {
+      snapshot.write_folder.calls.size == remains.size and snapshot.write_folder never failed
+    }
+
     @save_trial(trial, remains) catch e { return :failed(trouble(e)) }
     :done
   }

@@ -25,9 +25,9 @@ fail() {
 has() { grep -qE -- "$2" "$1" || fail "expected '$2' in $1"; }
 lacks() { ! grep -qE -- "$2" "$1" || fail "didn't expect '$2' in $1"; }
 
-# Prints the first folder that the report lists for a dangerous stage. Usage: preserved STAGE
+# Prints the first folder that the report lists for a dangerous stage. Usage: preserved HEADING
 preserved() {
-  echo "report/$(sed -n "/^Dangerous: after it $1\$/,\$p" out | grep -o 'trial-[0-9]*' | head -n 1)"
+  echo "report/$(sed -n "/^Dangerous: $1\$/,\$p" out | grep -o 'trial-[0-9]*' | head -n 1)"
 }
 
 # Skips a script whose kills have to be exact, if the tester finds that they can't be on this machine.

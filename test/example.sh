@@ -18,4 +18,11 @@ check 0 --recovery-kills 0 -- ./journaled.sh
 check 1 -- ./journaled.sh
 has out 'journal.csv +removed journal.csv .* DANGEROUS'
 has out 'ledger.csv is missing'
-ls report/trial-*/after-kill-2 > /dev/null
+
+# The first kill left the journal, and the second left neither that nor a ledger.
+kept=$(preserved 'in recovery, after it removed journal.csv')
+cmp sample/hours.csv "$kept/after-kill-1/journal.csv"
+[ -e "$kept/after-kill-2/journaled.sh" ] || fail "the recovery's folder wasn't preserved"
+[ ! -e "$kept/after-kill-2/journal.csv" ] || fail "the recovery's folder has the journal"
+[ ! -e "$kept/after-kill-2/ledger.csv" ] || fail "the recovery's folder has a ledger"
+has "$kept/after-kill-2.log" '^recovering$'

@@ -45,7 +45,7 @@ check 1 --kills 1 --recovery-kills 0 -- sh -c '
   set -e; echo ann > ledger; chmod 444 ledger; sleep 0.2; chmod 644 ledger; echo bo >> ledger'
 has out '^touched ledger .* DANGEROUS'
 has out 'ledger has a lost record \(found 0, expected 1\): bo'
-has_mode "$(preserved 'touched ledger')/after-kill-1/ledger" 444
+has_mode "$(preserved 'after it touched ledger')/after-kill-1/ledger" 444
 open_up report
 
 # The same with a ledger and a folder that can't even be read. The rerun finds them still closed.
@@ -55,7 +55,7 @@ check 1 --kills 1 --recovery-kills 0 -- sh -c '
 has out '^touched in .* DANGEROUS'
 has out 'The rerun exited with 7'
 [ ! -e report/running ]
-kept=$(preserved 'touched in')/after-kill-1
+kept=$(preserved 'after it touched in')/after-kill-1
 has_mode "$kept/ledger" 0
 has_mode "$kept/in" 0
 open_up report

@@ -22,7 +22,7 @@ cmp out report/report.txt
 check 1 -- sh -c 'cat hours >> ledger; sleep 0.3'
 has out '^wrote to ledger .* DANGEROUS'
 has out 'ledger has a duplicated record \(found 2, expected 1\): ann'
-kept=report/$(grep -A4 '^Dangerous: after it wrote to ledger' out | grep -o 'trial-[0-9]*' | head -n 1)
+kept=$(preserved 'after it wrote to ledger')
 cmp sample/hours "$kept/after-kill-1/ledger"
 [ "$(xargs < "$kept/after-rerun/ledger")" = 'ann ann' ]
 
