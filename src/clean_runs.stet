@@ -5,7 +5,7 @@ import ./filter { Filter }
 import ./report
 import ./snapshot { Snapshot }
 import ./stages { Vocabulary }
-import ./trial { Baseline, Remains }
+import ./trial { Baseline, Bench, Remains }
 
 const max_lines_shown = 10
 
@@ -14,6 +14,35 @@ pub data Request { filter: Filter, order_matters: Bool, timeout: Duration? }
 // There are two runs. If those differ, a difference after a kill would prove nothing.
 // Returns what the first one left, too.
 pub fn establish(sample: Snapshot, request: Request) -> (Baseline, Remains) {
+  // Trials are judged as the user asked, against what an uninterrupted run left.
+  claim if succeeds {
+    baseline = result.0
+    identical(baseline.filter, request.filter)
+      and baseline.order_matters == request.order_matters
+      and (request.timeout is none or request.timeout == baseline.time_limit)
+      and identical(baseline.reference, request.filter.apply(result.1.files))
+      and any Bench.look() returned seen {
+        seen is :found(files) and identical(files, result.1.files)
+      }
+  }
+
+  // Both runs begin from the sample, are left alone and exit with 0, and their files agree.
+  claim before Bench.run(purpose, time_limit) {
+    purpose is :observe
+      and time_limit == (request.timeout else forever)
+      and Bench.reset.calls.size == Bench.run.calls.size + 1
+      and last Bench.reset returned :done
+  }
+
+  claim if succeeds {
+    Bench.run.calls.size == 2
+      and every Bench.run(_, _) returned answer { answer is :ran(ran) and ran.ending is :exited(0) }
+  }
+
+  claim if succeeds {
+    Bench.look.calls.size == 2 and trial.was_last_seen_intact(result.0)
+  }
+
   (first, first_files) = run_cleanly(request.timeout else forever)
   reference = request.filter.apply(first_files)
   if reference == request.filter.apply(sample) {

@@ -49,7 +49,7 @@ spec fn has_last_run_timed_out() -> Bool {
   last Bench.run returned answer and answer is :ran(ran) and ran.ending is :timed_out
 }
 
-spec fn was_last_seen_intact(baseline: Baseline) -> Bool {
+pub spec fn was_last_seen_intact(baseline: Baseline) -> Bool {
   last Bench.look returned seen
     and seen is :found(files)
     and compare.is_intact(baseline.reference, baseline.filter.apply(files), baseline.order_matters)

@@ -1,0 +1,56 @@
+import ./fake_bench { FakeBench }
+import ./snapshot { Entry }
+import ./stages { Event }
+
+with Bench = FakeBench { design: :checks_ledger }
+
+fn request(order_matters: Bool = false, timeout: Duration? = none) -> Request {
+  Request { filter: Filter(["*.log"], []), order_matters, timeout }
+}
+
+fn one_file(name: Str, text: Str) -> Snapshot {
+  Map.of_pairs([(copy name, Entry { content: :file(copy text.bytes) })])
+}
+
+// The first line of the refusal, or none if the clean runs are accepted.
+fn refusal(asked: Request) -> Text? {
+  _ = establish(Snapshot(), asked) catch e { return e.message.lines()[0] }
+  none
+}
+
+test "a trial gets ten times a clean run and 10s, unless the user has set a limit" {
+  expect establish(Snapshot(), request()).0.time_limit == 20s
+  expect establish(Snapshot(), request(timeout: 3s)).0.time_limit == 3s
+}
+
+test "clean runs that differ only in their order are refused exactly if order matters" {
+  order_matters = each(false, true)
+  Bench.look.answer_next(:found(one_file("ledger", "pay 3\npay 2\npay 1\n")))
+  expect (refusal(request(order_matters)) is not none) == order_matters
+}
+
+test "clean runs that differ in a record's count are refused" {
+  Bench.look.answer_next(:found(one_file("ledger", "pay 1\npay 2\npay 3\npay 3\n")))
+  expect refusal(request()) is some(line) and line.starts_with("two uninterrupted runs left")
+}
+
+test "a batch that changes only ignored files is refused" {
+  Bench.look.answer_next(:found(one_file("run.log", "began\n")))
+  expect refusal(request()) is some(line) and line.starts_with("the batch changed none")
+}
+
+test "the stages come from the clean run in which more was seen" {
+  events = List.filled(7, Event { action: :wrote, subject: "ledger" })
+  seen = each(1, 7)
+  Bench.run.answer_next(:ran(Run {
+    ending: :exited(0),
+    events: events[..seen],
+    output: [],
+    took: 1s,
+  }))
+
+  Bench.look.answer_next(:found(one_file("ledger", "pay 1\npay 2\npay 3\n")))
+
+  // The fake's own run, which is the second, has 6 events.
+  expect establish(Snapshot(), request()).0.events.size == max(seen, 6)
+}
