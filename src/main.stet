@@ -92,7 +92,45 @@ fn make_report_folder(folder: Path, sample: Path) -> Path {
   area
 }
 
+spec fn has_found_damage() -> Bool {
+  any trial.attempt(_, _, _) returned outcome {
+    outcome is :tested(tested, _) and tested.is_damaging
+  }
+}
+
 fn run(options: Options) -> u8 {
+  // Every option reaches the code that it's for.
+  claim before clean_runs.establish(_, request) {
+    identical(request.filter, Filter(options.ignore, options.mask))
+      and request.order_matters == options.ordered
+      and request.timeout == options.timeout
+  }
+
+  claim before campaign.run(baseline, effort) {
+    effort.kills == options.kills
+      and effort.recovery_kills == options.recovery_kills
+      and last clean_runs.establish returned established
+      and identical(baseline, established.0)
+  }
+
+  claim pace.share_one_cpu.calls.size <= if options.full_speed { 0 } else { 1 }
+
+  // The report and the exit code come from the results of the whole test.
+  claim before report.render(shown) {
+    last campaign.run returned results and identical(shown, results)
+  }
+
+  claim if succeeds {
+    last campaign.run returned results
+      and result == match results.verdict() {
+        :safe => 0
+        :dangerous => 1
+        :untested => 3
+      }
+  }
+
+  claim if succeeds { (result == 1) == has_found_damage() }
+
   sample_folder = options.sample.path()
   report_folder = options.report.path()
   sample = read_sample(sample_folder)
@@ -141,6 +179,10 @@ fn run(options: Options) -> u8 {
 }
 
 fn run_or_complain(options: Options) -> u8 {
+  // A test that broke off is never taken for a verdict.
+  claim before run(used) { used == options }
+  claim if run failed _ { result == 2 } else { last run returned code and code == result }
+
   run(options) catch e {
     message = match e {
       Trouble(trouble) => trouble.message
