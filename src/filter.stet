@@ -15,6 +15,10 @@ pub fn Filter.new(ignored: [Text], masks: [Mask]) -> Filter {
 }
 
 pub fn Filter.apply(self, entries: Snapshot) -> Files {
+  // Only an ignored file is left out, and masks never make two files into one.
+  claim result.size
+    == entries.count((name, entry) => { not @ignored.ignores(name, entry.content is :folder) })
+
   var files = Files()
   for name, entry in entries {
     if @ignored.ignores(name, entry.content is :folder) { continue }

@@ -27,3 +27,47 @@ test "a second file whose name differs only in a masked number isn't hidden" {
   expect Filter([], ["bank-#", "at #"]).apply(entries)
     == Map.of_pairs([("bank-#", :file("ann,12 at #")), ("bank-# (2)", :file(""))])
 }
+
+test "with no options, every name and content is compared as it is" (entries: List<Content>) {
+  names: List<Text> = [".hidden", "a.log", "tmp", "tmp/12", system.decode_file_name([0xff, '7'])]
+  var files = Files(), listed = Snapshot()
+  for at, content in entries.first_items(names.size) {
+    files[names[at]] = content
+    listed[names[at]] = Entry { content }
+  }
+
+  expect Filter([], []).apply(listed) == files
+}
+
+test "a mask applies to a link's target, but not to a file that isn't text" {
+  entries: Snapshot = Map.of_pairs([
+    ("db", Entry { content: :file("\0 12") }),
+    ("latest", Entry { content: :link("bank-12") }),
+  ])
+  expect Filter([], ["#"]).apply(entries)
+    == Map.of_pairs([("db", :file("\0 12")), ("latest", :link("bank-#"))])
+}
+
+data Payment { employee: Employee, cents: Cents, time: u16 }
+type Employee = ann | bo
+type Cents = Int where 9 <= it <= 10
+
+fn masked_ledger(payments: [Payment]) -> Files {
+  lines = payments.map(paid => "{paid.employee} {paid.cents} at {paid.time}\n")
+  Filter(["*.log"], ["at #"]).apply(text_files([("ledger", lines.join(""))]))
+}
+
+fn amounts(payments: [Payment]) -> List<(Text, Int)> {
+  payments.map(paid => ("{paid.employee}", Int(paid.cents))).sorted()
+}
+
+test "masking the time hides no payment that was doubled, lost or changed" (
+  due: List<Payment>,
+  others: List<Payment>,
+) {
+  later = due.reversed().map(paid => Payment { ..paid, time: paid.time +% 1 })
+  paid = each(others, later, later + later.first_items(1), later.first_items(1))
+  is_damaged = compare.differences(masked_ledger(due), masked_ledger(paid))
+    .any(difference => difference.is_damage(order_matters: false))
+  expect is_damaged == (amounts(due) != amounts(paid))
+}
