@@ -49,6 +49,12 @@ pub fn Batch.run(self, take purpose: Purpose, time_limit: Duration) -> Run {
     Exec.signal(_, :kill, _) called and exec.wait_for_end returned :killed(9)
   }
 
+  // A run that's said to have ended by itself was sent no kill, and has its true exit code.
+  claim if succeeds and result.ending is :exited(_) | :crashed(_) { kill never called }
+  claim if succeeds and result.ending is :exited(code) {
+    last exec.wait_for_end returned status and status is :exited(true_code) and true_code == code
+  }
+
   // Nothing that comes after a run, such as its recovery, can overlap a process of that run.
   claim if succeeds {
     last Exec.adopted returned :ok(survivors) and survivors.is_empty()

@@ -41,3 +41,20 @@ test "a flood of output is kept only in part" {
   observer.hear("{"x".repeat(600)}\ny\nz\n")
   expect observer.events.map(event => event.subject) == ["x".repeat(kept_message_bytes), "y"]
 }
+
+fn action_seen(kind: unix.ChangeKind, was_listed: Bool) -> Action? {
+  var observer = Observer()
+  observer.see([unix.Change { ..change(kind, "work/a"), was_listed }], "work/")
+  observer.events.first()?.action
+}
+
+test action_seen {
+  :created, false          => :created
+  :written, false          => :wrote
+  :moved_here, false       => :renamed
+  :moved_away, false       => :removed
+  :removed, false          => :removed
+  :metadata_changed, false => :touched
+  :unreadable, false       => none
+  :written, true           => none
+}

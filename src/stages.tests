@@ -56,3 +56,16 @@ test "a trigger is due from its point on" {
   expect not trigger.is_due(run[..2])
   expect trigger.is_due(run)
 }
+
+type Step = pay | note | say
+
+test "a kill that comes at once lands on its aim, whichever point that is" (steps: List<Step>) {
+  run = steps.map(step => if step is :say { said("pay") } else { wrote("{step}") })
+  vocabulary = Vocabulary.learn(run, run)
+  for at, aim in vocabulary.points(run) {
+    var trigger = Trigger(vocabulary, aim)
+    expect not trigger.is_due(run[..at])
+    expect trigger.is_due(run[..at + 1])
+    expect vocabulary.points(run[..at + 1]).last() == aim
+  }
+}
