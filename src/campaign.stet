@@ -37,6 +37,10 @@ pub fn run(baseline: Baseline, effort: Effort) -> Results {
     every at, tested in result.trials { tested.number == at + 1 }
   }
 
+  // The user's counts are those by which points are chosen.
+  claim before plan.kill_points(_, per_stage) { per_stage == effort.kills }
+  claim before plan.Routine.recovery_points(_, _, wanted) { wanted == effort.recovery_kills }
+
   // Every trial is held to the clean runs, and every stage of theirs is in the results.
   claim before trial.attempt(used, _, _) { identical(used, baseline) }
   claim if succeeds {

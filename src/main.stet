@@ -99,6 +99,11 @@ spec fn has_found_damage() -> Bool {
 }
 
 fn run(options: Options) -> u8 {
+  // Every reset is to the sample as it was read at the start.
+  claim before DiskBench.reset(bench) {
+    last read_sample returned first_read and identical(bench.sample, first_read)
+  }
+
   // Every option reaches the code that it's for.
   claim before clean_runs.establish(_, request) {
     identical(request.filter, Filter(options.ignore, options.mask))
