@@ -54,3 +54,15 @@ test "the stages come from the clean run in which more was seen" {
   // The fake's own run, which is the second, has 6 events.
   expect establish(Snapshot(), request()).0.events.size == max(seen, 6)
 }
+
+test "a file change that only the shorter clean run made has its stage too" {
+  Bench.run.answer_next(:ran(Run {
+    ending: :exited(0),
+    events: [Event { action: :wrote, subject: "ledger" }, Event { action: :removed, subject: "a" }],
+    output: [],
+    took: 1s,
+  }))
+
+  Bench.look.answer_next(:found(one_file("ledger", "pay 1\npay 2\npay 3\n")))
+  expect establish(Snapshot(), request()).0.events.any(event => event.action is :removed)
+}

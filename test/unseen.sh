@@ -1,0 +1,33 @@
+#!/bin/sh
+# Tests that a batch doesn't pass on the strength of changes that the tester didn't see it make.
+set -eu
+. "$(dirname "$0")/common.sh"
+mkdir sample
+echo ann > sample/hours
+touch sample/ledger
+export HERE="$PWD"
+
+# A write through a name outside the folder isn't reported, like one through a memory mapping.
+check 3 --recovery-kills 0 -- sh -c '
+  [ ! -e done ] || exit 0
+  ln -f ledger "$HERE/alias"; cat hours >> "$HERE/alias"; sleep 0.1; : > done; sleep 0.1'
+has out '^wrote to ledger +1 +0 +0 +not tested'
+
+# The batch fills a new folder before the tester can watch it, as one at full speed does by itself.
+# A kill just before that would leave a lock with no owner, which stops every rerun.
+check 3 --recovery-kills 0 -- sh -c '
+  tester=$(cut -d " " -f 4 /proc/$PPID/stat)
+  [ ! -e lock/pid ] || mv lock "$HERE/stale.$$"
+  kill -STOP $tester; sleep 0.05; mkdir lock && echo $$ > lock/pid; kill -CONT $tester
+  sleep 0.1; mv lock "$HERE/released.$$"; sleep 0.1; echo ann 1<> ledger; sleep 0.1'
+has out '^created lock/pid +1 +0 +0 +not tested'
+
+# A file that's moved out of the folder has gone from it, even if it's only just outside.
+check 1 --recovery-kills 0 -- sh -c '
+  if [ -e hours ]; then mv hours ../taken; sleep 0.1; mv ../taken ledger; fi; sleep 0.1'
+has out '^removed hours .* DANGEROUS'
+
+# What came with a folder that was moved in wasn't written here.
+check 0 --recovery-kills 0 -- sh -c '
+  [ ! -e out ] || exit 0
+  mkdir -p "$HERE/next/slips"; cp hours "$HERE/next/slips"; mv "$HERE/next" out; sleep 0.1'
