@@ -43,6 +43,13 @@ pub fn establish(sample: Snapshot, request: Request) -> (Baseline, Remains) {
     Bench.look.calls.size == 2 and trial.was_last_seen_intact(result.0)
   }
 
+  // Whatever either run was seen to do has its stage on the map.
+  claim if succeeds {
+    every Bench.run(_, _) returned answer {
+      answer is :ran(ran) and result.0.vocabulary.covers(result.0.events, ran.events)
+    }
+  }
+
   (first, first_files) = run_cleanly(request.timeout else forever)
   reference = request.filter.apply(first_files)
   if reference == request.filter.apply(sample) {

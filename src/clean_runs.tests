@@ -1,4 +1,5 @@
-import ./fake_bench { FakeBench }
+import ./campaign
+import ./fake_bench { Design, FakeBench }
 import ./snapshot { Entry }
 import ./stages { Event }
 
@@ -65,4 +66,19 @@ test "a file change that only the shorter clean run made has its stage too" {
 
   Bench.look.answer_next(:found(one_file("ledger", "pay 1\npay 2\npay 3\n")))
   expect establish(Snapshot(), request()).0.events.any(event => event.action is :removed)
+}
+
+type BatchFile = ledger | done | lock | batch
+
+test "whichever files can't be watched, a pass takes a kill after a change to each that's left" (
+  design: Design,
+  hidden: List<BatchFile>,
+) with Bench = FakeBench { design, unwatched: hidden.map(file => "{file}") } {
+  baseline = establish(Snapshot(), request()).0
+  results = campaign.run(baseline, campaign.Effort { kills: 3, recovery_kills: 0 })
+  hit = results.trials.map(tested => tested.kills[0].last_event.subject)
+  if results.verdict() is :safe { expect baseline.reference.all((path, _) => hit.has(path)) }
+  if design is :checks_ledger {
+    expect (results.verdict() is :safe) == not hidden.has(:ledger)
+  }
 }

@@ -17,8 +17,9 @@ type Step = add(path: Text, line: Text) | remove(path: Text) | say(Text) | take_
 
 pub data FakeBench {
   design: Design,
-  delay: Size = 0,          // how many more steps the batch takes before a kill arrives
-  jitter: List<Size> = [],  // Each run in turn adds one of these to the delay.
+  delay: Size = 0,             // how many more steps the batch takes before a kill arrives
+  jitter: List<Size> = [],     // Each run in turn adds one of these to the delay.
+  unwatched: List<Text> = [],  // Changes to these files give no event.
   runs: Size = 0,
   files: Snapshot = Map(),
   preserved: List<(Trial, List<Remains>)> = [],
@@ -84,7 +85,8 @@ fn FakeBench.play(edit self, take purpose: Purpose) -> Run {
   delay = @delay + if @jitter.is_empty() { 0 } else { @jitter[@runs % @jitter.size] }
   @runs += 1
   for step in @steps() {
-    run.events.push(@take_step(step))
+    event = @take_step(step)
+    if not @unwatched.has(event.subject) { run.events.push(event) }
     if edit purpose is :kill(trigger) and trigger.is_due(run.events) {
       if steps_overdue == delay { return Run { ..run, ending: :interrupted } }
       steps_overdue += 1

@@ -58,3 +58,14 @@ test action_seen {
   :unreadable, false       => none
   :written, true           => none
 }
+
+test "a move is one event if either of its ends is in the work folder" {
+  from = each("work/a", "beside", "")
+  to = each("work/b", "workshop", "")
+  halves = [change(:moved_away, from, move_id: 7), change(:moved_here, to, move_id: 7)]
+
+  // An end that's outside the whole area isn't reported.
+  var observer = Observer()
+  observer.see(halves.filter(half => not half.name.is_empty()), "work/")
+  expect observer.events.size == if from == "work/a" or to == "work/b" { 1 } else { 0 }
+}

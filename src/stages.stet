@@ -59,6 +59,13 @@ pub fn Vocabulary.stage_of(self, event: Event) -> Stage {
   Stage { action: event.action, name: names[at].text }
 }
 
+// Whether each of `others` is in the same stage as one of `events`.
+pub spec fn Vocabulary.covers(self, events: [Event], others: [Event]) -> Bool {
+  every other in others {
+    any event in events { @stage_of(event) == @stage_of(other) }
+  }
+}
+
 // How many events each stage has, in the order in which the stages began.
 pub fn Vocabulary.count(self, events: [Event]) -> Map<Stage, Int> {
   var counts = Map<Stage, Int>()
