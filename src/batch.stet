@@ -30,7 +30,13 @@ pub type Ending =
   | interrupted    // The tester's kill ended it.
   | kill_too_late  // The command had ended by itself when the kill arrived.
 
-pub data Run { ending: Ending, events: List<Event>, output: List<u8>, took: Duration }
+pub data Run {
+  ending: Ending,
+  events: List<Event>,
+  found_late: List<Event> = [],  // what went into a new folder before it could be watched
+  output: List<u8>,
+  took: Duration,
+}
 
 const work_prefix = "work/"
 const end_marker = "ended"
@@ -85,7 +91,13 @@ pub fn Batch.run(self, take purpose: Purpose, time_limit: Duration) -> Run {
   took = Clock.monotonic() - started_at
   @catch_up(terminal.id(), edit watch, edit observer)
 
-  Run { ending: ending_of(stop, status), events: observer.events, output: observer.output, took }
+  Run {
+    ending: ending_of(stop, status),
+    events: observer.events,
+    found_late: observer.found_late,
+    output: observer.output,
+    took,
+  }
 }
 
 // Why the tester stopped following a run.

@@ -4,8 +4,9 @@ import ./compare
 import ./filter { Filter }
 import ./report
 import ./snapshot { Snapshot }
-import ./stages { Vocabulary }
+import ./stages { Event, Vocabulary }
 import ./trial { Baseline, Bench, Remains }
+import ./unseen
 
 const max_lines_shown = 10
 
@@ -70,18 +71,33 @@ pub fn establish(sample: Snapshot, request: Request) -> (Baseline, Remains) {
     )
   }
 
+  first_events = first.events + unseen.changes(first, sample, first_files)
+  second_events = second.events + unseen.changes(second, sample, second_files)
+  vocabulary = Vocabulary.learn(first_events, second_events)
   baseline = Baseline {
     reference,
     filter: request.filter,
     order_matters: request.order_matters,
     // The system merges writes to a file that the tester hasn't yet seen, so the longer list is
     // truer.
-    events: if second.events.size > first.events.size { second.events } else { first.events },
-    vocabulary: Vocabulary.learn(first.events, second.events),
+    events: if second.events.size > first.events.size {
+      with_missing_stages(vocabulary, second_events, first_events)
+    } else {
+      with_missing_stages(vocabulary, first_events, second_events)
+    },
+    vocabulary,
     time_limit: request.timeout else (max(first.took, second.took) * 10 + 10s),
   }
 
   (baseline, Remains { files: first_files, output: first.output })
+}
+
+// Adds those of `others` whose stages `events` doesn't have.
+fn with_missing_stages(vocabulary: Vocabulary, events: [Event], others: [Event]) -> List<Event> {
+  claim vocabulary.covers(result, events) and vocabulary.covers(result, others)
+
+  known = Set.of(events.map(event => vocabulary.stage_of(event)))
+  events + others.filter(event => not known.has(vocabulary.stage_of(event)))
 }
 
 fn run_cleanly(time_limit: Duration) -> (Run, Snapshot) {

@@ -52,8 +52,9 @@ test "the stages come from the clean run in which more was seen" {
 
   Bench.look.answer_next(:found(one_file("ledger", "pay 1\npay 2\npay 3\n")))
 
-  // The fake's own run, which is the second, has 6 events.
-  expect establish(Snapshot(), request()).0.events.size == max(seen, 6)
+  // The fake's own run, which is the second, has 3 writes and 3 messages.
+  baseline = establish(Snapshot(), request()).0
+  expect baseline.vocabulary.count(baseline.events).values() == [max(seen, 3), 3]
 }
 
 test "a file change that only the shorter clean run made has its stage too" {

@@ -11,6 +11,7 @@ const kept_message_bytes = 500
 pub type Observer {
   max_events: Int,  // Any later ones are dropped.
   pub readonly events: List<Event> = [],
+  pub readonly found_late: List<Event> = [],
   pub readonly output: List<u8> = [],
   unfinished_line: List<u8> = [],
 }
@@ -38,10 +39,25 @@ pub fn Observer.hear(edit self, bytes: [u8]) {
 
 // Takes the changes whose paths begin with `prefix`, and records them without it.
 pub fn Observer.see(edit self, changes: [unix.Change], prefix: Str) {
-  arrivals =
-    Set.of(changes.filter(change => change.kind is :moved_here).map(change => change.move_id))
+  arrivals = Set.of(
+    changes
+      .filter(change => change.kind is :moved_here and change.name.starts_with(prefix))
+      .map(change => change.move_id)
+  )
+  var is_listing_new_folder = false
   for change in changes {
+    // The watch lists what's in a folder just after it arrives. If the folder was moved here,
+    // nothing has happened to those files. If it's new, they were created unseen.
+    if not change.was_listed { is_listing_new_folder = change.kind is :created }
     path = change.name.strip_prefix(prefix) else continue
+    if change.was_listed {
+      if is_listing_new_folder and change.kind is :created and @found_late.size < @max_events {
+        @found_late.push(Event { action: :created, subject: system.decode_file_name(path) })
+      }
+
+      continue
+    }
+
     action = action_of(change, is_half_of_rename: arrivals.has(change.move_id)) else continue
     @record(Event { action, subject: system.decode_file_name(path) })
   }
@@ -52,10 +68,6 @@ fn Observer.record(edit self, take event: Event) {
 }
 
 fn action_of(change: unix.Change, is_half_of_rename: Bool) -> Action? {
-  // The watch lists what's in a folder that has arrived, though nothing has happened to those
-  // files.
-  if change.was_listed { return none }
-
   match change.kind {
     :created => :created
     :written => :wrote

@@ -69,3 +69,17 @@ test "a move is one event if either of its ends is in the work folder" {
   observer.see(halves.filter(half => not half.name.is_empty()), "work/")
   expect observer.events.size == if from == "work/a" or to == "work/b" { 1 } else { 0 }
 }
+
+test "what's listed in a folder was created unseen, unless it was moved there with the folder" {
+  arrival = each(unix.ChangeKind.created, :moved_here)
+  listed = [unix.ChangeKind.created, :written, :closed_after_write].map(kind => unix.Change {
+    ..change(kind, "work/out/a"),
+    was_listed: true,
+  })
+
+  var observer = Observer()
+  observer.see([change(arrival, "work/out")] + listed, "work/")
+  expect observer.events.map(event => event.subject) == ["out"]
+  expect observer.found_late.map(event => event.subject)
+    == if arrival is :created { ["out/a"] } else { [] }
+}
