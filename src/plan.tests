@@ -45,3 +45,15 @@ test "a recovery is killed first where it departs from the routine" {
     == [wrote("ledger", 1), wrote("log", 1), wrote("ledger", 2)]
   expect routine.recovery_points(recovery, 99).size == recovery.size
 }
+
+test "five kills or more reach every step of a short loop, however often it goes round" {
+  steps = each(2..=4)
+  wanted = each(5, 6, 7, 10, 50)
+  for rounds in 1..=300 {
+    // The stage may have other events too, such as the write of a heading.
+    for others in 0..steps {
+      chosen = spread(rounds * steps + others, wanted)
+      expect Set.of(chosen.map(number => number % steps)).size == steps
+    }
+  }
+}
