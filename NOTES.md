@@ -36,6 +36,8 @@
 - The batch gets no input. Its output is a terminal, with TERM=dumb and PAGER=cat.
 - Events share a stage if they differ only in their numbers, in a name that changes from run to run,
   or in one of more than 8 similar names (40 unrelated ones). The report shows those as # and *.
+- A stage's points are about evenly spaced. Five or more reach every step of a loop that has up to 4
+  events in that stage. A longer loop may have a step that no kill is aimed at.
 - A kill is credited to the last event before it, and not to its aim. A missed aim gets 3 tries.
 - A recovery is killed first at the steps that a clean run never takes.
 - If a recovery ends before its kill is due, any damage counts against the first kill. One that got a

@@ -43,13 +43,37 @@ pub fn Routine.recovery_points(self, recovery: [Point], wanted: Count) -> List<P
   points + spread(others.size, wanted - points.size).map(number => others[number - 1])
 }
 
-// Up to `wanted` numbers from 1 to `count`, evenly spaced, beginning with the first and ending with
-// the last.
+// A stage often repeats a few steps for each employee, such as begin, pay and end. Evenly spaced
+// kills can keep in step with that loop, and so never land after one of its steps.
+const loop_sizes = [2, 3, 4]
+const max_shift = 2
+
+// Up to `wanted` numbers from 1 to `count`, beginning with the first and ending with the last.
+// Those between are evenly spaced, and then each is shifted a little if that reaches a new step of
+// a loop.
 fn spread(count: Int, wanted: Count) -> List<Int> {
   chosen = min(count, wanted)
-  List.filled_by(chosen, index => if index == 0 {
+  var numbers = List.filled_by(chosen, index => if index == 0 {
     1
   } else {
     1 + index * (count - 1) / (chosen - 1)
   })
+
+  var reached = Set.of(steps_at(1) + steps_at(count))
+  for index in 1..chosen - 1 {
+    even = numbers[index]
+    low = max(even - max_shift, numbers[index - 1] + 1)
+    high = min(even + max_shift, numbers[index + 1] - 1)
+    nearby = List.filled_by(high - low + 1, offset => low + offset)
+    numbers[index] = nearby.min_by(number => {
+      (steps_at(number).count(step => reached.has(step)), (number - even).abs())
+    }) else panic("there's a number between its neighbors")
+
+    reached.extend(steps_at(numbers[index]))
+  }
+
+  numbers
 }
+
+// Which step an event would be, in a loop of each size.
+fn steps_at(number: Int) -> List<(Int, Int)> { loop_sizes.map(size => (size, number % size)) }

@@ -1,5 +1,5 @@
 test spread {
-  100, 5 => [1, 25, 50, 75, 100]
+  100, 5 => [1, 26, 51, 75, 100]
   3, 5   => [1, 2, 3]
   9, 1   => [1]
   0, 5   => []
