@@ -92,3 +92,9 @@ test "the same payments in another order are damage exactly if order matters"
   expect trial.differences == [Difference { path: "ledger", change: :reordered }]
   expect trial.is_damaging == order_matters
 }
+
+test "a double payment isn't dropped because the recovery's kill came late"
+    with Bench = FakeBench { design: :pays_then_notes, jitter: [0, 99] } {
+  aims = [point(:wrote, "ledger", 2), point(:wrote, "ledger", 1)]
+  expect attempt(baseline_of(:pays_then_notes), 1, aims) is not :missed
+}
