@@ -136,6 +136,13 @@ fn run(options: Options) -> u8 {
 
   claim if succeeds { (result == 1) == has_found_damage() }
 
+  // A batch passes only if every attempt was harmless, or could be forgotten.
+  claim if succeeds and result == 0 {
+    every trial.attempt(_, _, _) returned outcome {
+      outcome is :missed or (outcome is :tested(tested, _) and not tested.is_damaging)
+    }
+  }
+
   sample_folder = options.sample.path()
   report_folder = options.report.path()
   sample = read_sample(sample_folder)

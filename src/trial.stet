@@ -96,12 +96,12 @@ pub fn attempt(baseline: Baseline, number: Int, aims: [Point]) -> Outcome {
 
   claim after Bench.run(_, _) returned _ { fails or result is :missed or Bench.look called }
 
-  // An attempt is given up only over a kill that missed, and never over a rerun that did damage.
+  // An attempt is forgotten only if its first kill missed, or its recovery ended and did no damage.
   claim if succeeds and result is :missed {
     last Bench.run returned answer and answer is :ran(ran) and match ran.ending {
       :interrupted => false
-      :exited(_) | :crashed(_) => Bench.run.calls.size == 1 or was_last_seen_intact(baseline)
-      :timed_out | :kill_too_late => true
+      :timed_out => Bench.run.calls.size == 1
+      else => Bench.run.calls.size == 1 or was_last_seen_intact(baseline)
     }
   }
 
