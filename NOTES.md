@@ -40,7 +40,8 @@
   events in that stage. A longer loop may have a step that no kill is aimed at.
 - A kill is credited to the last event before it, and not to its aim. A missed aim gets 3 tries.
 - A recovery is killed first at the steps that a clean run never takes.
-- If a recovery ends before its kill is due, any damage counts against the first kill. One that got a
-  late kill or ran out of time isn't judged, since the tester may have cut its work short.
+- If a recovery ends before its kill is due, any damage counts against the first kill. One that hangs
+  before its kill, or gets it late and leaves other files, puts the first kill's stage in doubt, since
+  the tester may have cut its work short. The batch then can't pass, but no folder is preserved.
 - A log of over 32 MB keeps only its end, and a message counts only to its 500th byte.
 - If the test is stopped or fails partway, the trials preserved so far stay, but there's no report.

@@ -10,6 +10,7 @@ pub data Results {
   event_counts: Map<Stage, Int>,  // of the uninterrupted run
   trials: List<Trial> = [],
   missed_kills: Int = 0,
+  doubts: List<Stage> = [],  // the first kill's stage, for each attempt that's in doubt
 }
 
 // How many points to try in each stage, and in the recovery from each safe stage.
@@ -29,8 +30,15 @@ spec fn accounts_for_attempts(results: Results) -> Bool {
     }
 }
 
+spec fn has_every_doubt(doubts: [Stage]) -> Bool {
+  every trial.attempt(_, _, _) returned outcome {
+    if outcome is :in_doubt(stage) { doubts.has(stage) }
+  }
+}
+
 pub fn run(baseline: Baseline, effort: Effort) -> Results {
   claim if succeeds { accounts_for_attempts(result) and trial.attempt never failed }
+  claim if succeeds { has_every_doubt(result.doubts) }
 
   // A trial's number names its folder, so no two may share one.
   claim if succeeds {
@@ -54,6 +62,8 @@ pub fn run(baseline: Baseline, effort: Effort) -> Results {
   var recoveries = Map<Stage, List<Recovery>>()
   aims = plan.kill_points(results.event_counts, effort.kills)
   for index, aim in aims {
+    invariant has_every_doubt(results.doubts)
+
     if aim.occurrence == 1 { Log.line("Tried {index} of {aims.size} points.") }
     results.try_aims(baseline, [aim], (tested, rerun_events) => {
       landed = tested.kills[0].landed
@@ -65,12 +75,16 @@ pub fn run(baseline: Baseline, effort: Effort) -> Results {
 
   if effort.recovery_kills > 0 { Log.line("Now killing recoveries.") }
   for stage, candidates in recoveries {
+    invariant has_every_doubt(results.doubts)
+
     // Where one kill does damage already, a second would show nothing new.
     if results.verdict_in([stage]) is not :safe { continue }
 
     // Halfway through a stage, a recovery has both work to skip and work to do.
     recovery = candidates[candidates.size / 2]
     for aim in recovery.points {
+      invariant has_every_doubt(results.doubts)
+
       results.try_aims(baseline, [recovery.after, aim], (_, _) => {})
     }
   }
@@ -80,7 +94,9 @@ pub fn run(baseline: Baseline, effort: Effort) -> Results {
 
 fn Results.try_aims(edit self, baseline: Baseline, aims: [Point], on_trial: fn(Trial, [Event])) {
   for _ in 0..max_attempts {
-    :tested(tested, rerun_events) = trial.attempt(baseline, @trials.size + 1, aims) else {
+    outcome = trial.attempt(baseline, @trials.size + 1, aims)
+    if outcome is :in_doubt(stage) { @doubts.push(stage) }
+    :tested(tested, rerun_events) = outcome else {
       @missed_kills += 1
       continue
     }
@@ -110,13 +126,19 @@ pub fn Results.verdict_in(self, place: [Stage]) -> Verdict {
   claim (result is :dangerous)
     == any tested in @trials { stages_of(tested) == place and tested.is_damaging }
 
-  verdict_of(@trials_in(place))
+  claim if result is :safe | :in_doubt {
+    (result is :in_doubt) == (place.size == 1 and @doubts.has(place[0]))
+  }
+
+  verdict = verdict_of(@trials_in(place))
+  if verdict is :safe and place is [stage] and @doubts.has(stage) { :in_doubt } else { verdict }
 }
 
 pub table Verdict | exit_code: u8 {
   safe            | 0
   dangerous       | 1
   untested        | 3
+  in_doubt        | 3
 }
 
 pub fn verdict_of(trials: [Trial]) -> Verdict {
@@ -138,11 +160,11 @@ pub fn verdict_of(trials: [Trial]) -> Verdict {
 // a message are those after the last change before it.
 pub fn Results.verdict(self) -> Verdict {
   // One damaging trial condemns the batch, and passing takes a kill after every kind of file
-  // change.
+  // change, with no recovery in doubt.
   claim (result is :dangerous) == any tested in @trials { tested.is_damaging }
   claim if result is not :dangerous {
     (result is :safe)
-      == (@trials.size > 0 and every stage, _ in @event_counts {
+      == (@trials.size > 0 and @doubts.is_empty() and every stage, _ in @event_counts {
         stage.action is :printed or any tested in @trials { stages_of(tested) == [stage] }
       })
   }
@@ -152,5 +174,6 @@ pub fn Results.verdict(self) -> Verdict {
     stage.action is not :printed and not @trials.any(tested => stages_of(tested) == [stage])
   })
 
-  if verdict is :safe and has_gap { :untested } else { verdict }
+  if verdict is not :safe { return verdict }
+  if has_gap { :untested } else if @doubts.is_empty() { :safe } else { :in_doubt }
 }

@@ -130,7 +130,7 @@ fn run(options: Options) -> u8 {
       and result == match results.verdict() {
         :safe => 0
         :dangerous => 1
-        :untested => 3
+        :untested | :in_doubt => 3
       }
   }
 

@@ -36,6 +36,7 @@ table verdict_text(verdict: Verdict) -> Str {
   :safe      => "safe"
   :dangerous => "DANGEROUS"
   :untested  => "not tested"
+  :in_doubt  => "in doubt"
 }
 
 fn stage_map(results: Results, places: [List<Stage>]) -> Text {
@@ -189,6 +190,10 @@ fn conclusion(results: Results, places: [List<Stage>]) -> Text {
   harmless = results.trials.filter(tested => not tested.is_damaging)
   caveats: List<(Int, Str)> = [
     (results.missed_kills, "Kills that came after completion or never came, and don't count"),
+    (
+      results.doubts.size,
+      "Recoveries that hung or left other files, perhaps because of the tester",
+    ),
     (places.count(place => results.trials_in(place).is_empty()), "Stages in which no kill landed"),
     (
       harmless.count(tested => not tested.differences.is_empty()),
@@ -209,6 +214,7 @@ fn conclusion(results: Results, places: [List<Stage>]) -> Text {
     :untested if results.trials.is_empty() =>
       "NOTHING WAS TESTED: no kill arrived before the batch completed."
     :untested => "INCOMPLETE: no damage in {trials}, but some file changes weren't tested."
+    :in_doubt => "INCOMPLETE: no damage in {trials}, but some recoveries are in doubt."
   })
 
   as_text(lines)

@@ -105,3 +105,19 @@ test "a report doesn't pass a batch with a file change that no kill landed after
 
     """)
 }
+
+test "a report doesn't pass a batch with a recovery that's in doubt"
+    with Bench = FakeBench { design: :checks_ledger } {
+  var results =
+    campaign.run(baseline_of(:checks_ledger), campaign.Effort { kills: 1, recovery_kills: 0 })
+  results.doubts.push(Stage { action: :wrote, name: "ledger" })
+  expect render(results) == """
+    Killed after it  Points  Kills  Damaging  Verdict
+    wrote to ledger       3      1         0  in doubt
+    printed "pay #"       3      1         0  safe
+
+    Recoveries that hung or left other files, perhaps because of the tester: 1
+    INCOMPLETE: no damage in 2 trials, but some recoveries are in doubt.
+
+    """
+}

@@ -3,7 +3,7 @@ import ./batch { Ending, Purpose, Run, Trouble }
 import ./compare { Difference, Files }
 import ./filter { Filter }
 import ./snapshot { Snapshot }
-import ./stages { Event, Point, Trigger, Vocabulary }
+import ./stages { Event, Point, Stage, Trigger, Vocabulary }
 
 // The work folder, and the batch that runs in it.
 pub port Bench {
@@ -43,7 +43,14 @@ pub data Trial {
 
 pub data Remains { files: Snapshot, output: List<u8> }
 
-pub type Outcome = missed | tested(Trial, rerun_events: List<Event>)
+pub type Outcome =
+  | missed
+  | tested(Trial, rerun_events: List<Event>)
+
+  // The recovery from a kill in this stage hung or left other files, but the tester may be to
+  // blame. A late kill still ends background workers, and a run that's to be killed has a low
+  // priority.
+  | in_doubt(Stage)
 
 spec fn has_last_run_timed_out() -> Bool {
   last Bench.run returned answer and answer is :ran(ran) and ran.ending is :timed_out
@@ -109,6 +116,15 @@ pub fn attempt(baseline: Baseline, number: Int, aims: [Point]) -> Outcome {
     last Bench.run(purpose, _) returned _ and purpose is :kill(_)
   }
 
+  // It's in doubt only if the tester ended its recovery, which had hung or left other files.
+  claim if succeeds and result is :in_doubt(_) {
+    Bench.run.calls.size > 1
+      and last Bench.run returned answer
+      and answer is :ran(ran)
+      and (ran.ending is :timed_out
+        or (ran.ending is :kill_too_late and not was_last_seen_intact(baseline)))
+  }
+
   // A damaging trial is preserved, with a folder for each kill and one for the rerun.
   claim if succeeds and result is :tested(tested, _) and tested.is_damaging {
     Bench.preserve returned :done
@@ -130,8 +146,13 @@ pub fn attempt(baseline: Baseline, number: Int, aims: [Point]) -> Outcome {
 
     killed = run(:kill(Trigger(baseline.vocabulary, aim)), baseline.time_limit)
     if killed.ending is not :interrupted {
+      if kills.is_empty() { return :missed }
+      if killed.ending is :kill_too_late | :timed_out {
+        is_harmless = not baseline.is_damage(killed.ending, baseline.differences(look()))
+        return if is_harmless { :missed } else { :in_doubt(kills[0].landed.stage) }
+      }
+
       // A recovery that never reached its aim was a rerun like any other, and its damage counts.
-      if kills.is_empty() or killed.ending is not :exited(_) | :crashed(_) { return :missed }
       trial = judge(baseline, number, kills, remains, killed)
       return if trial.is_damaging { :tested(trial, killed.events) } else { :missed }
     }
@@ -157,9 +178,8 @@ fn judge(
   rerun: Run,
 ) -> Trial {
   files = look()
-  differences = compare.differences(baseline.reference, baseline.filter.apply(files))
-  is_damaging = rerun.ending is :timed_out
-    or differences.any(difference => difference.is_damage(baseline.order_matters))
+  differences = baseline.differences(files)
+  is_damaging = baseline.is_damage(rerun.ending, differences)
   trial = Trial { number, kills, rerun_ending: rerun.ending, differences, is_damaging }
   if is_damaging {
     remains.push(Remains { files, output: rerun.output })
@@ -167,6 +187,14 @@ fn judge(
   }
 
   trial
+}
+
+fn Baseline.differences(self, files: Snapshot) -> List<Difference> {
+  compare.differences(@reference, @filter.apply(files))
+}
+
+fn Baseline.is_damage(self, ending: Ending, differences: [Difference]) -> Bool {
+  ending is :timed_out or differences.any(difference => difference.is_damage(@order_matters))
 }
 
 fn kill_of(killed: Run, vocabulary: Vocabulary) -> Kill {

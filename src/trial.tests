@@ -96,5 +96,11 @@ test "the same payments in another order are damage exactly if order matters"
 test "a double payment isn't dropped because the recovery's kill came late"
     with Bench = FakeBench { design: :pays_then_notes, jitter: [0, 99] } {
   aims = [point(:wrote, "ledger", 2), point(:wrote, "ledger", 1)]
-  expect attempt(baseline_of(:pays_then_notes), 1, aims) is not :missed
+  expect attempt(baseline_of(:pays_then_notes), 1, aims) == :in_doubt(aims[0].stage)
+}
+
+test "a late kill leaves no doubt about a recovery that left the right files"
+    with Bench = FakeBench { design: :checks_ledger, jitter: [0, 99] } {
+  aims = [point(:wrote, "ledger", 2), point(:wrote, "ledger", 1)]
+  expect attempt(baseline_of(:checks_ledger), 1, aims) is :missed
 }
