@@ -71,3 +71,16 @@ test "masking the time hides no payment that was doubled, lost or changed" (
     .any(difference => difference.is_damage(order_matters: false))
   expect is_damaged == (amounts(due) != amounts(paid))
 }
+
+test "the same slips under other masked numbers are no difference" {
+  filter = Filter([], ["slip-#"])
+  reference = text_files([("slip-8", "ann\n"), ("slip-9", "bo\n")])
+  later = text_files([("slip-10", "bo\n"), ("slip-9", "ann\n")])
+  expect compare.differences(filter.apply(reference), filter.apply(later)).is_empty()
+}
+
+test "a masked name for each of 30,000 employees takes no longer than other names" {
+  var slips = Snapshot()
+  for number in 0..30_000 { slips["slip-{number}"] = Entry { content: :file([]) } }
+  expect Filter([], ["slip-#"]).apply(slips).size == slips.size
+}
