@@ -79,8 +79,56 @@ test "the same slips under other masked numbers are no difference" {
   expect compare.differences(filter.apply(reference), filter.apply(later)).is_empty()
 }
 
-test "a masked name for each of 30,000 employees takes no longer than other names" {
+test "a masked name for each of 60,000 employees takes no longer than other names" {
   var slips = Snapshot()
-  for number in 0..30_000 { slips["slip-{number}"] = Entry { content: :file([]) } }
+  for number in 0..60_000 { slips["slip-{number}"] = Entry { content: :file([]) } }
   expect Filter([], ["slip-#"]).apply(slips).size == slips.size
+}
+
+// A folder of slips, each of which has a line for each of its employees.
+type SlipFolder = List<List<Employee>>
+
+fn masked_tree(folders: [SlipFolder]) -> Files {
+  var entries = Snapshot()
+  for run, slips in folders {
+    entries["run-{run}"] = Entry { content: :folder }
+    for number, slip in slips {
+      text = slip.map(employee => "{employee}\n").join("")
+      entries["run-{run}/slip-{number}"] = Entry { content: :file(copy text.bytes) }
+    }
+  }
+
+  Filter([], ["-#"]).apply(entries)
+}
+
+fn without_numbers(folders: [SlipFolder], order_matters: Bool) -> List<List<List<Text>>> {
+  folders
+    .map(
+      slips => slips
+        .map(slip => {
+          lines = slip.map(employee => "{employee}")
+          if order_matters { lines } else { lines.sorted() }
+        })
+        .sorted()
+    )
+    .sorted()
+}
+
+test "trees with masked names match exactly if they'd be the same with other numbers" (
+  due: List<SlipFolder>,
+  others: List<SlipFolder>,
+) {
+  order_matters = each(false, true)
+  renumbered = due.reversed().map(slips => slips.reversed())
+  reordered = renumbered.map(slips => slips.map(slip => slip.reversed()))
+
+  // The first folder's last slip goes in the second folder.
+  var moved = copy due
+  if moved.size > 1 and moved[0].pop() is some(slip) { moved[1].push(slip) }
+
+  found = each(others, renumbered, reordered, moved)
+  is_damaged = compare.differences(masked_tree(due), masked_tree(found))
+    .any(difference => difference.is_damage(order_matters))
+  expect is_damaged
+    == (without_numbers(due, order_matters) != without_numbers(found, order_matters))
 }
