@@ -31,6 +31,8 @@
 - A sample that its user can't read in full is refused. What a run leaves unreadable is still
   compared and preserved, and keeps its mode for the rerun.
 - A missing or left-over file or folder is damage, even an empty one. Modes and times aren't compared.
+- Files or folders whose names differ only in masked numbers are paired by their contents, and shown
+  as `slip-#`, `slip-# (2)` and so on. If one is lost or changed, others may be listed as changed too.
 - A run lasts until its background processes have ended too, so a batch that starts a daemon never
   finishes. Clean runs have no time limit without `--timeout`.
 - The batch gets no input. Its output is a terminal, with TERM=dumb and PAGER=cat.

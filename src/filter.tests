@@ -25,7 +25,7 @@ test "ignored files are left out" {
 test "a second file whose name differs only in a masked number isn't hidden" {
   entries = text_files([("bank-0915", "ann,12 at 0915"), ("bank-0916", "")])
   expect Filter([], ["bank-#", "at #"]).apply(entries)
-    == Map.of_pairs([("bank-#", :file("ann,12 at #")), ("bank-# (2)", :file(""))])
+    == Map.of_pairs([("bank-#", :file("")), ("bank-# (2)", :file("ann,12 at #"))])
 }
 
 test "with no options, every name and content is compared as it is" (entries: List<Content>) {
