@@ -49,6 +49,12 @@ has err 'changed none of the compared files'
 check 2 -- sh -c "touch new; echo bo >> '$PWD/sample/hours'"
 has err 'the sample itself has changed'
 
+# The same if only a recovery touches the sample. The trials have been made, so their report stays.
+check 2 --kills 1 --recovery-kills 0 -- sh -c "
+  if [ -s ledger ]; then echo cy >> '$PWD/sample/hours'; fi; echo ann 1<> ledger; sleep 0.2"
+has err 'the sample itself has changed'
+has report/report.txt '^wrote to ledger'
+
 ln -sf /etc/passwd sample/ledger
 check 2 -- true
 has err 'ledger is .* a link out of the sample'
