@@ -55,6 +55,14 @@ fn read_sample(path: Path) -> Snapshot {
   sample
 }
 
+fn check_unchanged(folder: Path, sample: Snapshot) {
+  claim if succeeds { last snapshot.read_folder returned now and now == sample }
+
+  if snapshot.read_folder(folder) != sample {
+    fail Trouble { message: "the sample itself has changed. The batch has to use relative paths" }
+  }
+}
+
 // io.is_within would need the right to edit the sample, which the limits withhold.
 fn is_inside(folder: Path, sample: Path) -> Bool {
   place = if io.exists(folder) {
@@ -102,6 +110,12 @@ fn run(options: Options) -> u8 {
   // Every reset is to the sample as it was read at the start.
   claim before DiskBench.reset(bench) {
     last read_sample returned first_read and identical(bench.sample, first_read)
+  }
+
+  // There's no verdict unless the original sample was found unchanged after the batch's last run.
+  claim after DiskBench.run(_, _, _) returned _ { fails or check_unchanged returned _ }
+  claim before check_unchanged(_, expected) {
+    last read_sample returned first_read and identical(expected, first_read)
   }
 
   // Every option reaches the code that it's for.
@@ -165,12 +179,7 @@ fn run(options: Options) -> u8 {
   results = {
     with Bench = DiskBench { batch, sample, report_folder } {
       (baseline, reference) = clean_runs.establish(sample, request)
-      if snapshot.read_folder(sample_folder) != sample {
-        fail Trouble {
-          message: "the sample itself has changed. The batch has to use relative paths",
-        }
-      }
-
+      check_unchanged(sample_folder, sample)
       disk_bench.save_remains(
         "{report_folder}/reference",
         "{report_folder}/reference.log",
