@@ -22,6 +22,8 @@
 ## Other rules that a user would notice
 - There are two clean runs. Both have to exit with 0, agree with each other, change a compared file
   and leave the original sample alone, or the test is refused.
+- If the original sample changes during the trials, report.txt is saved but not printed, and the exit
+  code is 2. So the tester's own output mustn't be redirected into the sample.
 - A sample with a socket, a device, or a link that may lead out of it is refused.
 - REPORT has to be new or empty, in a folder that exists, and outside the sample. A new one is private.
 - Copies keep modes (apart from set-ID bits on files), modification times and links, but not owners.

@@ -195,6 +195,9 @@ fn run(options: Options) -> u8 {
   snapshot.remove_folder(area)
   text = report.render(results)
   io.save("{report_folder}/report.txt", text)
+
+  // The report is kept either way, since it may have been the user who changed the sample.
+  check_unchanged(sample_folder, sample)
   io.write_stdout(text)
   results.verdict().exit_code
 }
