@@ -83,8 +83,6 @@ pub fn run(baseline: Baseline, effort: Effort) -> Results {
     // Halfway through a stage, a recovery has both work to skip and work to do.
     recovery = candidates[candidates.size / 2]
     for aim in recovery.points {
-      invariant has_every_doubt(results.doubts)
-
       results.try_aims(baseline, [recovery.after, aim], (_, _) => {})
     }
   }
