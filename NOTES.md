@@ -10,13 +10,23 @@
   it alive counts even after its last write, since an operator would see a crash and run it again.
 - **Is a rerun that exits with an error a danger?** Only if the files differ, since a batch may
   rightly refuse to pay a month twice. The exit is reported. One that never ends is a danger.
+- **Should every step of a recovery's own code be killed?** Only 3 points are, and the report doesn't
+  list the rest. With a lock file added before its bug, journaled.sh passes, and `--recovery-kills 5`
+  finds it again. Killing at every such step would make tests longer.
+- **Should a write through a memory mapping keep a batch from passing?** It does only if the file was
+  never seen to change. A batch that sizes a file, maps it and pays into it twice still passes. Seeing
+  that would take tracing the batch, or reading its files at every event.
+- **Should an existing REPORT be made private?** It keeps its mode, and the top folder of a copy
+  doesn't get the sample's. So others may read a copy of a sample that only its top folder protected.
+- **Should a test that breaks off still give a report?** It doesn't, even if the cause is that a kill
+  left COMMAND unable to start, which could be called damage.
 
 ## Rules that must always hold
 1. A duplicated or lost entry is never overlooked: records are compared with their counts.
 2. Every trial begins from the same sample files, and the tester never changes my sample.
 3. Recovery starts only after the killed processes are gone.
 4. A kill that arrives after completion doesn't count as a tested interruption.
-5. Nothing is called safe unless a kill landed there, and no such kill did damage.
+5. Nothing is called safe unless a kill landed there, and no such kill did damage or left a doubt.
 6. Each folder that led to damage is preserved as the kill left it.
 
 ## Other rules that a user would notice
@@ -42,6 +52,8 @@
   or in one of more than 8 similar names (40 unrelated ones). The report shows those as # and *.
 - A stage's points are about evenly spaced. Five or more reach every step of a loop that has up to 4
   events in that stage. A longer loop may have a step that no kill is aimed at.
+- Swapping two folders in one step (renameat2) shows as several changes that no kill can land between,
+  so such a batch is INCOMPLETE at best.
 - A kill is credited to the last event before it, and not to its aim. A missed aim gets 3 tries.
 - A recovery is killed first at the steps that a clean run never takes.
 - If a recovery ends before its kill is due, any damage counts against the first kill. One that hangs
