@@ -1,25 +1,12 @@
 # Notes
 
 ## Open questions about the spec
-- **What is a record?** The spec doesn't say. Here it's a line of a file, with its line end. A file
-  whose reference has a zero byte isn't text, and has to match byte for byte.
-- **Does the order of records matter?** The spec compares "records with their counts", so another
-  order is reported but isn't damage. That would miss two amounts that swapped places in records of
-  several lines, so `--ordered` makes it damage.
-- **When has a batch completed?** Here, when the command's own process has exited. A kill that finds
-  it alive counts even after its last write, since an operator would see a crash and run it again.
-- **Is a rerun that exits with an error a danger?** Only if the files differ, since a batch may
-  rightly refuse to pay a month twice. The exit is reported. One that never ends is a danger.
 - **Should every step of a recovery's own code be killed?** Only 3 points are, and the report doesn't
   list the rest. With a lock file added before its bug, journaled.sh passes, and `--recovery-kills 5`
   finds it again. Killing at every such step would make tests longer.
-- **Should a write through a memory mapping keep a batch from passing?** It does only if the file was
-  never seen to change. A batch that sizes a file, maps it and pays into it twice still passes. Seeing
-  that would take tracing the batch, or reading its files at every event.
 - **Should an existing REPORT be made private?** It keeps its mode, and the top folder of a copy
   doesn't get the sample's. So others may read a copy of a sample that only its top folder protected.
-- **Should a test that breaks off still give a report?** It doesn't, even if the cause is that a kill
-  left COMMAND unable to start, which could be called damage.
+- **Is it damage if a kill leaves COMMAND unable to start?** The test breaks off, with no report.
 
 ## Rules that must always hold
 1. A duplicated or lost entry is never overlooked: records are compared with their counts.
@@ -30,6 +17,14 @@
 6. Each folder that led to damage is preserved as the kill left it.
 
 ## Other rules that a user would notice
+- A record is a line, with its line end. A file whose reference has a zero byte isn't text, and has
+  to match byte for byte.
+- Another order of records is reported, but isn't damage without `--ordered`.
+- A batch has completed when its own process exits. A kill that finds it alive counts, even after its
+  last write.
+- A rerun's error exit alone isn't damage, though it's reported. A rerun that never ends is damage.
+- A mapped write to a file that was also seen to change isn't tested, and doesn't keep a batch from
+  passing. README.md gives that limit.
 - There are two clean runs. Both have to exit with 0, agree with each other, change a compared file
   and leave the original sample alone, or the test is refused.
 - If the original sample changes during the trials, report.txt is saved but not printed, and the exit
@@ -60,4 +55,5 @@
   before its kill, or gets it late and leaves other files, puts the first kill's stage in doubt, since
   the tester may have cut its work short. The batch then can't pass, but no folder is preserved.
 - A log of over 32 MB keeps only its end, and a message counts only to its 500th byte.
-- If the test is stopped or fails partway, the trials preserved so far stay, but there's no report.
+- A test that's stopped, or breaks off for another cause, gives no report. The trials that were
+  preserved so far stay.
