@@ -25,6 +25,9 @@ fail() {
 has() { grep -qE -- "$2" "$1" || fail "expected '$2' in $1"; }
 lacks() { ! grep -qE -- "$2" "$1" || fail "didn't expect '$2' in $1"; }
 
+# Checks that the report is exactly the standard input.
+report_is() { diff - out || fail "expected another report"; }
+
 # Prints the first folder that the report lists for a dangerous stage. Usage: preserved HEADING
 preserved() {
   echo "report/$(sed -n "/^Dangerous: $1\$/,\$p" out | grep -o 'trial-[0-9]*' | head -n 1)"

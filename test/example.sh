@@ -26,3 +26,9 @@ cmp sample/hours.csv "$kept/after-kill-1/journal.csv"
 [ ! -e "$kept/after-kill-2/journal.csv" ] || fail "the recovery's folder has the journal"
 [ ! -e "$kept/after-kill-2/ledger.csv" ] || fail "the recovery's folder has a ledger"
 has "$kept/after-kill-2.log" '^recovering$'
+
+# A lock file ahead of the bug doesn't hide it.
+sed -i 's/^  echo "recovering"$/&; : > lock; rm lock/' sample/journaled.sh
+check 1 -- ./journaled.sh
+has out 'journal.csv +created lock .* safe'
+has out 'journal.csv +removed journal.csv .* DANGEROUS'

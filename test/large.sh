@@ -21,3 +21,11 @@ check 1 --kills 1 --recovery-kills 0 -- sh -c '
   echo ann >> ledger; sleep 0.3'
 [ "$(wc -c < report/trial-001/after-rerun.log)" -lt 34000000 ]
 [ "$(tail -c 8 report/trial-001/after-rerun.log)" = 'the end' ]
+
+# A recovery prints a line for each employee, and only then takes its dangerous step.
+check 1 --kills 1 --recovery-kills 1 -- sh -c '
+  if [ -e hours ]; then mv hours journal; sleep 0.3; mv journal ledger
+  elif [ -e journal ]; then
+    cat journal; sleep 0.3; mv journal "$HERE/pending"; sleep 0.3; mv "$HERE/pending" ledger
+  fi; sleep 0.3'
+has out 'journal +removed journal .* DANGEROUS'

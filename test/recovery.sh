@@ -1,0 +1,92 @@
+#!/bin/sh
+# Tests that a recovery is killed after every step of its own.
+set -eu
+. "$(dirname "$0")/common.sh"
+mkdir sample
+echo 1,Ann,4000 > sample/hours.csv
+
+# The recovery takes three harmless steps before the one that loses the payroll.
+cat > sample/pay.sh <<'END'
+set -e
+pause() { sleep 0.06; }
+if [ -e hours.csv ]; then
+  mv hours.csv journal.csv; pause
+  mv journal.csv ledger.csv; pause
+elif [ -e journal.csv ]; then
+  echo recovering; pause
+  : > lock; pause
+  rm lock; pause
+  pending=$(cat journal.csv)
+  rm journal.csv; pause
+  : > ledger.csv; pause
+  echo "$pending" >> ledger.csv; pause
+fi
+END
+check 1 -- sh pay.sh
+report_is <<'END'
+Killed after it                Points  Kills  Damaging  Verdict
+renamed a file to journal.csv       1      1         0  safe
+renamed a file to ledger.csv        1      1         0  safe
+
+Killed after it                and in recovery after it  Kills  Damaging  Verdict
+renamed a file to journal.csv  printed "recovering"          1         0  safe
+renamed a file to journal.csv  created lock                  1         0  safe
+renamed a file to journal.csv  removed lock                  1         0  safe
+renamed a file to journal.csv  removed journal.csv           1         1  DANGEROUS
+renamed a file to journal.csv  created ledger.csv            1         1  DANGEROUS
+renamed a file to journal.csv  wrote to ledger.csv           1         0  safe
+
+Dangerous: in recovery, after it removed journal.csv
+  The first run was killed after it renamed a file to journal.csv (point 1).
+  The recovery was killed after it removed journal.csv (point 1). Its last message was "recovering".
+  The rerun exited with 0.
+  ledger.csv is missing
+  Preserved in trial-006
+
+Dangerous: in recovery, after it created ledger.csv
+  The first run was killed after it renamed a file to journal.csv (point 1).
+  The recovery was killed after it created ledger.csv (point 1). Its last message was "recovering".
+  The rerun exited with 0.
+  ledger.csv has a lost record (found 0, expected 1): 1,Ann,4000
+  Preserved in trial-007
+
+NOT SAFE to run again: damage in 2 of 8 trials.
+END
+
+check 0 --recovery-kills 0 -- sh pay.sh
+report_is <<'END'
+Killed after it                Points  Kills  Damaging  Verdict
+renamed a file to journal.csv       1      1         0  safe
+renamed a file to ledger.csv        1      1         0  safe
+
+NO DAMAGE in 2 trials.
+END
+
+# A safe recovery gets all four of its kills, though only one was asked for.
+cat > sample/pay.sh <<'END'
+set -e
+pause() { sleep 0.06; }
+if [ -e hours.csv ]; then
+  mv hours.csv journal.csv; pause
+  mv journal.csv ledger.csv; pause
+elif [ -e journal.csv ]; then
+  echo recovering; pause
+  : > lock; pause
+  rm lock; pause
+  mv journal.csv ledger.csv; pause
+fi
+END
+check 0 --recovery-kills 1 -- sh pay.sh
+report_is <<'END'
+Killed after it                Points  Kills  Damaging  Verdict
+renamed a file to journal.csv       1      1         0  safe
+renamed a file to ledger.csv        1      1         0  safe
+
+Killed after it                and in recovery after it      Kills  Damaging  Verdict
+renamed a file to journal.csv  printed "recovering"              1         0  safe
+renamed a file to journal.csv  created lock                      1         0  safe
+renamed a file to journal.csv  removed lock                      1         0  safe
+renamed a file to journal.csv  renamed a file to ledger.csv      1         0  safe
+
+NO DAMAGE in 6 trials.
+END
