@@ -1,4 +1,6 @@
 import ./fake_bench { Design, FakeBench, baseline_of, point }
+import ./script_bench { ScriptBench }
+import ./stages { Event }
 import ./trial { Bench }
 
 fn run_on(design: Design, recovery_kills: Size = 0) -> Results {
@@ -70,4 +72,56 @@ test "a trial that was meant to have two kills still counts if it had one"
   results.try_aims(baseline_of(:pays_then_notes), aims, (_, _) => {})
   expect results.trials_in([point(:wrote, "ledger", 2).stage]).size == max_attempts
   expect results.verdict() is :dangerous
+}
+
+table Move | action: stages.Action | subject: Str {
+  pay      | :wrote                | "ledger"
+  note     | :wrote                | "done"
+  lock     | :created              | "lock"
+  unlock   | :removed              | "lock"
+  say      | :printed              | "paid"
+}
+
+type Moves = List<Move> where it.size <= 12
+type FewKills = Size where it <= 8
+
+fn events_of(moves: [Move]) -> List<Event> {
+  moves.map(move => Event { action: move.action, subject: move.subject })
+}
+
+// Whether the run has this message, or this file change straight after the file change `before`.
+fn takes(run: [Move], before: Move?, move: Move) -> Bool {
+  changes = run.filter(other => other is not :say)
+  if move is :say { return run.has(move) }
+  List.filled_by(changes.size, at => (changes.get(at - 1), changes[at])).has((before, move))
+}
+
+test "a recovery is killed after each kind of step of its own, and at the least number of points" (
+  clean: Moves,
+  recovery: Moves,
+  least: FewKills,
+) with Bench = ScriptBench { clean: events_of(clean), recovery: events_of(recovery) } {
+  baseline = script_bench.baseline_of(events_of(clean))
+  points = baseline.vocabulary.points(events_of(recovery))
+  var own = List<Point>()
+  for at, move in recovery {
+    before = recovery[..at].last_where(other => other is not :say)
+    if not takes(clean, before, move) and not takes(recovery[..at], before, move) {
+      own.push(points[at])
+    }
+  }
+
+  results = run(baseline, Effort { kills: 1, recovery_kills: least })
+  for stage, _ in results.event_counts {
+    killed = results.trials
+      .filter(tested => tested.kills.size == 2 and tested.kills[0].landed.stage == stage)
+      .map(tested => tested.kills[1].landed)
+    if least == 0 {
+      expect killed.is_empty()
+    } else {
+      expect Set.of(killed).has_all(Set.of(own))
+      expect Set.of(killed).size == killed.size
+      expect killed.size == max(own.size, min(least, recovery.size))
+    }
+  }
 }

@@ -1,0 +1,42 @@
+// A harmless batch that's seen to do whatever a test wants, on a bench whose kills land at once.
+import ./batch { Purpose, Run }
+import ./filter { Filter }
+import ./stages { Event, Vocabulary }
+import ./trial { Baseline, Bench, Remains, Trial }
+
+pub data ScriptBench { clean: List<Event>, recovery: List<Event>, is_fresh: Bool = true }
+
+pub ScriptBench is Bench {
+  fn reset(edit self) -> Bench.reset {
+    @is_fresh = true
+    :done
+  }
+
+  fn run(edit self, take purpose: Purpose, _time_limit: Duration) -> Bench.run {
+    script = if replace(edit @is_fresh, false) { @clean } else { @recovery }
+    var run = Run { ending: :exited(0), events: [], output: [], took: 1s }
+    for event in script {
+      run.events.push(event)
+      if edit purpose is :kill(trigger) and trigger.is_due(run.events) {
+        return :ran(Run { ..run, ending: :interrupted })
+      }
+    }
+
+    :ran(run)
+  }
+
+  fn look(self) -> Bench.look { :found(Map()) }
+
+  fn preserve(self, _trial: Trial, _remains: [Remains]) -> Bench.preserve { :done }
+}
+
+pub fn baseline_of(events: [Event]) -> Baseline {
+  Baseline {
+    reference: Map(),
+    filter: Filter([], []),
+    order_matters: false,
+    events,
+    vocabulary: Vocabulary.learn(events, events),
+    time_limit: 1m,
+  }
+}
