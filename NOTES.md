@@ -1,9 +1,6 @@
 # Notes
 
 ## Open questions about the spec
-- **Should every step of a recovery's own code be killed?** Only 3 points are, and the report doesn't
-  list the rest. With a lock file added before its bug, journaled.sh passes, and `--recovery-kills 5`
-  finds it again. Killing at every such step would make tests longer.
 - **Should an existing REPORT be made private?** It keeps its mode, and the top folder of a copy
   doesn't get the sample's. So others may read a copy of a sample that only its top folder protected.
 - **Is it damage if a kill leaves COMMAND unable to start?** The test breaks off, with no report.
@@ -15,6 +12,8 @@
 4. A kill that arrives after completion doesn't count as a tested interruption.
 5. Nothing is called safe unless a kill landed there, and no such kill did damage or left a doubt.
 6. Each folder that led to damage is preserved as the kill left it.
+7. Unless I turn recovery kills off, a chosen recovery has a kill aimed after each kind of step of its
+   own.
 
 ## Other rules that a user would notice
 - A record is a line, with its line end. A file whose reference has a zero byte isn't text, and has
@@ -50,7 +49,6 @@
 - Swapping two folders in one step (renameat2) shows as several changes that no kill can land between,
   so such a batch is INCOMPLETE at best.
 - A kill is credited to the last event before it, and not to its aim. A missed aim gets 3 tries.
-- A recovery is killed first at the steps that a clean run never takes.
 - If a recovery ends before its kill is due, any damage counts against the first kill. One that hangs
   before its kill, or gets it late and leaves other files, puts the first kill's stage in doubt, since
   the tester may have cut its work short. The batch then can't pass, but no folder is preserved.

@@ -13,7 +13,7 @@ pub data Results {
   doubts: List<Stage> = [],  // the first kill's stage, for each attempt that's in doubt
 }
 
-// How many points to try in each stage, and in the recovery from each safe stage.
+// The most points to try in each stage, and the fewest in the recovery from each safe stage.
 pub data Effort { kills: plan.Count, recovery_kills: plan.Count }
 
 // A recovery that worked when it was left alone, and where to kill it.

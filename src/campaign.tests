@@ -90,10 +90,10 @@ fn events_of(moves: [Move]) -> List<Event> {
 }
 
 // Whether the run has this message, or this file change straight after the file change `before`.
-fn takes(run: [Move], before: Move?, move: Move) -> Bool {
-  changes = run.filter(other => other is not :say)
-  if move is :say { return run.has(move) }
-  List.filled_by(changes.size, at => (changes.get(at - 1), changes[at])).has((before, move))
+fn takes(run: [Point], before: Stage?, stage: Stage) -> Bool {
+  if stage.action is :printed { return run.any(other => other.stage == stage) }
+  changes = run.map(other => other.stage).filter(other => other.action is not :printed)
+  List.filled_by(changes.size, at => (changes.get(at - 1), changes[at])).has((before, stage))
 }
 
 test "a recovery is killed after each kind of step of its own, and at the least number of points" (
@@ -103,11 +103,12 @@ test "a recovery is killed after each kind of step of its own, and at the least 
 ) with Bench = ScriptBench { clean: events_of(clean), recovery: events_of(recovery) } {
   baseline = script_bench.baseline_of(events_of(clean))
   points = baseline.vocabulary.points(events_of(recovery))
+  routine = baseline.vocabulary.points(events_of(clean))
   var own = List<Point>()
-  for at, move in recovery {
-    before = recovery[..at].last_where(other => other is not :say)
-    if not takes(clean, before, move) and not takes(recovery[..at], before, move) {
-      own.push(points[at])
+  for at, step in points {
+    before = points[..at].last_where(other => other.stage.action is not :printed)?.stage
+    if not takes(routine, before, step.stage) and not takes(points[..at], before, step.stage) {
+      own.push(step)
     }
   }
 

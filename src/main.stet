@@ -24,7 +24,7 @@ data Options {
   report: cli.File,
   command: Words,
   kills: KillCount = 5,       // how many points to try in each stage
-  recovery_kills: Count = 3,  // how many points to try in the recovery from each safe stage
+  recovery_kills: Count = 3,  // the fewest points to try in each safe stage's recovery, or 0
   ignore: List<Text>,         // don't compare these files, named as in .gitignore
   mask: List<Mask>,           // don't compare the numbers in this text, as in '#:#:#'
   ordered: Bool,              // count records in another order as damage

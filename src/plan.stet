@@ -31,14 +31,18 @@ fn Routine.learn(edit self, stage: Stage, edit previous: Stage?) -> Bool {
   @successions.add((replace(edit previous, stage), stage))
 }
 
-// Up to `wanted` points at which to kill a recovery. Steps that an uninterrupted run never takes
-// come first, since those are the batch's recovery code. The rest are spread over the whole run.
+// Where to kill a recovery: after each step that an uninterrupted run never takes, since those are
+// the batch's recovery code. If they're fewer than `wanted`, the rest are spread over the whole
+// run.
 pub fn Routine.recovery_points(self, recovery: [Point], wanted: Count) -> List<Point> {
+  if wanted == 0 { return [] }
+
   var known = copy self, previous: Stage? = none, points = List<Point>()
   for point in recovery {
-    if points.size < wanted and known.learn(point.stage, edit previous) { points.push(point) }
+    if known.learn(point.stage, edit previous) { points.push(point) }
   }
 
+  if points.size >= wanted { return points }
   others = recovery.filter(point => not points.has(point))
   points + spread(others.size, wanted - points.size).map(number => others[number - 1])
 }
