@@ -48,6 +48,7 @@
   events in that stage. A longer loop may have a step that no kill is aimed at.
 - Swapping two folders in one step (renameat2) shows as several changes that no kill can land between,
   so such a batch is INCOMPLETE at best.
+- The points that only make up `--recovery-kills` are among a recovery's first 100,000 events.
 - A kill is credited to the last event before it, and not to its aim. A missed aim gets 3 tries.
 - If a recovery ends before its kill is due, any damage counts against the first kill. One that hangs
   before its kill, or gets it late and leaves other files, puts the first kill's stage in doubt, since

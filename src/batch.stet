@@ -7,7 +7,7 @@ import system
 import tasks
 import ./observer { Observer }
 import ./pace { Pace }
-import ./stages { Event, Trigger }
+import ./stages { Event, Steps, Trail, Trigger, Vocabulary }
 
 // Something that keeps the test from going on, in words for the user.
 pub data Trouble { message: Text }
@@ -21,7 +21,9 @@ pub data Batch { program: Text, arguments: List<Text>, area: Path, pace: Pace }
 pub type Purpose =
   | observe  // Count every event of an uninterrupted run.
   | kill(Trigger)
-  | finish  // This has the usual priority, so that a busy machine can't make it seem to hang.
+
+  // This has the usual priority, so that a busy machine can't make it seem to hang.
+  | finish(Vocabulary)
 
 pub type Ending =
   | exited(Int)
@@ -34,6 +36,7 @@ pub data Run {
   ending: Ending,
   events: List<Event>,
   found_late: List<Event> = [],  // what went into a new folder before it could be watched
+  steps: Steps = Map(),          // of a run that was left to finish, however many events it had
   output: List<u8>,
   took: Duration,
 }
@@ -42,7 +45,8 @@ const work_prefix = "work/"
 const end_marker = "ended"
 const read_size = 65536
 
-// A rerun's events only serve to choose where to kill it next time, and it may be stuck in a loop.
+// A rerun may be stuck in a loop. Its steps are all kept, and its events only make up the number of
+// points at which to kill it next time.
 const max_rerun_events = 100_000
 
 pub fn Batch.work_folder(self) -> Path { "{@area}/work" }
@@ -76,9 +80,13 @@ pub fn Batch.run(self, take purpose: Purpose, time_limit: Duration) -> Run {
     else fail Trouble { message: "can't open a terminal for the batch's messages" }
 
   var watch = file_watch.watch_tree(@area, [])
-  var observer = if purpose is :finish { Observer(max_rerun_events) } else { Observer() }
+  var observer = match purpose {
+    :finish(vocabulary) => Observer(max_rerun_events, Trail(vocabulary))
+    :observe | :kill(_) => Observer()
+  }
+
   started_at = Clock.monotonic()
-  child = @start(take batch_side, if purpose is :finish { :usual } else { @pace })
+  child = @start(take batch_side, if purpose is :finish(_) { :usual } else { @pace })
   stop = tasks.limit_waits(time_limit, () => {
     follow(child.id(), terminal.id(), edit watch, edit observer, edit purpose)
   })
@@ -95,6 +103,7 @@ pub fn Batch.run(self, take purpose: Purpose, time_limit: Duration) -> Run {
     ending: ending_of(stop, status),
     events: observer.events,
     found_late: observer.found_late,
+    steps: observer.trail?.steps else Map(),
     output: observer.output,
     took,
   }

@@ -1,6 +1,7 @@
 // The whole test: a trial for each chosen point, and what the trials say about each stage.
+import ./batch { Run }
 import ./plan
-import ./stages { Event, Point, Stage }
+import ./stages { Point, Stage }
 import ./trial { Baseline, Bench, Trial }
 
 // A kill races with the batch, so one that misses its point is tried again.
@@ -47,7 +48,7 @@ pub fn run(baseline: Baseline, effort: Effort) -> Results {
 
   // The user's counts are those by which points are chosen.
   claim before plan.kill_points(_, per_stage) { per_stage == effort.kills }
-  claim before plan.Routine.recovery_points(_, _, wanted) { wanted == effort.recovery_kills }
+  claim before plan.recovery_points(_, _, _, wanted) { wanted == effort.recovery_kills }
 
   // Every trial is held to the clean runs, and every stage of theirs is in the results.
   claim before trial.attempt(used, _, _) { identical(used, baseline) }
@@ -58,17 +59,17 @@ pub fn run(baseline: Baseline, effort: Effort) -> Results {
   claim never uses Bench except [trial.attempt]
 
   var results = Results { event_counts: baseline.vocabulary.count(baseline.events) }
-  routine = plan.Routine(baseline.vocabulary.points(baseline.events))
+  routine = baseline.vocabulary.steps(baseline.events)
   var recoveries = Map<Stage, List<Recovery>>()
   aims = plan.kill_points(results.event_counts, effort.kills)
   for index, aim in aims {
     invariant has_every_doubt(results.doubts)
 
     if aim.occurrence == 1 { Log.line("Tried {index} of {aims.size} points.") }
-    results.try_aims(baseline, [aim], (tested, rerun_events) => {
+    results.try_aims(baseline, [aim], (tested, rerun) => {
       landed = tested.kills[0].landed
-      points =
-        routine.recovery_points(baseline.vocabulary.points(rerun_events), effort.recovery_kills)
+      passed = baseline.vocabulary.points(rerun.events)
+      points = plan.recovery_points(routine, rerun.steps, passed, effort.recovery_kills)
       recoveries.get_or_insert(landed.stage, []).push(Recovery { after: landed, points })
     })
   }
@@ -90,16 +91,16 @@ pub fn run(baseline: Baseline, effort: Effort) -> Results {
   results
 }
 
-fn Results.try_aims(edit self, baseline: Baseline, aims: [Point], on_trial: fn(Trial, [Event])) {
+fn Results.try_aims(edit self, baseline: Baseline, aims: [Point], on_trial: fn(Trial, Run)) {
   for _ in 0..max_attempts {
     outcome = trial.attempt(baseline, @trials.size + 1, aims)
     if outcome is :in_doubt(stage) { @doubts.push(stage) }
-    :tested(tested, rerun_events) = outcome else {
+    :tested(tested, rerun) = outcome else {
       @missed_kills += 1
       continue
     }
 
-    on_trial(tested, rerun_events)
+    on_trial(tested, rerun)
     @trials.push(tested)
     if tested.kills.map(kill => kill.landed) == aims { return }
   }

@@ -94,6 +94,7 @@ fn FakeBench.play(edit self, take purpose: Purpose) -> Run {
     }
   }
 
+  if purpose is :finish(vocabulary) { run.steps = vocabulary.steps(run.events) }
   run
 }
 

@@ -1,7 +1,7 @@
 // Turns a run's raw output and file notifications into one list of events.
 import system
 import unix
-import ./stages { Action, Event }
+import ./stages { Action, Event, Trail }
 
 // A rerun that's stuck in a loop can print until its time is up, so only part of its output is
 // kept.
@@ -9,14 +9,17 @@ const kept_output_bytes = 16 << 20
 const kept_message_bytes = 500
 
 pub type Observer {
-  max_events: Int,  // Any later ones are dropped.
+  max_events: Int,  // Any later ones only reach the trail.
+  pub readonly trail: Trail?,
   pub readonly events: List<Event> = [],
   pub readonly found_late: List<Event> = [],
   pub readonly output: List<u8> = [],
   unfinished_line: List<u8> = [],
 }
 
-pub fn Observer.new(max_events: Int = system.no_limit) -> Observer { Observer { max_events } }
+pub fn Observer.new(max_events: Int = system.no_limit, take trail: Trail? = none) -> Observer {
+  Observer { max_events, trail }
+}
 
 // A message ends at a line feed, or at the carriage return with which a progress bar redraws.
 pub fn Observer.hear(edit self, bytes: [u8]) {
@@ -64,6 +67,7 @@ pub fn Observer.see(edit self, changes: [unix.Change], prefix: Str) {
 }
 
 fn Observer.record(edit self, take event: Event) {
+  if edit @trail is some(trail) { trail.add(event) }
   if @events.size < @max_events { @events.push(event) }
 }
 

@@ -1,4 +1,5 @@
 import unix
+import ./stages { Vocabulary }
 
 fn summary(observer: Observer) -> List<Text> {
   observer.events.map(event => "{event.action.verb} {event.subject}")
@@ -40,6 +41,23 @@ test "a flood of output is kept only in part" {
   var observer = Observer(max_events: 2)
   observer.hear("{"x".repeat(600)}\ny\nz\n")
   expect observer.events.map(event => event.subject) == ["x".repeat(kept_message_bytes), "y"]
+}
+
+type Limit = Size where it <= 3
+
+test "a run's steps are all kept, however few of its events are" (
+  are_writes: List<Bool>,
+  limit: Limit,
+) {
+  var whole = Observer(), cut = Observer(limit, Trail(Vocabulary.learn([], [])))
+  for is_write in are_writes {
+    changes = [change(if is_write { :written } else { :removed }, "work/a")]
+    whole.see(changes, "work/")
+    cut.see(changes, "work/")
+  }
+
+  expect cut.events.size <= limit
+  expect cut.trail?.steps == Vocabulary.learn([], []).steps(whole.events)
 }
 
 fn action_seen(kind: unix.ChangeKind, was_listed: Bool) -> Action? {

@@ -1,5 +1,5 @@
 // Chooses where to kill.
-import ./stages { Point, Stage }
+import ./stages { Point, Stage, Steps }
 
 pub type Count = Int where it >= 0
 
@@ -14,37 +14,28 @@ pub fn kill_points(event_counts: Map<Stage, Int>, per_stage: Count) -> List<Poin
   points
 }
 
-// The order of an uninterrupted run's steps, for telling where a recovery departs from it.
-pub type Routine { stages: Set<Stage>, successions: Set<(Stage?, Stage)> }
-
-pub fn Routine.new(clean_run: [Point]) -> Routine {
-  var routine = Routine { stages: Set(), successions: Set() }, previous: Stage? = none
-  for point in clean_run { _ = routine.learn(point.stage, edit previous) }
-  routine
-}
-
-// Returns whether this step is new. `previous` is the latest file change. Only the order of those
-// is used, because messages arrive by another route, and may overtake them.
-fn Routine.learn(edit self, stage: Stage, edit previous: Stage?) -> Bool {
-  is_new_stage = @stages.add(stage)
-  if stage.action is :printed { return is_new_stage }
-  @successions.add((replace(edit previous, stage), stage))
-}
-
-// Where to kill a recovery: after each step that an uninterrupted run never takes, since those are
-// the batch's recovery code. If they're fewer than `wanted`, the rest are spread over the whole
-// run.
-pub fn Routine.recovery_points(self, recovery: [Point], wanted: Count) -> List<Point> {
-  if wanted == 0 { return [] }
-
-  var known = copy self, previous: Stage? = none, points = List<Point>()
-  for point in recovery {
-    if known.learn(point.stage, edit previous) { points.push(point) }
+// Where to kill a recovery: after each of its `steps` that isn't in the `routine` of an
+// uninterrupted run, since those are the batch's recovery code. If they're fewer than `wanted`, the
+// rest are spread over its `points`.
+pub fn recovery_points(
+  routine: Steps,
+  steps: Steps,
+  points: [Point],
+  wanted: Count,
+) -> List<Point> {
+  // No step of the recovery's own is left out, unless none is to be killed.
+  claim if wanted == 0 {
+    result.is_empty()
+  } else {
+    every step, point in steps { routine.has(step) or result.has(point) }
   }
 
-  if points.size >= wanted { return points }
-  others = recovery.filter(point => not points.has(point))
-  points + spread(others.size, wanted - points.size).map(number => others[number - 1])
+  if wanted == 0 { return [] }
+
+  own = steps.filter_map((step, point) => if routine.has(step) { none } else { point })
+  if own.size >= wanted { return own }
+  others = points.filter(point => not own.has(point))
+  own + spread(others.size, wanted - own.size).map(number => others[number - 1])
 }
 
 // A stage often repeats a few steps for each employee, such as begin, pay and end. Evenly spaced

@@ -1,3 +1,5 @@
+import ./stages { Event, Vocabulary }
+
 test spread {
   100, 5 => [1, 26, 51, 75, 100]
   3, 5   => [1, 2, 3]
@@ -24,26 +26,22 @@ fn wrote(name: Str, occurrence: Int) -> Point {
   Point { stage: Stage { action: :wrote, name }, occurrence }
 }
 
+fn writes(names: [Text]) -> List<Event> {
+  names.map(name => Event { action: :wrote, subject: name })
+}
+
 test "a recovery is killed first where it departs from the routine" {
-  routine = Routine([
-    wrote("log", 1),
-    wrote("log", 2),
-    wrote("journal", 1),
-    wrote("ledger", 1),
-    wrote("journal", 2),
-  ])
-  recovery = [
-    wrote("log", 1),
-    wrote("log", 2),
-    wrote("ledger", 1),
-    wrote("journal", 1),
-    wrote("ledger", 2),
-  ]
-  expect routine.recovery_points(recovery, 0).is_empty()
-  expect routine.recovery_points(recovery, 1) == [wrote("ledger", 1)]
-  expect routine.recovery_points(recovery, 3)
+  clean = writes(["log", "log", "journal", "ledger", "journal"])
+  recovery = writes(["log", "log", "ledger", "journal", "ledger"])
+  vocabulary = Vocabulary.learn(clean, clean)
+  routine = vocabulary.steps(clean)
+  steps = vocabulary.steps(recovery)
+  points = vocabulary.points(recovery)
+  expect recovery_points(routine, steps, points, 0).is_empty()
+  expect recovery_points(routine, steps, points, 1) == [wrote("ledger", 1)]
+  expect recovery_points(routine, steps, points, 3)
     == [wrote("ledger", 1), wrote("log", 1), wrote("ledger", 2)]
-  expect routine.recovery_points(recovery, 99).size == recovery.size
+  expect recovery_points(routine, steps, points, 99).size == recovery.size
 }
 
 test "five kills or more reach every step of a short loop, however often it goes round" {

@@ -22,6 +22,7 @@ pub ScriptBench is Bench {
       }
     }
 
+    if purpose is :finish(vocabulary) { run.steps = vocabulary.steps(run.events) }
     :ran(run)
   }
 

@@ -85,6 +85,38 @@ pub fn Vocabulary.points(self, events: [Event]) -> List<Point> {
   points
 }
 
+// A kind of step: a message's stage, or a file change's together with that of the change before it.
+// Only the order of changes is used, because messages arrive by another route, and may overtake
+// them.
+pub data Step { stage: Stage, after: Stage? }
+
+// The point at which a run first took each kind of step, in order.
+pub type Steps = Map<Step, Point>
+
+// Follows a run of any length, in memory that depends only on the number of stages.
+pub type Trail {
+  vocabulary: Vocabulary,
+  counts: Map<Stage, Int> = Map(),
+  last_change: Stage? = none,
+  pub readonly steps: Steps = Map(),
+}
+
+pub fn Trail.new(vocabulary: Vocabulary) -> Trail { Trail { vocabulary } }
+
+pub fn Trail.add(edit self, event: Event) {
+  stage = @vocabulary.stage_of(event)
+  @counts.increment(stage)
+  after = if stage.action is :printed { none } else { replace(edit @last_change, stage) }
+  step = Step { stage, after }
+  if not @steps.has(step) { @steps[step] = Point { stage, occurrence: @counts[stage] } }
+}
+
+pub fn Vocabulary.steps(self, events: [Event]) -> Steps {
+  var trail = Trail(self)
+  for event in events { trail.add(event) }
+  trail.steps
+}
+
 // Tells when a run has reached the point at which it's to be killed.
 pub type Trigger { vocabulary: Vocabulary, point: Point, examined: Size = 0, seen: Int = 0 }
 

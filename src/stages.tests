@@ -57,9 +57,9 @@ test "a trigger is due from its point on" {
   expect trigger.is_due(run)
 }
 
-type Step = pay | note | say
+type Move = pay | note | say
 
-test "a kill that comes at once lands on its aim, whichever point that is" (steps: List<Step>) {
+test "a kill that comes at once lands on its aim, whichever point that is" (steps: List<Move>) {
   run = steps.map(step => if step is :say { said("pay") } else { wrote("{step}") })
   vocabulary = Vocabulary.learn(run, run)
   for at, aim in vocabulary.points(run) {

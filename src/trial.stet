@@ -45,7 +45,7 @@ pub data Remains { files: Snapshot, output: List<u8> }
 
 pub type Outcome =
   | missed
-  | tested(Trial, rerun_events: List<Event>)
+  | tested(Trial, rerun: Run)
 
   // The recovery from a kill in this stage hung or left other files, but the tester may be to
   // blame. A late kill still ends background workers, and a run that's to be killed has a low
@@ -154,7 +154,7 @@ pub fn attempt(baseline: Baseline, number: Int, aims: [Point]) -> Outcome {
 
       // A recovery that never reached its aim was a rerun like any other, and its damage counts.
       trial = judge(baseline, number, kills, remains, killed)
-      return if trial.is_damaging { :tested(trial, killed.events) } else { :missed }
+      return if trial.is_damaging { :tested(trial, killed) } else { :missed }
     }
 
     kill = kill_of(killed, baseline.vocabulary)
@@ -165,8 +165,8 @@ pub fn attempt(baseline: Baseline, number: Int, aims: [Point]) -> Outcome {
     if kill.landed.stage != aim.stage { break }
   }
 
-  rerun = run(:finish, baseline.time_limit)
-  :tested(judge(baseline, number, kills, remains, rerun), rerun.events)
+  rerun = run(:finish(baseline.vocabulary), baseline.time_limit)
+  :tested(judge(baseline, number, kills, remains, rerun), rerun)
 }
 
 // Compares the files that the rerun has just left, and preserves the trial if it did damage.
