@@ -1,3 +1,10 @@
+import exec { FakeExec, FakeStreams, Scripts }
+import system { Disks, FakeDisk }
+import unix { FakeWatch }
+
+with Fs, Disk, Disks, FileInfo, FileControl = FakeDisk.new(), Watch = FakeWatch.new()
+with Exec, Scripts = FakeExec.new(), Net = FakeStreams.new()
+
 test ending_of {
   :triggered, :killed(9)   => :interrupted
   :triggered, :exited(0)   => :kill_too_late
@@ -6,4 +13,30 @@ test ending_of {
   :ended, :killed(9)       => :crashed(9)
   :ended, :exited(3)       => :exited(3)
   :out_of_time, :killed(9) => :timed_out
+}
+
+// What a killed batch can do to its command: take it away, close it, or put something in its way.
+const marks_of_a_kill: List<system.FsError> = [:missing, :denied, :invalid, :not_folder, :is_folder]
+
+test "a failed start is the run's outcome exactly if the command is at fault" (
+  reason: system.FsError?,  // none is for a file that isn't a program
+  is_seen_by_search: Bool,
+) {
+  io.make_folders("area/work")
+  :ok(terminal, batch_side) = Exec.pipe() else panic("the fake has pipes")
+  Exec.open_terminal.answer_next(:ok(terminal, batch_side))
+  if reason is some(failure) {
+    Exec.find.answer_next(if is_seen_by_search { :failed(failure) } else { :found })
+    Exec.spawn.answer_next(:failed(failure))
+  } else {
+    Exec.find.answer_next(:found)
+    Exec.spawn.answer_next(:not_runnable)
+  }
+
+  batch = Batch { program: "./pay", arguments: [], area: "area", pace: :usual }
+  run: Run? = batch.run(:finish(Vocabulary.learn([], [])), 1m) catch _ { none }
+  expect (run is not none) == (reason is none or marks_of_a_kill.any(mark => reason == mark))
+  if run is some(made) {
+    expect made.output.is_empty() and made.ending is not :exited(0)
+  }
 }
