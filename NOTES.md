@@ -3,7 +3,6 @@
 ## Open questions about the spec
 - **Should an existing REPORT be made private?** It keeps its mode, and the top folder of a copy
   doesn't get the sample's. So others may read a copy of a sample that only its top folder protected.
-- **Is it damage if a kill leaves COMMAND unable to start?** The test breaks off, with no report.
 
 ## Rules that must always hold
 1. A duplicated or lost entry is never overlooked: records are compared with their counts.
@@ -14,6 +13,7 @@
 6. Each folder that led to damage is preserved as the kill left it.
 7. Unless I turn recovery kills off, a chosen recovery has a kill aimed after each kind of step of its
    own.
+8. A COMMAND that couldn't start even before any kill is refused, and never reported as damage.
 
 ## Other rules that a user would notice
 - A record is a line, with its line end. A file whose reference has a zero byte isn't text, and has
@@ -22,6 +22,9 @@
 - A batch has completed when its own process exits. A kill that finds it alive counts, even after its
   last write.
 - A rerun's error exit alone isn't damage, though it's reported. A rerun that never ends is damage.
+- If COMMAND is missing or can't be executed after a kill, that's a rerun that failed, and its log is
+  empty. A failure of the tester's own, such as no room for a process, gives exit code 2. So does a
+  COMMAND outside the sample that an earlier trial's kill has left unable to start.
 - A mapped write to a file that was also seen to change isn't tested, and doesn't keep a batch from
   passing. README.md gives that limit.
 - There are two clean runs. Both have to exit with 0, agree with each other, change a compared file

@@ -14,6 +14,13 @@ pub data Trouble { message: Text }
 
 pub fn stopped() -> Trouble { Trouble { message: "the test was stopped" } }
 
+// The command is missing, or can't be executed.
+pub data Unstartable { program: Text, reason: Text }
+
+pub fn Unstartable.refusal(self) -> Trouble {
+  Trouble { message: "can't run {@program} in a copy of the sample: {@reason}" }
+}
+
 // The batch runs in `area`/work. The whole area is watched, and the tester alone uses the rest of
 // it.
 pub data Batch { program: Text, arguments: List<Text>, area: Path, pace: Pace }
@@ -28,6 +35,7 @@ pub type Purpose =
 pub type Ending =
   | exited(Int)
   | crashed(signal: Int)  // A signal ended it, which the tester didn't send.
+  | not_started(Unstartable)
   | timed_out
   | interrupted    // The tester's kill ended it.
   | kill_too_late  // The command had ended by itself when the kill arrived.
@@ -86,7 +94,12 @@ pub fn Batch.run(self, take purpose: Purpose, time_limit: Duration) -> Run {
   }
 
   started_at = Clock.monotonic()
-  child = @start(take batch_side, if purpose is :finish(_) { :usual } else { @pace })
+  pace = if purpose is :finish(_) { Pace.usual } else { @pace }
+  child = @start(take batch_side, pace) catch Unstartable(cause) {
+    check_all_gone()
+    return Run { ending: :not_started(cause), events: [], output: [], took: 0s }
+  }
+
   stop = tasks.limit_waits(time_limit, () => {
     follow(child.id(), terminal.id(), edit watch, edit observer, edit purpose)
   })
@@ -143,17 +156,27 @@ fn Batch.start(self, take terminal: net.Conn, pace: Pace) -> exec.Child {
     ],
   }
 
-  cannot_run = "can't run {@program} in a copy of the sample"
-  var command = exec.any_program(@program, @arguments)
-  exec.check_exists(command, options) catch e { fail trouble(cannot_run, e) }
-  if pace is :idle {
-    command = exec.any_program("chrt", ["--idle", "0", @program] + @arguments)
-  }
+  command = exec.any_program(@program, @arguments)
+  exec.check_exists(command, options) catch e { return @child_of(:failed(e)) }
+  if pace is not :idle { return @child_of(exec.start(command, options)) }
 
-  match exec.start(command, options) {
+  // A failure to start chrt is never the command's.
+  through_chrt = exec.any_program("chrt", ["--idle", "0", @program] + @arguments)
+  @child_of(exec.start(through_chrt, options)) catch Unstartable(cause) { fail cause.refusal() }
+}
+
+// Fails with Unstartable if the command is at fault, and with Trouble if it's the tester.
+fn Batch.child_of(self, take started: exec.StartResult) -> exec.Child {
+  match take started {
     :started(child) => child
-    :not_runnable => fail Trouble { message: "{cannot_run}: a script needs a #! line" }
-    :failed(reason) => fail trouble(cannot_run, reason)
+    :not_runnable => fail Unstartable { program: @program, reason: "a script needs a #! line" }
+    :failed(reason) => {
+      cause = Unstartable { program: @program, reason: "{reason}" }
+
+      // :invalid is a loop of links.
+      if reason is :missing | :denied | :not_folder | :is_folder | :invalid { fail cause }
+      fail cause.refusal()
+    }
   }
 }
 
@@ -255,9 +278,12 @@ fn wait_until_gone(child: exec.ChildId) -> Status {
   // Until it's reaped, a dead process still looks alive to a batch that checks a lock's owner.
   while Exec.reap() is :exited(_, _) | :killed(_, _) {}
 
+  check_all_gone()
+  status
+}
+
+fn check_all_gone() {
   if not (Exec.adopted() is :ok(survivors) and survivors.is_empty()) {
     fail Trouble { message: "some of the batch's processes may still be running" }
   }
-
-  status
 }

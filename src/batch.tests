@@ -27,7 +27,7 @@ test "a failed start is the run's outcome exactly if the command is at fault" (
   Exec.open_terminal.answer_next(:ok(terminal, batch_side))
   if reason is some(failure) {
     Exec.find.answer_next(if is_seen_by_search { :failed(failure) } else { :found })
-    Exec.spawn.answer_next(:failed(failure))
+    if not is_seen_by_search { Exec.spawn.answer_next(:failed(failure)) }
   } else {
     Exec.find.answer_next(:found)
     Exec.spawn.answer_next(:not_runnable)

@@ -103,6 +103,7 @@ fn with_missing_stages(vocabulary: Vocabulary, events: [Event], others: [Event])
 fn run_cleanly(time_limit: Duration) -> (Run, Snapshot) {
   trial.reset()
   run = trial.run(:observe, time_limit)
+  if run.ending is :not_started(cause) { fail cause.refusal() }
   if run.ending is not :exited(0) {
     last_lines = run.output.utf8_lossy().lines().last_items(max_lines_shown).map(line => copy line)
     fail trouble("an uninterrupted run {report.ending_text(run.ending)}", last_lines)

@@ -147,6 +147,7 @@ pub fn ending_text(ending: Ending) -> Text {
   match ending {
     :exited(code) => "exited with {code}"
     :crashed(signal) => "died of signal {signal}"
+    :not_started(cause) => "couldn't start: {cause.reason}"
     :timed_out => "didn't finish within the time limit (see --timeout)"
     :interrupted | :kill_too_late => "was killed"
   }

@@ -62,6 +62,12 @@ pub spec fn was_last_seen_intact(baseline: Baseline) -> Bool {
     and compare.is_intact(baseline.reference, baseline.filter.apply(files), baseline.order_matters)
 }
 
+spec fn has_bench_failed() -> Bool {
+  (any Bench.run returned answer { answer is not :ran(_) })
+    or (any Bench.look returned seen { seen is not :found(_) })
+    or any Bench.preserve returned kept { kept is not :done }
+}
+
 spec fn are_all_that_was_seen(folders: [Remains]) -> Bool {
   folders.size == Bench.look.calls.size and every at in 0..folders.size {
     Bench.look.calls[at].result is some(:found(files)) and identical(files, folders[at].files)
@@ -87,6 +93,14 @@ pub fn attempt(baseline: Baseline, number: Int, aims: [Point]) -> Outcome {
       earlier is :ran(killed) and killed.ending is :interrupted
     }
   }
+
+  // A command that can't start before any kill is refused. After one, only the bench can end the
+  // test.
+  claim if succeeds and Bench.run.calls.size == 1 {
+    last Bench.run returned answer and answer is :ran(ran) and ran.ending is not :not_started(_)
+  }
+
+  claim if fails and Bench.run.calls.size > 1 { has_bench_failed() }
 
   // A trial is harmless only if the files that were last seen have the reference's records.
   claim if succeeds and result is :tested(tested, _) and not tested.is_damaging {
@@ -146,7 +160,11 @@ pub fn attempt(baseline: Baseline, number: Int, aims: [Point]) -> Outcome {
 
     killed = run(:kill(Trigger(baseline.vocabulary, aim)), baseline.time_limit)
     if killed.ending is not :interrupted {
-      if kills.is_empty() { return :missed }
+      if kills.is_empty() {
+        if killed.ending is :not_started(cause) { fail cause.refusal() }
+        return :missed
+      }
+
       if killed.ending is :kill_too_late | :timed_out {
         is_harmless = not baseline.is_damage(killed.ending, baseline.differences(look()))
         return if is_harmless { :missed } else { :in_doubt(kills[0].landed.stage) }

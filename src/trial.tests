@@ -104,3 +104,30 @@ test "a late kill leaves no doubt about a recovery that left the right files"
   aims = [point(:wrote, "ledger", 2), point(:wrote, "ledger", 1)]
   expect attempt(baseline_of(:checks_ledger), 1, aims) is :missed
 }
+
+fn unstartable() -> Bench.run {
+  cause = batch.Unstartable { program: "./pay", reason: "it's gone" }
+  :ran(Run { ending: :not_started(cause), events: [], output: [], took: 0s })
+}
+
+test "a command that can't start before any kill is refused, and isn't damage"
+    with Bench = FakeBench { design: :checks_ledger } {
+  Bench.run.answer_next(unstartable())
+  expect attempt(baseline_of(:checks_ledger), 1, [point(:wrote, "ledger", 1)]) fails Trouble {
+    message: "can't run ./pay in a copy of the sample: it's gone",
+  }
+
+  expect Bench.preserved.is_empty()
+}
+
+test "a rerun that can't start is judged by the files, even if it was to be killed"
+    with Bench = FakeBench { design: :checks_ledger } {
+  aim = point(:wrote, "ledger", 1)
+  events = [Event { action: :wrote, subject: "ledger" }]
+  Bench.run.answer_next(:ran(Run { ending: :interrupted, events, output: [], took: 1s }))
+  Bench.run.answer_next(unstartable())
+  trial = tested(attempt(baseline_of(:checks_ledger), 1, List.filled(each(1, 2), aim)))
+  expect trial.rerun_ending is :not_started(_) and trial.kills.size == 1
+  expect trial.differences == [Difference { path: "ledger", change: :missing }]
+  expect Bench.preserved.size == 1
+}
