@@ -21,6 +21,36 @@ open_up() { chmod -R u+rwX "$@"; }
 trap 'open_up .' EXIT
 has_mode() { [ "$(stat -c %a "$1")" = "$2" ] || fail "expected mode $2 on $1"; }
 
+# An existing report folder is private by the time of the first run, even if a link names it.
+mkdir -m 700 sample
+mkdir -m 755 open linked
+ln -s linked link
+for folder in open link; do
+  "$PROGRAM" sample $folder --kills 1 --recovery-kills 0 -- \
+    sh -c 'stat -c %a ../.. > mode; sleep 0.1' > out 2> err 9<&- || fail "$folder wasn't used"
+  has $folder/reference/mode '^700$'
+  has_mode $folder/ 700
+done
+
+# One that's refused keeps its mode.
+mkdir -m 755 sample/inside
+chmod 755 open
+for folder in open sample/inside; do
+  ! "$PROGRAM" sample $folder -- true > out 2> err 9<&- || fail "$folder wasn't refused"
+  has_mode $folder 755
+done
+rm -r sample
+
+# Another user's folder can't be made private, though anyone may write in it.
+mkdir -m 777 sample theirs
+if chown 12345 theirs 2> /dev/null; then
+  code=0
+  "$PROGRAM" sample theirs -- sh -c 'echo ann > ledger; sleep 0.1' > out 2> err 9<&- || code=$?
+  [ $code = 2 ] && [ -z "$(ls theirs)" ] || fail "another user's folder was used"
+  has err "theirs can't be made private"
+fi
+rmdir sample theirs
+
 # A read-only sample is copied with its modes for every run, and is left as it was.
 mkdir -p sample/in
 echo ann > sample/in/hours
