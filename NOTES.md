@@ -1,8 +1,7 @@
 # Notes
 
 ## Open questions about the spec
-- **Should an existing REPORT be made private?** It keeps its mode, and the top folder of a copy
-  doesn't get the sample's. So others may read a copy of a sample that only its top folder protected.
+None.
 
 ## Rules that must always hold
 1. A duplicated or lost entry is never overlooked: records are compared with their counts.
@@ -14,6 +13,7 @@
 7. Unless I turn recovery kills off, a chosen recovery has a kill aimed after each kind of step of its
    own.
 8. A COMMAND that couldn't start even before any kill is refused, and never reported as damage.
+9. REPORT is private whenever it holds anything.
 
 ## Other rules that a user would notice
 - A record is a line, with its line end. A file whose reference has a zero byte isn't text, and has
@@ -32,7 +32,9 @@
 - If the original sample changes during the trials, report.txt is saved but not printed, and the exit
   code is 2. So the tester's own output mustn't be redirected into the sample.
 - A sample with a socket, a device, or a link that may lead out of it is refused.
-- REPORT has to be new or empty, in a folder that exists, and outside the sample. A new one is private.
+- REPORT has to be new or empty, in a folder that exists, and outside the sample. One that's refused
+  for that keeps its mode. Any other gets the mode 0700, or the exit code is 2, as it is for another
+  user's folder or a disk that keeps no modes.
 - Copies keep modes (apart from set-ID bits on files), modification times and links, but not owners.
   They're held in memory, so the sample and its results have to fit there a few times over.
 - A socket or a device that a run leaves is compared, but can't be preserved.

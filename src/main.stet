@@ -82,6 +82,34 @@ fn is_inside(folder: Path, sample: Path) -> Bool {
   "{place}/".starts_with("{io.real_path(sample).trim_suffix("/")}/")
 }
 
+const others_access = 0o077
+
+// Creates the folder if it's missing. The top folder of a copy doesn't get the sample's mode, so
+// this one alone keeps others out.
+fn make_private(folder: Path) {
+  // Some disks accept a mode, and don't keep it.
+  claim if succeeds {
+    last file_details.metadata returned found
+      and found is some(details)
+      and (details.mode & others_access) == 0
+  }
+
+  cannot = "{folder.display()} can't be made private"
+  if io.exists(folder) {
+    // The dot leads through a link to the folder.
+    file_details.chmod("{folder}/.", 0o700) catch e {
+      fail Trouble { message: "{cannot}: {e.reason}" }
+    }
+  } else {
+    io.make_private_folders(folder)
+  }
+
+  details = file_details.metadata(folder, follow: true) else fail io.error(folder, :missing)
+  if (details.mode & others_access) != 0 {
+    fail Trouble { message: "{cannot}: its disk doesn't keep modes" }
+  }
+}
+
 // Returns the area that the batch runs in. Only one tester can create it.
 fn make_report_folder(folder: Path, sample: Path) -> Path {
   if is_inside(folder, sample) {
@@ -94,7 +122,7 @@ fn make_report_folder(folder: Path, sample: Path) -> Path {
     }
   }
 
-  if not io.exists(folder) { io.make_private_folders(folder) }
+  make_private(folder)
   area: Path = "{folder}/running"
   file_details.make_folder(area, 0o700)
   area
@@ -117,6 +145,11 @@ fn run(options: Options) -> u8 {
   claim before check_unchanged(_, expected) {
     last read_sample returned first_read and identical(expected, first_read)
   }
+
+  // No folder is made, no file is saved and no batch is run until the report folder is private.
+  claim before file_details.make_folder(_, _, _) { make_private returned _ }
+  claim before io.save(_, _, _) { make_private returned _ }
+  claim before DiskBench.run(_, _, _) { make_private returned _ }
 
   // Every option reaches the code that it's for.
   claim before clean_runs.establish(_, request) {
