@@ -70,3 +70,19 @@ chmod +x outside.sh
 check 2 -- "$HERE/outside.sh"
 has err "can't run .*/outside.sh in a copy of the sample: no such file or folder$"
 [ "$(ls report | xargs)" = 'reference reference.log trial-001' ] || fail "expected one trial"
+
+# A script with no #! line is refused, and the corrected command can have the same report folder.
+cat > sample/plain.sh <<'END'
+if [ -e hours.csv ]; then mv hours.csv ledger.csv; fi; sleep 0.1
+END
+chmod +x sample/plain.sh
+check 2 -- ./plain.sh
+has err "can't run ./plain.sh in a copy of the sample: a script needs a #! line$"
+report_is < /dev/null
+"$PROGRAM" sample report -- sh plain.sh > out 2> err 9<&- || fail "the corrected command failed"
+report_is <<'END'
+Killed after it               Points  Kills  Damaging  Verdict
+renamed a file to ledger.csv       1      1         0  safe
+
+NO DAMAGE in 1 trial.
+END
