@@ -1,4 +1,4 @@
-import exec { FakeExec, FakeStreams, Scripts }
+import exec { FakeExec, FakeStreams, Script, Scripts }
 import system { Disks, FakeDisk }
 import unix { FakeWatch }
 
@@ -15,6 +15,14 @@ test ending_of {
   :out_of_time, :killed(9) => :timed_out
 }
 
+// Gets the fakes ready for one run.
+fn batch_at(pace: Pace) -> Batch {
+  io.make_folders("area/work")
+  :ok(terminal, batch_side) = Exec.pipe() else panic("the fake has pipes")
+  Exec.open_terminal.answer_next(:ok(terminal, batch_side))
+  Batch { program: "./pay", arguments: [], area: "area", pace }
+}
+
 // What a killed batch can do to its command: take it away, close it, or put something in its way.
 const marks_of_a_kill: List<system.FsError> = [:missing, :denied, :invalid, :not_folder, :is_folder]
 
@@ -22,9 +30,6 @@ test "a failed start is the run's outcome exactly if the command is at fault" (
   reason: system.FsError?,  // none is for a file that isn't a program
   is_seen_by_search: Bool,
 ) {
-  io.make_folders("area/work")
-  :ok(terminal, batch_side) = Exec.pipe() else panic("the fake has pipes")
-  Exec.open_terminal.answer_next(:ok(terminal, batch_side))
   if reason is some(failure) {
     Exec.find.answer_next(if is_seen_by_search { :failed(failure) } else { :found })
     if not is_seen_by_search { Exec.spawn.answer_next(:failed(failure)) }
@@ -33,10 +38,18 @@ test "a failed start is the run's outcome exactly if the command is at fault" (
     Exec.spawn.answer_next(:not_runnable)
   }
 
-  batch = Batch { program: "./pay", arguments: [], area: "area", pace: :usual }
-  run: Run? = batch.run(:finish(Vocabulary.learn([], [])), 1m) catch _ { none }
+  run: Run? = batch_at(:usual).run(:finish(Vocabulary.learn([], [])), 1m) catch _ { none }
   expect (run is not none) == (reason is none or marks_of_a_kill.any(mark => reason == mark))
   if run is some(made) {
     expect made.output.is_empty() and made.ending is not :exited(0)
   }
+}
+
+test "a file that isn't a program is never run, whatever the pace" (pace: Pace) {
+  Exec.register("chrt", Script {})
+  Exec.register("./pay", Script { runnable: false })
+  Exec.find.answer_next(:found)
+  run = batch_at(pace).run(:observe, 1m)
+  expect run.ending is :not_started(cause) and cause.reason == "a script needs a #! line"
+  expect Exec.calls.all(words => words[0] == "./pay")
 }

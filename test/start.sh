@@ -86,3 +86,27 @@ renamed a file to ledger.csv       1      1         0  safe
 
 NO DAMAGE in 1 trial.
 END
+
+# Whatever the system can't execute is refused at either speed before it has run, wherever it's kept.
+mkdir bin
+cp sample/plain.sh bin/interpreter
+PATH=$HERE/bin:$PATH
+for first_line in '' '# !/bin/sh' '#!' "#!$HERE/bin/interpreter" '#!/no/such/shell'; do
+  printf '%s\n: > "$HERE/ran"; : > ledger\n' "$first_line" | tee sample/bad-batch > bin/bad-batch
+  chmod +x sample/bad-batch bin/bad-batch
+  reason='a script needs a #! line'
+  [ "$first_line" != '#!/no/such/shell' ] || reason='no such file or folder'
+  for command in ./bad-batch "$HERE/bin/bad-batch" bad-batch; do
+    for speed in '' --full-speed; do
+      check 2 $speed -- "$command"
+      has err "can't run $command in a copy of the sample: $reason$"
+      [ ! -e ran ] || fail "$command was run"
+      [ -z "$(ls -A report)" ] || fail "$command left files in the report folder"
+    done
+  done
+done
+
+# Making sure of that doesn't run a good command an extra time.
+check 0 --recovery-kills 0 -- sh -c 'echo run >> "$HERE/runs"; : > ledger; sleep 0.2'
+has out '^NO DAMAGE in 1 trial'
+[ "$(wc -l < runs)" = 4 ] || fail "expected two clean runs, a killed one and a rerun"
