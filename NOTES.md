@@ -31,6 +31,9 @@ None.
   and leave the original sample alone, or the test is refused.
 - If the original sample changes during the trials, report.txt is saved but not printed, and the exit
   code is 2. So the tester's own output mustn't be redirected into the sample.
+- A COMMAND that the system can't execute, such as a script with no #! line, is refused before it has
+  run, and REPORT is left empty. To find that out before a slowed run, the tester starts it with too
+  little memory to load, so an audit log may show it dying of SIGSEGV.
 - A sample with a socket, a device, or a link that may lead out of it is refused.
 - REPORT has to be new or empty, in a folder that exists, and outside the sample. One that's refused
   for that keeps its mode. Any other gets the mode 0700, or the exit code is 2, as it is for another

@@ -64,7 +64,7 @@ pub fn Batch.work_folder(self) -> Path { "{@area}/work" }
 pub fn Batch.run(self, take purpose: Purpose, time_limit: Duration) -> Run {
   // An interruption is a kill that was sent, and that the system says the command died of.
   claim if succeeds and result.ending is :interrupted {
-    Exec.signal(_, :kill, _) called and exec.wait_for_end returned :killed(9)
+    Exec.signal(_, :kill, _) called and last exec.wait_for_end returned :killed(9)
   }
 
   // A run that's said to have ended by itself was sent no kill, and has its true exit code.
@@ -156,13 +156,36 @@ fn Batch.start(self, take terminal: net.Conn, pace: Pace) -> exec.Child {
     ],
   }
 
-  command = exec.any_program(@program, @arguments)
-  exec.check_exists(command, options) catch e { return @child_of(:failed(e)) }
-  if pace is not :idle { return @child_of(exec.start(command, options)) }
+  if pace is not :idle {
+    return @child_of(exec.start(exec.any_program(@program, @arguments), options))
+  }
+
+  @check_executable()
 
   // A failure to start chrt is never the command's.
   through_chrt = exec.any_program("chrt", ["--idle", "0", @program] + @arguments)
   @child_of(exec.start(through_chrt, options)) catch Unstartable(cause) { fail cause.refusal() }
+}
+
+// This holds a PATH, but not the 128 KB of stack that Linux maps before it loads a program.
+const too_little_memory = 64 << 10
+
+// chrt would hand a file that isn't a program to sh. So the system is first asked to execute the
+// command directly, with so little memory that one that it accepts dies before its first
+// instruction.
+fn Batch.check_executable(self) {
+  options = exec.Start {
+    folder: @work_folder(),
+    settings: [exec.unset("*")],
+    limits: [
+      exec.ResourceLimit { resource: :memory, soft: too_little_memory, hard: too_little_memory },
+    ],
+  }
+
+  child = @child_of(exec.start(exec.any_program(@program), options))
+  if as_cleanup(() => wait_until_gone(child.id())) is :exited(_) {
+    fail Trouble { message: "can't check {@program} without running it. Try --full-speed" }
+  }
 }
 
 // Fails with Unstartable if the command is at fault, and with Trouble if it's the tester.

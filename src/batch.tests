@@ -15,6 +15,8 @@ test ending_of {
   :out_of_time, :killed(9) => :timed_out
 }
 
+const paces: List<Pace> = [:usual, :nice(10), :nice(19), :idle]
+
 // Gets the fakes ready for one run.
 fn batch_at(pace: Pace) -> Batch {
   io.make_folders("area/work")
@@ -28,28 +30,32 @@ const marks_of_a_kill: List<system.FsError> = [:missing, :denied, :invalid, :not
 
 test "a failed start is the run's outcome exactly if the command is at fault" (
   reason: system.FsError?,  // none is for a file that isn't a program
-  is_seen_by_search: Bool,
 ) {
-  if reason is some(failure) {
-    Exec.find.answer_next(if is_seen_by_search { :failed(failure) } else { :found })
-    if not is_seen_by_search { Exec.spawn.answer_next(:failed(failure)) }
-  } else {
-    Exec.find.answer_next(:found)
-    Exec.spawn.answer_next(:not_runnable)
-  }
-
-  run: Run? = batch_at(:usual).run(:finish(Vocabulary.learn([], [])), 1m) catch _ { none }
+  Exec.spawn.answer_next(if reason is some(failure) { :failed(failure) } else { :not_runnable })
+  run: Run? = batch_at(each(paces)).run(:observe, 1m) catch _ { none }
   expect (run is not none) == (reason is none or marks_of_a_kill.any(mark => reason == mark))
   if run is some(made) {
     expect made.output.is_empty() and made.ending is not :exited(0)
   }
 }
 
-test "a file that isn't a program is never run, whatever the pace" (pace: Pace) {
+test "a file that isn't a program is never run, whatever the pace" {
   Exec.register("chrt", Script {})
   Exec.register("./pay", Script { runnable: false })
-  Exec.find.answer_next(:found)
-  run = batch_at(pace).run(:observe, 1m)
+  run = batch_at(each(paces)).run(:observe, 1m)
   expect run.ending is :not_started(cause) and cause.reason == "a script needs a #! line"
   expect Exec.calls.all(words => words[0] == "./pay")
+}
+
+test "a failure to start chrt isn't blamed on the command" {
+  Exec.register("./pay", Script {})
+  Exec.wait.answer_next(:killed(11))
+  expect batch_at(:idle).run(:observe, 1m) fails Trouble { .. }
+  expect Exec.calls.map(words => words[0]) == ["./pay", "chrt"]
+}
+
+test "the test ends if the command ran when it was only to be checked" {
+  Exec.register("./pay", Script {})
+  expect batch_at(:idle).run(:observe, 1m) fails Trouble { .. }
+  expect Exec.calls == [["./pay"]]
 }
