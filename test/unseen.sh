@@ -54,3 +54,15 @@ with_flaky_recovery '
 
 # It hangs before it reaches its kill.
 with_flaky_recovery 'sleep 9' --timeout 1s
+
+# The batch writes to two logs in turn until the system drops notifications, and only then pays.
+# Its kill is credited to a log, so the report warns of both clean runs and all killed ones.
+touch sample/a.log sample/b.log
+check 1 --kills 1 --recovery-kills 0 --ignore '*.log' -- sh -c '
+  tester=$(cut -d " " -f 4 /proc/$PPID/stat)
+  exec 3>> a.log 4>> b.log; kill -STOP $tester
+  for _ in $(seq "$(cat /proc/sys/fs/inotify/max_queued_events)"); do echo >&3; echo >&4; done
+  cat hours >> ledger; kill -CONT $tester; sleep 0.5'
+trials=$(sed -n 's/.* of \([0-9]*\) trials.*/\1/p' out)
+tail -n 2 out | head -n 1 > above_verdict
+has above_verdict "^Runs in which changes were missed, so a stage may be wrongly named: $((trials + 2))$"
