@@ -43,8 +43,9 @@ pub type Ending =
 pub data Run {
   ending: Ending,
   events: List<Event>,
-  found_late: List<Event> = [],  // what went into a new folder before it could be watched
-  steps: Steps = Map(),          // of a run that was left to finish, however many events it had
+  found_late: List<Event> = [],      // what went into a new folder before it could be watched
+  steps: Steps = Map(),              // of a run that was left to finish, however many events it had
+  has_missed_changes: Bool = false,  // The system dropped some notifications.
   output: List<u8>,
   took: Duration,
 }

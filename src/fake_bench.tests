@@ -20,6 +20,7 @@ pub data FakeBench {
   delay: Size = 0,             // how many more steps the batch takes before a kill arrives
   jitter: List<Size> = [],     // Each run in turn adds one of these to the delay.
   unwatched: List<Text> = [],  // Changes to these files give no event.
+  overflows: List<Bool> = [],  // whether each run in turn says that notifications were dropped
   runs: Size = 0,
   files: Snapshot = Map(),
   preserved: List<(Trial, List<Remains>)> = [],
@@ -83,6 +84,7 @@ fn FakeBench.play(edit self, take purpose: Purpose) -> Run {
   if @files.has("lock") { return Run { ..run, ending: :timed_out } }
 
   delay = @delay + if @jitter.is_empty() { 0 } else { @jitter[@runs % @jitter.size] }
+  run.has_missed_changes = not @overflows.is_empty() and @overflows[@runs % @overflows.size]
   @runs += 1
   for step in @steps() {
     event = @take_step(step)

@@ -1,4 +1,6 @@
+import ./clean_runs
 import ./fake_bench { Design, FakeBench, baseline_of }
+import ./filter { Filter }
 import ./trial { Bench }
 
 fn report_on(design: Design, recovery_kills: Size = 0) -> Text {
@@ -120,4 +122,37 @@ test "a report doesn't pass a batch with a recovery that's in doubt"
     INCOMPLETE: no damage in 2 trials, but some recoveries are in doubt.
 
     """
+}
+
+fn report_of_whole_test() -> Text {
+  request = clean_runs.Request { filter: Filter([], []), order_matters: false, timeout: none }
+  baseline = clean_runs.establish(Map(), request).0
+  render(campaign.run(baseline, campaign.Effort { kills: 2, recovery_kills: 2 }))
+}
+
+test "every clean or killed run that missed changes is counted, and nothing else in the report changes" (
+  design: Design,
+  jitter: List<Delay>,
+  overflows: List<Bool>,
+) {
+  bench = FakeBench { design, jitter: jitter.map(delay => Size(delay)) }
+  var expected = {
+    with Bench = FakeBench { ..bench } { report_of_whole_test().lines().map(line => copy line) }
+  }
+
+  with Bench = FakeBench { ..bench, overflows } {
+    text = report_of_whole_test()
+    count = Bench.run.calls.count(call => {
+      call.result is some(:ran(ran))
+        and ran.has_missed_changes
+        and (call.args.purpose is :observe or ran.ending is :interrupted)
+    })
+
+    if count > 0 {
+      warning = "Runs in which changes were missed, so a stage may be wrongly named: {count}"
+      expected.insert(expected.size - 1, warning)
+    }
+
+    expect text == as_text(expected)
+  }
 }
