@@ -1,7 +1,9 @@
 # Notes
 
 ## Open questions about the spec
-None.
+- **Which runs does the warning about missed changes count?** Here, the clean runs and each run that a
+  kill interrupted, even if its attempt was then given up. It leaves out reruns that were left to
+  finish, and runs whose kill came late or never, since no stage is named after those.
 
 ## Rules that must always hold
 1. A duplicated or lost entry is never overlooked: records are compared with their counts.

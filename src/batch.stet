@@ -118,6 +118,7 @@ pub fn Batch.run(self, take purpose: Purpose, time_limit: Duration) -> Run {
     events: observer.events,
     found_late: observer.found_late,
     steps: observer.trail?.steps else Map(),
+    has_missed_changes: observer.has_missed_changes,
     output: observer.output,
     took,
   }

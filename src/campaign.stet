@@ -11,7 +11,8 @@ pub data Results {
   event_counts: Map<Stage, Int>,  // of the uninterrupted run
   trials: List<Trial> = [],
   missed_kills: Int = 0,
-  doubts: List<Stage> = [],  // the first kill's stage, for each attempt that's in doubt
+  doubts: List<Stage> = [],           // the first kill's stage, for each attempt that's in doubt
+  runs_with_missed_changes: Int = 0,  // of the clean runs and those that were killed
 }
 
 // The most points to try in each stage, and the fewest in the recovery from each safe stage.
@@ -33,13 +34,16 @@ spec fn accounts_for_attempts(results: Results) -> Bool {
 
 spec fn has_every_doubt(doubts: [Stage]) -> Bool {
   every trial.attempt(_, _, _) returned outcome {
-    if outcome is :in_doubt(stage) { doubts.has(stage) }
+    if outcome is :in_doubt(stage, _) { doubts.has(stage) }
   }
 }
 
 pub fn run(baseline: Baseline, effort: Effort) -> Results {
   claim if succeeds { accounts_for_attempts(result) and trial.attempt never failed }
   claim if succeeds { has_every_doubt(result.doubts) }
+  claim if succeeds and result.doubts.is_empty() {
+    every trial.attempt(_, _, _) returned outcome { outcome is not :in_doubt(_, _) }
+  }
 
   // A trial's number names its folder, so no two may share one.
   claim if succeeds {
@@ -58,7 +62,11 @@ pub fn run(baseline: Baseline, effort: Effort) -> Results {
 
   claim never uses Bench except [trial.attempt]
 
-  var results = Results { event_counts: baseline.vocabulary.count(baseline.events) }
+  var results = Results {
+    event_counts: baseline.vocabulary.count(baseline.events),
+    runs_with_missed_changes: baseline.runs_with_missed_changes,
+  }
+
   routine = baseline.vocabulary.steps(baseline.events)
   var recoveries = Map<Stage, List<Recovery>>()
   aims = plan.kill_points(results.event_counts, effort.kills)
@@ -94,7 +102,8 @@ pub fn run(baseline: Baseline, effort: Effort) -> Results {
 fn Results.try_aims(edit self, baseline: Baseline, aims: [Point], on_trial: fn(Trial, Run)) {
   for _ in 0..max_attempts {
     outcome = trial.attempt(baseline, @trials.size + 1, aims)
-    if outcome is :in_doubt(stage) { @doubts.push(stage) }
+    @runs_with_missed_changes += outcome.kills().count(kill => kill.has_missed_changes)
+    if outcome is :in_doubt(stage, _) { @doubts.push(stage) }
     :tested(tested, rerun) = outcome else {
       @missed_kills += 1
       continue

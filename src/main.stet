@@ -186,7 +186,7 @@ fn run(options: Options) -> u8 {
   // A batch passes only if every attempt was harmless, or could be forgotten.
   claim if succeeds and result == 0 {
     every trial.attempt(_, _, _) returned outcome {
-      outcome is :missed or (outcome is :tested(tested, _) and not tested.is_damaging)
+      outcome is :missed(_) or (outcome is :tested(tested, _) and not tested.is_damaging)
     }
   }
 

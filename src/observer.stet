@@ -13,6 +13,7 @@ pub type Observer {
   pub readonly trail: Trail?,
   pub readonly events: List<Event> = [],
   pub readonly found_late: List<Event> = [],
+  pub readonly has_missed_changes: Bool = false,
   pub readonly output: List<u8> = [],
   unfinished_line: List<u8> = [],
 }
@@ -49,6 +50,8 @@ pub fn Observer.see(edit self, changes: [unix.Change], prefix: Str) {
   )
   var is_listing_new_folder = false
   for change in changes {
+    if change.kind is :events_lost { @has_missed_changes = true }
+
     // The watch lists what's in a folder just after it arrives. If the folder was moved here,
     // nothing has happened to those files. If it's new, they were created unseen.
     if not change.was_listed { is_listing_new_folder = change.kind is :created }

@@ -101,3 +101,12 @@ test "what's listed in a folder was created unseen, unless it was moved there wi
   expect observer.found_late.map(event => event.subject)
     == if arrival is :created { ["out/a"] } else { [] }
 }
+
+test "dropped notifications are noted, though they name no file" {
+  var observer = Observer()
+  observer.see([change(:written, "work/a")], "work/")
+  expect not observer.has_missed_changes
+  observer.see([change(:events_lost, "")], "work/")
+  observer.see([change(:written, "work/a")], "work/")
+  expect observer.has_missed_changes and observer.events.size == 2
+}

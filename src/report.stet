@@ -204,6 +204,10 @@ fn conclusion(results: Results, places: [List<Stage>]) -> Text {
       harmless.count(tested => tested.rerun_ending is not :exited(0)),
       "Reruns that failed, but left the right files",
     ),
+    (
+      results.runs_with_missed_changes,
+      "Runs in which changes were missed, so a stage may be wrongly named",
+    ),
   ]
 
   var lines = caveats.filter(caveat => caveat.0 > 0).map(((count, what)) => "{what}: {count}")

@@ -28,10 +28,16 @@ pub data Baseline {
   events: List<Event>,
   vocabulary: Vocabulary,
   time_limit: Duration,
+  runs_with_missed_changes: Int = 0,
 }
 
 // A kill that interrupted a run. It's credited to where it landed, which may be past its aim.
-pub data Kill { landed: Point, last_event: Event, last_message: Text? }
+pub data Kill {
+  landed: Point,
+  last_event: Event,
+  last_message: Text?,
+  has_missed_changes: Bool = false,  // If so, it may have landed later.
+}
 
 pub data Trial {
   number: Int,
@@ -44,13 +50,21 @@ pub data Trial {
 pub data Remains { files: Snapshot, output: List<u8> }
 
 pub type Outcome =
-  | missed
+  | missed(earlier_kills: List<Kill>)
   | tested(Trial, rerun: Run)
 
   // The recovery from a kill in this stage hung or left other files, but the tester may be to
   // blame. A late kill still ends background workers, and a run that's to be killed has a low
   // priority.
-  | in_doubt(Stage)
+  | in_doubt(Stage, earlier_kills: List<Kill>)
+
+// The kills that landed, whether or not they made a trial.
+pub fn Outcome.kills(self) -> [Kill] {
+  match self {
+    :tested(tested, _) => tested.kills
+    :missed(kills) | :in_doubt(_, kills) => kills
+  }
+}
 
 spec fn has_last_run_timed_out() -> Bool {
   last Bench.run returned answer and answer is :ran(ran) and ran.ending is :timed_out
@@ -115,10 +129,10 @@ pub fn attempt(baseline: Baseline, number: Int, aims: [Point]) -> Outcome {
       and tested.is_damaging == (has_last_run_timed_out() or not was_last_seen_intact(baseline))
   }
 
-  claim after Bench.run(_, _) returned _ { fails or result is :missed or Bench.look called }
+  claim after Bench.run(_, _) returned _ { fails or result is :missed(_) or Bench.look called }
 
   // An attempt is forgotten only if its first kill missed, or its recovery ended and did no damage.
-  claim if succeeds and result is :missed {
+  claim if succeeds and result is :missed(_) {
     last Bench.run returned answer and answer is :ran(ran) and match ran.ending {
       :interrupted => false
       :timed_out => Bench.run.calls.size == 1
@@ -126,12 +140,12 @@ pub fn attempt(baseline: Baseline, number: Int, aims: [Point]) -> Outcome {
     }
   }
 
-  claim if succeeds and result is :missed {
+  claim if succeeds and result is :missed(_) {
     last Bench.run(purpose, _) returned _ and purpose is :kill(_)
   }
 
   // It's in doubt only if the tester ended its recovery, which had hung or left other files.
-  claim if succeeds and result is :in_doubt(_) {
+  claim if succeeds and result is :in_doubt(_, _) {
     Bench.run.calls.size > 1
       and last Bench.run returned answer
       and answer is :ran(ran)
@@ -162,17 +176,17 @@ pub fn attempt(baseline: Baseline, number: Int, aims: [Point]) -> Outcome {
     if killed.ending is not :interrupted {
       if kills.is_empty() {
         if killed.ending is :not_started(cause) { fail cause.refusal() }
-        return :missed
+        return :missed([])
       }
 
       if killed.ending is :kill_too_late | :timed_out {
         is_harmless = not baseline.is_damage(killed.ending, baseline.differences(look()))
-        return if is_harmless { :missed } else { :in_doubt(kills[0].landed.stage) }
+        return if is_harmless { :missed(kills) } else { :in_doubt(kills[0].landed.stage, kills) }
       }
 
       // A recovery that never reached its aim was a rerun like any other, and its damage counts.
       trial = judge(baseline, number, kills, remains, killed)
-      return if trial.is_damaging { :tested(trial, killed) } else { :missed }
+      return if trial.is_damaging { :tested(trial, killed) } else { :missed(trial.kills) }
     }
 
     kill = kill_of(killed, baseline.vocabulary)
@@ -220,6 +234,7 @@ fn kill_of(killed: Run, vocabulary: Vocabulary) -> Kill {
     landed: vocabulary.points(killed.events).last() else panic("an event set off the kill"),
     last_event: killed.events[killed.events.size - 1],
     last_message: killed.events.last_where(event => event.action is :printed)?.subject,
+    has_missed_changes: killed.has_missed_changes,
   }
 }
 

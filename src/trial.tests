@@ -35,7 +35,7 @@ test "a slow kill is credited to where it landed"
 test "a kill after completion, or at a point that never comes, isn't a trial"
     with Bench = FakeBench { design: :pays_then_notes, delay: 1 } {
   aim = each(point(:printed, "pay #", 3), point(:printed, "pay #", 4))
-  expect attempt(baseline_of(:pays_then_notes), 1, [aim]) is :missed
+  expect attempt(baseline_of(:pays_then_notes), 1, [aim]) is :missed(_)
   expect Bench.run.calls.size == 1
 }
 
@@ -65,7 +65,7 @@ test "a recovery can be killed too, and both folders are preserved"
 test "a recovery that completes doesn't count as interrupted"
     with Bench = FakeBench { design: :checks_ledger } {
   aims = [point(:wrote, "ledger", 3), point(:wrote, "ledger", 1)]
-  expect attempt(baseline_of(:checks_ledger), 1, aims) is :missed
+  expect attempt(baseline_of(:checks_ledger), 1, aims) is :missed(_)
 }
 
 test "a recovery isn't killed if the first kill landed in another stage"
@@ -96,13 +96,14 @@ test "the same payments in another order are damage exactly if order matters"
 test "a double payment isn't dropped because the recovery's kill came late"
     with Bench = FakeBench { design: :pays_then_notes, jitter: [0, 99] } {
   aims = [point(:wrote, "ledger", 2), point(:wrote, "ledger", 1)]
-  expect attempt(baseline_of(:pays_then_notes), 1, aims) == :in_doubt(aims[0].stage)
+  expect attempt(baseline_of(:pays_then_notes), 1, aims) is :in_doubt(stage, [_])
+    and stage == aims[0].stage
 }
 
 test "a late kill leaves no doubt about a recovery that left the right files"
     with Bench = FakeBench { design: :checks_ledger, jitter: [0, 99] } {
   aims = [point(:wrote, "ledger", 2), point(:wrote, "ledger", 1)]
-  expect attempt(baseline_of(:checks_ledger), 1, aims) is :missed
+  expect attempt(baseline_of(:checks_ledger), 1, aims) is :missed(_)
 }
 
 fn unstartable() -> Bench.run {
