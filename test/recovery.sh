@@ -4,6 +4,7 @@ set -eu
 . "$(dirname "$0")/common.sh"
 mkdir sample
 echo 1,Ann,4000 > sample/hours.csv
+export HERE="$PWD"
 
 # The recovery takes three harmless steps before the one that loses the payroll.
 cat > sample/pay.sh <<'END'
@@ -90,3 +91,24 @@ renamed a file to journal.csv  renamed a file to ledger.csv      1         0  sa
 
 NO DAMAGE in 6 trials.
 END
+
+# The system merges more of a burst of writes in a rerun than in the slowed run that's killed.
+# Only the write that follows the journal's removal is dangerous.
+cat > sample/pay.sh <<'END'
+pause() { sleep 0.1; }
+if [ -e hours.csv ]; then
+  mv hours.csv journal; pause
+  (seq 500; echo total) > "$HERE/next"; mv "$HERE/next" ledger; pause
+elif [ ! -e ledger ]; then
+  exec 3>> draft; pause
+  if [ -e journal ]; then
+    for n in $(seq $(($(wc -l < draft) + 1)) 500); do echo $n >&3; done; pause
+    rm journal; pause
+  fi
+  echo total >&3; pause
+  mv draft ledger; pause
+fi
+END
+check 1 --ignore journal -- sh pay.sh
+has out 'journal +wrote to draft .* DANGEROUS'
+has out 'ledger has a duplicated record \(found 2, expected 1\): total'
