@@ -96,27 +96,37 @@ fn takes(run: [Point], before: Stage?, stage: Stage) -> Bool {
   List.filled_by(changes.size, at => (changes.get(at - 1), changes[at])).has((before, stage))
 }
 
+// Each point at which the recovery first takes a step of its own, and the file change before it.
+fn own_steps(baseline: Baseline, recovery: [Move]) -> List<(Point, Stage?)> {
+  points = baseline.vocabulary.points(events_of(recovery))
+  routine = baseline.vocabulary.points(baseline.events)
+  var own = List<(Point, Stage?)>()
+  for at, step in points {
+    before = points[..at].last_where(other => other.stage.action is not :printed)?.stage
+    if not takes(routine, before, step.stage) and not takes(points[..at], before, step.stage) {
+      own.push((step, before))
+    }
+  }
+
+  own
+}
+
+fn recovery_kills_from(stage: Stage, results: Results) -> List<Point> {
+  results.trials
+    .filter(tested => tested.kills.size == 2 and tested.kills[0].landed.stage == stage)
+    .map(tested => tested.kills[1].landed)
+}
+
 test "a recovery is killed after each kind of step of its own, and at the least number of points" (
   clean: Moves,
   recovery: Moves,
   least: FewKills,
 ) with Bench = ScriptBench { clean: events_of(clean), recovery: events_of(recovery) } {
   baseline = script_bench.baseline_of(events_of(clean))
-  points = baseline.vocabulary.points(events_of(recovery))
-  routine = baseline.vocabulary.points(events_of(clean))
-  var own = List<Point>()
-  for at, step in points {
-    before = points[..at].last_where(other => other.stage.action is not :printed)?.stage
-    if not takes(routine, before, step.stage) and not takes(points[..at], before, step.stage) {
-      own.push(step)
-    }
-  }
-
+  own = own_steps(baseline, recovery).map(step => step.0)
   results = run(baseline, Effort { kills: 1, recovery_kills: least })
   for stage, _ in results.event_counts {
-    killed = results.trials
-      .filter(tested => tested.kills.size == 2 and tested.kills[0].landed.stage == stage)
-      .map(tested => tested.kills[1].landed)
+    killed = recovery_kills_from(stage, results)
     if least == 0 {
       expect killed.is_empty()
     } else {
@@ -124,5 +134,23 @@ test "a recovery is killed after each kind of step of its own, and at the least 
       expect Set.of(killed).size == killed.size
       expect killed.size == max(own.size, min(least, recovery.size))
     }
+  }
+}
+
+test "whatever a rerun merges, each step that it still shows gets its kill in the right place" (
+  clean: Moves,
+  recovery: Moves,
+)
+    with Bench = ScriptBench {
+      clean: events_of(clean),
+      recovery: events_of(recovery),
+      merges: true,
+    } {
+  baseline = script_bench.baseline_of(events_of(clean))
+  shown = own_steps(baseline, recovery).filter(((step, before)) => before != step.stage)
+  results = run(baseline, Effort { kills: 1, recovery_kills: 1 })
+  for stage, _ in results.event_counts {
+    killed = recovery_kills_from(stage, results)
+    expect shown.all(step => killed.has(step.0))
   }
 }

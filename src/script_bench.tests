@@ -4,7 +4,12 @@ import ./filter { Filter }
 import ./stages { Event, Vocabulary }
 import ./trial { Baseline, Bench, Remains, Trial }
 
-pub data ScriptBench { clean: List<Event>, recovery: List<Event>, is_fresh: Bool = true }
+pub data ScriptBench {
+  clean: List<Event>,
+  recovery: List<Event>,
+  merges: Bool = false,  // A run that's left to finish shows changes in a row to one file as one.
+  is_fresh: Bool = true,
+}
 
 pub ScriptBench is Bench {
   fn reset(edit self) -> Bench.reset {
@@ -16,6 +21,8 @@ pub ScriptBench is Bench {
     script = if replace(edit @is_fresh, false) { @clean } else { @recovery }
     var run = Run { ending: :exited(0), events: [], output: [], took: 1s }
     for event in script {
+      is_repeat = run.events.last_where(seen => seen.action is not :printed) == event
+      if @merges and is_repeat and purpose is :finish(_) { continue }
       run.events.push(event)
       if edit purpose is :kill(trigger) and trigger.is_due(run.events) {
         return :ran(Run { ..run, ending: :interrupted })
