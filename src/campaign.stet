@@ -76,7 +76,7 @@ pub fn run(baseline: Baseline, effort: Effort) -> Results {
     if aim.occurrence == 1 { Log.line("Tried {index} of {aims.size} points.") }
     results.try_aims(baseline, [aim], (tested, rerun) => {
       landed = tested.kills[0].landed
-      passed = baseline.vocabulary.points(rerun.events)
+      passed = baseline.vocabulary.aims(rerun.events)
       points = plan.recovery_points(routine, rerun.steps, passed, effort.recovery_kills)
       recoveries.get_or_insert(landed.stage, []).push(Recovery { after: landed, points })
     })
@@ -111,7 +111,7 @@ fn Results.try_aims(edit self, baseline: Baseline, aims: [Point], on_trial: fn(T
 
     on_trial(tested, rerun)
     @trials.push(tested)
-    if tested.kills.map(kill => kill.landed) == aims { return }
+    if tested.kills.count(kill => kill.is_on_aim) == aims.size { return }
   }
 }
 

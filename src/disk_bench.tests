@@ -25,6 +25,7 @@ fn new_bench() -> DiskBench {
 fn trial_with(kills: Size) -> Trial {
   kill = Kill {
     landed: point(:wrote, "out/ledger", 1),
+    is_on_aim: true,
     last_event: Event { action: :wrote, subject: "out/ledger" },
     last_message: none,
   }

@@ -70,7 +70,7 @@ pub fn Observer.see(edit self, changes: [unix.Change], prefix: Str) {
 }
 
 fn Observer.record(edit self, take event: Event) {
-  if edit @trail is some(trail) { trail.add(event) }
+  if edit @trail is some(trail) { _ = trail.add(event) }
   if @events.size < @max_events { @events.push(event) }
 }
 

@@ -23,7 +23,7 @@ test "a rare stage gets its kill beside a busy one" {
 }
 
 fn wrote(name: Str, occurrence: Int) -> Point {
-  Point { stage: Stage { action: :wrote, name }, occurrence }
+  Point { stage: Stage { action: :wrote, name }, occurrence, among: :non_repeats }
 }
 
 fn writes(names: [Text]) -> List<Event> {
@@ -36,7 +36,7 @@ test "a recovery is killed first where it departs from the routine" {
   vocabulary = Vocabulary.learn(clean, clean)
   routine = vocabulary.steps(clean)
   steps = vocabulary.steps(recovery)
-  points = vocabulary.points(recovery)
+  points = vocabulary.aims(recovery)
   expect recovery_points(routine, steps, points, 0).is_empty()
   expect recovery_points(routine, steps, points, 1) == [wrote("ledger", 1)]
   expect recovery_points(routine, steps, points, 3)

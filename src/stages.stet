@@ -18,8 +18,12 @@ pub data Stage { action: Action, name: Text }
 
 pub type Occurrence = Int where it >= 1
 
+// Which of a stage's events are counted. A repeat is a file change in the same stage as the change
+// before it. The system merges repeats, more in some runs than in others, but never the rest.
+pub type Among = all | repeats | non_repeats
+
 // A place for a kill: just after a stage's first, second or later event.
-pub data Point { stage: Stage, occurrence: Occurrence }
+pub data Point { stage: Stage, occurrence: Occurrence, among: Among = :all }
 
 // With more names than this under one wildcard, they're taken for data, such as a slip for each
 // employee, and share a stage.
@@ -96,40 +100,52 @@ pub type Steps = Map<Step, Point>
 // Follows a run of any length, in memory that depends only on the number of stages.
 pub type Trail {
   vocabulary: Vocabulary,
-  counts: Map<Stage, Int> = Map(),
+  counts: Map<(Stage, Among), Int> = Map(),
   last_change: Stage? = none,
   pub readonly steps: Steps = Map(),
 }
 
 pub fn Trail.new(vocabulary: Vocabulary) -> Trail { Trail { vocabulary } }
 
-pub fn Trail.add(edit self, event: Event) {
+// Returns the point that the run has reached, which merged repeats before it can't move unless it's
+// a repeat itself.
+pub fn Trail.add(edit self, event: Event) -> Point {
   stage = @vocabulary.stage_of(event)
-  @counts.increment(stage)
   after = if stage.action is :printed { none } else { replace(edit @last_change, stage) }
+  among = if after == stage { Among.repeats } else { Among.non_repeats }
+  @counts.increment((stage, :all))
+  @counts.increment((stage, among))
+  point = Point { stage, occurrence: @counts[(stage, among)], among }
   step = Step { stage, after }
-  if not @steps.has(step) { @steps[step] = Point { stage, occurrence: @counts[stage] } }
+  if not @steps.has(step) { @steps[step] = point }
+  point
+}
+
+// The same places as `points`, for aiming at in a run of another pace.
+pub fn Vocabulary.aims(self, events: [Event]) -> List<Point> {
+  var trail = Trail(self)
+  events.map(event => trail.add(event))
 }
 
 pub fn Vocabulary.steps(self, events: [Event]) -> Steps {
   var trail = Trail(self)
-  for event in events { trail.add(event) }
+  for event in events { _ = trail.add(event) }
   trail.steps
 }
 
 // Tells when a run has reached the point at which it's to be killed.
-pub type Trigger { vocabulary: Vocabulary, point: Point, examined: Size = 0, seen: Int = 0 }
+pub type Trigger { trail: Trail, point: Point, examined: Size = 0 }
 
 pub fn Trigger.new(vocabulary: Vocabulary, point: Point) -> Trigger {
-  Trigger { vocabulary, point }
+  Trigger { trail: Trail(vocabulary), point }
 }
 
 // Pass all the run's events so far. Only the new ones are examined, since the batch runs on
 // meanwhile.
 pub fn Trigger.is_due(edit self, events: [Event]) -> Bool {
-  @seen += events[@examined..].count(event => @vocabulary.stage_of(event) == @point.stage)
+  for event in events[@examined..] { _ = @trail.add(event) }
   @examined = events.size
-  @seen >= @point.occurrence
+  (@trail.counts.get((@point.stage, @point.among)) else 0) >= @point.occurrence
 }
 
 // An event's possible names, from the widest to the narrowest.

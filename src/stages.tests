@@ -62,10 +62,11 @@ type Move = pay | note | say
 test "a kill that comes at once lands on its aim, whichever point that is" (steps: List<Move>) {
   run = steps.map(step => if step is :say { said("pay") } else { wrote("{step}") })
   vocabulary = Vocabulary.learn(run, run)
-  for at, aim in vocabulary.points(run) {
+  points = vocabulary.points(run)
+  for at, aim in if each(false, true) { vocabulary.aims(run) } else { points } {
     var trigger = Trigger(vocabulary, aim)
     expect not trigger.is_due(run[..at])
     expect trigger.is_due(run[..at + 1])
-    expect vocabulary.points(run[..at + 1]).last() == aim
+    expect vocabulary.points(run[..at + 1]).last() == points[at]
   }
 }

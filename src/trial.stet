@@ -34,6 +34,7 @@ pub data Baseline {
 // A kill that interrupted a run. It's credited to where it landed, which may be past its aim.
 pub data Kill {
   landed: Point,
+  is_on_aim: Bool,
   last_event: Event,
   last_message: Text?,
   has_missed_changes: Bool = false,  // If so, it may have landed later.
@@ -189,7 +190,7 @@ pub fn attempt(baseline: Baseline, number: Int, aims: [Point]) -> Outcome {
       return if trial.is_damaging { :tested(trial, killed) } else { :missed(trial.kills) }
     }
 
-    kill = kill_of(killed, baseline.vocabulary)
+    kill = kill_of(killed, aim, baseline.vocabulary)
     kills.push(kill)
     remains.push(Remains { files: look(), output: killed.output })
 
@@ -229,9 +230,11 @@ fn Baseline.is_damage(self, ending: Ending, differences: [Difference]) -> Bool {
   ending is :timed_out or differences.any(difference => difference.is_damage(@order_matters))
 }
 
-fn kill_of(killed: Run, vocabulary: Vocabulary) -> Kill {
+fn kill_of(killed: Run, aim: Point, vocabulary: Vocabulary) -> Kill {
+  var trigger = Trigger(vocabulary, aim)
   Kill {
     landed: vocabulary.points(killed.events).last() else panic("an event set off the kill"),
+    is_on_aim: not trigger.is_due(killed.events[..killed.events.size - 1]),
     last_event: killed.events[killed.events.size - 1],
     last_message: killed.events.last_where(event => event.action is :printed)?.subject,
     has_missed_changes: killed.has_missed_changes,
