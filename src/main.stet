@@ -89,7 +89,8 @@ const others_access = 0o077
 fn make_private(folder: Path) {
   // Some disks accept a mode, and don't keep it.
   claim if succeeds {
-    last file_details.metadata returned found
+    last file_details.metadata(path, _) returned found
+      and identical(path, folder)
       and found is some(details)
       and (details.mode & others_access) == 0
   }
@@ -147,6 +148,7 @@ fn run(options: Options) -> u8 {
   }
 
   // No folder is made, no file is saved and no batch is run until the report folder is private.
+  claim before make_private(folder) { identical(folder, options.report.path()) }
   claim before file_details.make_folder(_, _, _) { make_private returned _ }
   claim before io.save(_, _, _) { make_private returned _ }
   claim before DiskBench.run(_, _, _) { make_private returned _ }
