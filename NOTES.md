@@ -1,9 +1,7 @@
 # Notes
 
 ## Open questions about the spec
-- **Which runs does the warning about missed changes count?** Here, the clean runs and each run that a
-  kill interrupted, even if its attempt was then given up. It leaves out reruns that were left to
-  finish, and runs whose kill came late or never, since no stage is named after those.
+None.
 
 ## Rules that must always hold
 1. A duplicated or lost entry is never overlooked: records are compared with their counts.
@@ -16,10 +14,14 @@
    own.
 8. A COMMAND that couldn't start even before any kill is refused, and never reported as damage.
 9. REPORT is private whenever it holds anything.
+10. Nothing that a reader does in its copy reaches a run of the batch, a preserved folder or a file
+    that's compared without a reader.
+11. A file that couldn't be read after a rerun never counts as right.
+12. A record that's duplicated or lost in what a reader prints is never overlooked.
 
 ## Other rules that a user would notice
 - A record is a line, with its line end. A file whose reference has a zero byte isn't text, and has
-  to match byte for byte.
+  to match byte for byte. The same goes for what a reader prints.
 - Another order of records is reported, but isn't damage without `--ordered`.
 - A batch has completed when its own process exits. A kill that finds it alive counts, even after its
   last write.
@@ -63,6 +65,18 @@
 - If a recovery ends before its kill is due, any damage counts against the first kill. One that hangs
   before its kill, or gets it late and leaves other files, puts the first kill's stage in doubt, since
   the tester may have cut its work short. The batch then can't pass, but no folder is preserved.
+- The warning about missed changes counts the clean runs and each run that a kill interrupted, even if
+  its attempt was then given up. It leaves out reruns that were left to finish, and runs whose kill
+  came late or never.
 - A log of over 32 MB keeps only its end, and a message counts only to its 500th byte.
 - A test that's stopped, or breaks off for another cause, gives no report. The trials that were
   preserved so far stay.
+- A `--read` PATTERN is matched before masking, and one that names a folder takes the files below it.
+  A reader's `$1`, its saved records and a refusal after a clean run have the file's unmasked path.
+- Readers run on the sample, after each clean run and after an attempt's last run. What a kill left
+  isn't read. Their copy keeps modes like any other, so a file that's left unreadable fails its reader.
+- The "slowest reading" that sets a trial's limit is one reader's, on one file, after either clean run.
+- If several readers fail after a clean run, or several `--read`s give no records, the first is named.
+- A file that can't be read after a recovery whose kill came late leaves a doubt, as other files do.
+- `readers.log` has the readers' standard error in the order that they ran, with nothing added. Of a
+  reader that ran out of time, only the first 32 MB that it printed are saved.
