@@ -5,4 +5,4 @@ limits src/main.stet
   may read $1, /proc/stat
   may edit $2
   may run anything
-  only src/batch may use exec.any_program
+  only src/batch, src/reader may use exec.any_program

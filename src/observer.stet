@@ -22,13 +22,16 @@ pub fn Observer.new(max_events: Int = system.no_limit, take trail: Trail? = none
   Observer { max_events, trail }
 }
 
+pub fn add_to_log(edit log: List<u8>, bytes: [u8]) {
+  log.extend(bytes)
+  if log.size > 2 * kept_output_bytes {
+    log = concat(["[earlier output was left out]\n", log.last_items(kept_output_bytes)])
+  }
+}
+
 // A message ends at a line feed, or at the carriage return with which a progress bar redraws.
 pub fn Observer.hear(edit self, bytes: [u8]) {
-  @output.extend(bytes)
-  if @output.size > 2 * kept_output_bytes {
-    @output = concat(["[earlier output was left out]\n", @output.last_items(kept_output_bytes)])
-  }
-
+  add_to_log(edit @output, bytes)
   for byte in bytes {
     if byte is not '\n' | '\r' {
       if @unfinished_line.size < kept_message_bytes { @unfinished_line.push(byte) }
