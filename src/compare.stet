@@ -1,6 +1,14 @@
 // Finds how the files that a rerun left differ from those of an uninterrupted run.
+import ./batch { Ending }
 import ./records { Mismatch, Record, copies }
-import ./snapshot { Content }
+
+pub type Content =
+  | file(List<u8>)      // its bytes, or what its reader printed
+  | unreadable(Ending)  // a file whose reader failed
+  | folder
+  | link(List<u8>)
+  | pipe
+  | socket_or_device
 
 // What is compared: each path's content, without modes and times.
 pub type Files = Map<Text, Content>
@@ -9,6 +17,7 @@ pub type Change =
   | missing
   | extra
   | replaced  // It's another kind of thing, or a link that leads elsewhere.
+  | unreadable(Ending)
   | other_bytes(expected_size: Size, found_size: Size)
   | other_records(List<Mismatch>)
   | reordered
@@ -19,6 +28,11 @@ pub fn Difference.is_damage(self, order_matters: Bool) -> Bool {
   order_matters or @change is not :reordered
 }
 
+// A file that couldn't be read isn't known to be the same as anything.
+spec fn same_bytes(expected: Content, found: Content) -> Bool {
+  expected == found and found is not :unreadable(_)
+}
+
 // Whether two contents are the same, or are text files that have each record equally often.
 pub spec fn same_records(expected: Content, found: Content) -> Bool {
   if expected is :file(left) and found is :file(right) {
@@ -27,14 +41,15 @@ pub spec fn same_records(expected: Content, found: Content) -> Bool {
         copies(records.split(left), record) == copies(records.split(right), record)
       })
   } else {
-    expected == found
+    same_bytes(expected, found)
   }
 }
 
 fn change_between(expected: Content, found: Content) -> Change? {
-  claim (result is none) == (expected == found)
+  claim (result is none) == same_bytes(expected, found)
   claim (result is none | some(:reordered)) == same_records(expected, found)
 
+  if found is :unreadable(ending) { return :unreadable(ending) }
   if expected == found { return none }
   (:file(left), :file(right)) = (expected, found) else return :replaced
 
@@ -54,8 +69,9 @@ pub spec fn has_same_records(reference: Files, actual: Files) -> Bool {
 
 // No file was lost or left over, and each has the reference's bytes.
 pub spec fn has_same_bytes(reference: Files, actual: Files) -> Bool {
-  (every path, expected in reference { actual.get(path) == expected })
-    and every path, _ in actual { reference.has(path) }
+  (every path, expected in reference {
+    actual.get(path) is some(found) and same_bytes(expected, found)
+  }) and every path, _ in actual { reference.has(path) }
 }
 
 // What a rerun has to leave.
@@ -82,6 +98,16 @@ pub fn differences(reference: Files, actual: Files) -> List<Difference> {
 
   claim every difference in result {
     reference.get(difference.path) != actual.get(difference.path)
+      or actual.get(difference.path) is some(:unreadable(_))
+  }
+
+  // A file that couldn't be read is damage, whatever the reference has.
+  claim every path, found in actual {
+    if found is :unreadable(_) {
+      any difference in result {
+        difference.path == path and difference.change is not :reordered
+      }
+    }
   }
 
   var listed = List<Difference>()

@@ -2,9 +2,10 @@
 import glob
 import siphash
 import system
-import ./compare { Files }
+import ./compare { Content, Files }
+import ./reader { Readings }
 import ./records { Record }
-import ./snapshot { Content, Snapshot }
+import ./snapshot { Entry, Snapshot }
 
 // Text in which each # stands for a run of digits.
 pub type Mask = Text where it.contains("#"), "needs a # to stand for a number"
@@ -16,7 +17,8 @@ pub fn Filter.new(ignored: [Text], masks: [Mask]) -> Filter {
   Filter { ignored: glob.parse_gitignore(ignored.join("\n")), masks: copy masks }
 }
 
-pub fn Filter.apply(self, entries: Snapshot) -> Files {
+// What a reader printed takes the place of its file's bytes.
+pub fn Filter.apply(self, entries: Snapshot, readings: Readings = Map()) -> Files {
   // Only an ignored file is left out, and masks never make two files into one.
   claim result.size
     == entries.count((name, entry) => { not @ignored.ignores(name, entry.content is :folder) })
@@ -27,11 +29,7 @@ pub fn Filter.apply(self, entries: Snapshot) -> Files {
     kept.push(Masked {
       true_name: name,
       name: system.decode_file_name(@masked(system.raw_name_bytes(name))),
-      content: match entry.content {
-        :file(bytes) if not bytes.has(0) => :file(@masked(bytes))
-        :link(target) => :link(@masked(target))
-        else => entry.content
-      },
+      content: @content_of(name, entry, readings),
     })
   }
 
@@ -43,6 +41,28 @@ pub fn Filter.apply(self, entries: Snapshot) -> Files {
   }
 
   with_distinct_paths(kept)
+}
+
+fn Filter.content_of(self, name: Str, entry: Entry, readings: Readings) -> Content {
+  if readings.get(name) is some(reading) {
+    return if reading.has_failed() {
+      :unreadable(reading.ending)
+    } else {
+      @file_of(reading.printed)
+    }
+  }
+
+  match entry.content {
+    :file(bytes) => @file_of(bytes)
+    :folder => :folder
+    :link(target) => :link(@masked(target))
+    :pipe => :pipe
+    :socket_or_device => :socket_or_device
+  }
+}
+
+fn Filter.file_of(self, bytes: [u8]) -> Content {
+  :file(if bytes.has(0) { copy bytes } else { @masked(bytes) })
 }
 
 data Masked { true_name: Text, name: Text, content: Content }
@@ -80,6 +100,8 @@ fn content_hashes(kept: [Masked]) -> Map<Text, (u64, u64)> {
   for file in reverse kept {
     own = match file.content {
       :file(bytes) => (sum_of_hashes(records.split(bytes)), hash(0, bytes))
+      // This sorts last, so that it doesn't take the place of a file that's right.
+      :unreadable(_) => (u64.max_value(), u64(0))
       :link(target) => (hash(1, target), u64(0))
       :pipe => (u64(1), u64(0))
       :socket_or_device => (u64(2), u64(0))

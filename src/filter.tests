@@ -1,4 +1,6 @@
-import ./snapshot { Entry }
+import ./batch { Ending }
+import ./reader { Reading }
+import ./report
 
 fn masked(mask: Mask, text: Str) -> Text { apply_mask(mask, text).utf8_lossy() }
 
@@ -28,11 +30,20 @@ test "a second file whose name differs only in a masked number isn't hidden" {
     == Map.of_pairs([("bank-#", :file("")), ("bank-# (2)", :file("ann,12 at #"))])
 }
 
-test "with no options, every name and content is compared as it is" (entries: List<Content>) {
+test "with no options, every name and content is compared as it is" (
+  entries: List<snapshot.Content>,
+) {
   names: List<Text> = [".hidden", "a.log", "tmp", "tmp/12", system.decode_file_name([0xff, '7'])]
   var files = Files(), listed = Snapshot()
   for at, content in entries.first_items(names.size) {
-    files[names[at]] = content
+    files[names[at]] = match content {
+      :file(bytes) => :file(bytes)
+      :folder => :folder
+      :link(target) => :link(target)
+      :pipe => :pipe
+      :socket_or_device => :socket_or_device
+    }
+
     listed[names[at]] = Entry { content }
   }
 
@@ -131,4 +142,45 @@ test "trees with masked names match exactly if they'd be the same with other num
     .any(difference => difference.is_damage(order_matters))
   expect is_damaged
     == (without_numbers(due, order_matters) != without_numbers(found, order_matters))
+}
+
+fn printing(text: Str) -> Reading { Reading { ending: :exited(0), printed: copy text.bytes } }
+
+// Every file has the same bytes, which aren't text.
+fn as_read(filter: Filter, files: [(Str, Reading)]) -> Files {
+  readings: Readings = Map.of(files, ((name, reading)) => (copy name, copy reading))
+  filter.apply(text_files(files.map(file => (file.0, "\0"[..]))), readings)
+}
+
+fn findings(filter: Filter, due: [(Str, Reading)], found: [(Str, Reading)]) -> List<Text> {
+  compare.differences(as_read(filter, due), as_read(filter, found))
+    .flat_map(difference => report.difference_lines(difference))
+}
+
+test "what a reader prints is compared just as a file with those bytes is" (printed: List<u8>) {
+  filter = Filter([], ["#"])
+  expect as_read(filter, [("db-7", Reading { ending: :exited(0), printed })])
+    == filter.apply(Map.of_pairs([("db-7", Entry { content: :file(printed) })]))
+}
+
+fn after_reader(ending: Ending) -> List<Text> {
+  findings(
+    Filter([], []),
+    [("db", printing("ann\n"))],
+    [("db", Reading { ending, printed: "ann\n" })],
+  )
+}
+
+test after_reader {
+  :exited(0)   => []
+  :exited(4)   => ["db can't be read: its reader exited with 4"]
+  :crashed(11) => ["db can't be read: its reader died of signal 11"]
+  :timed_out   => ["db can't be read: its reader didn't finish within the time limit (see --timeout)"]
+}
+
+test "a left-over file whose reader fails is only left over, even beside one with the same masked name" {
+  torn = Reading { ending: :exited(1), printed: "" }
+  found: List<(Str, Reading)> = [("db-1", torn), ("db-2", printing("ann\n"))]
+  expect findings(Filter([], ["#"]), [("db-9", printing("ann\n"))], found)
+    == ["db-# (2) is left over: an uninterrupted run doesn't leave it"]
 }

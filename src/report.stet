@@ -158,6 +158,7 @@ pub fn difference_lines(difference: Difference) -> List<Text> {
     :missing => ["is missing"]
     :extra => ["is left over: an uninterrupted run doesn't leave it"]
     :replaced => ["is another kind of file, or a link to another place"]
+    :unreadable(ending) => ["can't be read: its reader {ending_text(ending)}"]
     :other_bytes(expected, found) => [
       "isn't text, and differs ({found} bytes, expected {expected})",
     ]
