@@ -1,20 +1,71 @@
-// Takes out of a snapshot what rightly varies from run to run, such as logs and timestamps.
+// Takes out of a snapshot what rightly varies from run to run, such as logs and timestamps, and
+// says which files are compared through a reader.
 import glob
 import siphash
 import system
 import ./compare { Content, Files }
-import ./reader { Readings }
+import ./reader { Job, Readings }
 import ./records { Record }
 import ./snapshot { Entry, Snapshot }
 
 // Text in which each # stands for a run of digits.
 pub type Mask = Text where it.contains("#"), "needs a # to stand for a number"
 
-pub type Filter { ignored: glob.Gitignore, masks: List<Mask> }
+// PATTERN=READER, split at the first =.
+pub type ReadOption = Text where has_both_sides(it), "has to be PATTERN=READER"
+
+fn has_both_sides(option: Str) -> Bool {
+  option.cut('=') is (pattern, some(reader)) and not pattern.is_empty() and not reader.is_empty()
+}
+
+data ReadRule { pattern: Text, files: glob.Gitignore, reader: Text }
+
+fn ReadRule.new(option: ReadOption) -> ReadRule {
+  (pattern, some(reader)) = option.cut('=') else panic("the option has both sides")
+  ReadRule { pattern, files: glob.parse_gitignore(pattern), reader }
+}
+
+pub type Filter { ignored: glob.Gitignore, masks: List<Mask>, read_rules: List<ReadRule> }
 
 // `ignored` holds patterns as in a .gitignore file.
-pub fn Filter.new(ignored: [Text], masks: [Mask]) -> Filter {
-  Filter { ignored: glob.parse_gitignore(ignored.join("\n")), masks: copy masks }
+pub fn Filter.new(ignored: [Text], masks: [Mask], reads: [ReadOption] = []) -> Filter {
+  Filter {
+    ignored: glob.parse_gitignore(ignored.join("\n")),
+    masks: copy masks,
+    read_rules: reads.map(option => ReadRule(option)),
+  }
+}
+
+// The position of the first rule that matches a file.
+fn Filter.rule_for(self, path: Str) -> Size? {
+  @read_rules.find_where(rule => rule.files.ignores(path, is_folder: false))
+}
+
+// The files that have readers, in byte order of path.
+pub fn Filter.jobs(self, entries: Snapshot) -> List<Job> {
+  var jobs = List<Job>()
+  for path, entry in entries {
+    rule = @rule_for(path) else continue
+    if entry.content is :file(_) and not @ignored.ignores(path, is_folder: false) {
+      jobs.push(Job { path, reader: @read_rules[rule].reader })
+    }
+  }
+
+  jobs.sort_by(job => system.raw_name_bytes(job.path))
+  jobs
+}
+
+// The first pattern whose reader printed nothing, perhaps because it had no file to read.
+pub fn Filter.pattern_without_records(self, readings: Readings) -> Text? {
+  for at, rule in @read_rules {
+    if not readings.any(
+      (path, reading) => not reading.printed.is_empty() and @rule_for(path) == at
+    ) {
+      return rule.pattern
+    }
+  }
+
+  none
 }
 
 // What a reader printed takes the place of its file's bytes.

@@ -184,3 +184,42 @@ test "a left-over file whose reader fails is only left over, even beside one wit
   expect findings(Filter([], ["#"]), [("db-9", printing("ann\n"))], found)
     == ["db-# (2) is left over: an uninterrupted run doesn't leave it"]
 }
+
+test has_both_sides {
+  "a=b"  => true
+  "a=="  => true
+  "a"    => false
+  "a="   => false
+  "=a=b" => false
+}
+
+test "only regular files are read, --ignore wins, and then the first --read that matches" {
+  var entries = text_files([("a.db", ""), ("a.db-wal", ""), ("b.db", ""), ("c", ""), ("out/d", "")])
+  entries["folder.db"] = Entry { content: :folder }
+  entries["link.db"] = Entry { content: :link("a.db") }
+  entries["pipe.db"] = Entry { content: :pipe }
+  expect Filter(["*-wal"], [], ["a.*=x=1 first", "*.db=second", "out/=third"]).jobs(entries) == [
+    Job { path: "a.db", reader: "x=1 first" },
+    Job { path: "b.db", reader: "second" },
+    Job { path: "out/d", reader: "third" },
+  ]
+}
+
+test "files are read in byte order of path, which isn't a listing's" {
+  names: List<Text> = ["B", "a.db", "a/db", system.decode_file_name([0x80]), "é"]
+  entries = Map.of(names.reversed(), name => (name, Entry { content: :file([]) }))
+  expect Filter([], [], ["*=cat"]).jobs(entries).map(job => job.path) == names
+}
+
+fn without_records(reads: [ReadOption]) -> Text? {
+  readings: Readings = Map.of_pairs([("a.db", printing("")), ("b.db", printing("\n"))])
+  Filter([], [], reads).pattern_without_records(readings)
+}
+
+test without_records {
+  ["*.db=cat"]             => none
+  ["*.db=cat", "*.gz=cat"] => "*.gz"
+  ["*.db=cat", "b.db=cat"] => "b.db"
+  ["*.db=cat", "*.db=cat"] => "*.db"
+  ["a.db=cat", "*.db=cat"] => "a.db"
+}
