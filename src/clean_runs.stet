@@ -87,6 +87,7 @@ pub fn establish(sample: Snapshot, request: Request) -> (Baseline, Remains) {
     },
     vocabulary,
     time_limit: request.timeout else (max(first.took, second.took) * 10 + 10s),
+    reading_time_limit: request.timeout else forever,
     runs_with_missed_changes: [first.has_missed_changes, second.has_missed_changes].count(
       has => has
     ),

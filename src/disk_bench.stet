@@ -1,12 +1,13 @@
 // The real bench: a work folder on disk, and the user's command.
 import io
 import ./batch { Batch, Purpose, Trouble }
+import ./reader { Desk, Job }
 import ./report
 import ./snapshot { Snapshot }
 import ./trial { Bench, Remains, Trial }
 
 // Every run has the same work folder, so that a path that the batch records is the same too.
-pub data DiskBench { batch: Batch, sample: Snapshot, report_folder: Path }
+pub data DiskBench { batch: Batch, desk: Desk, sample: Snapshot, report_folder: Path }
 
 pub DiskBench is Bench {
   fn reset(self) -> Bench.reset {
@@ -33,6 +34,22 @@ pub DiskBench is Bench {
 
   fn look(self) -> Bench.look {
     :found(snapshot.read_own_folder(@batch.work_folder()) catch e { return :failed(trouble(e)) })
+  }
+
+  fn read(self, files: Snapshot, jobs: [Job], time_limit: Duration) -> Bench.read {
+    // What's proved of the desk's readings holds of the bench's.
+    claim before Desk.read(_, copied, done, limit) {
+      identical(copied, files) and done == jobs and limit == time_limit
+    }
+
+    claim if result is :got(readings) { last Desk.read returned made and identical(made, readings) }
+
+    :got(@desk.read(files, jobs, time_limit) catch e {
+      return match e {
+        Trouble(cause) => :failed(cause)
+        io.Error(cause) => :failed(trouble(cause))
+      }
+    })
   }
 
   fn preserve(self, trial: Trial, remains: [Remains]) -> Bench.preserve {

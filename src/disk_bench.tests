@@ -19,7 +19,8 @@ fn with_ledger(text: Str) -> Snapshot {
 fn new_bench() -> DiskBench {
   io.make_folders("report/running")
   batch = Batch { program: "pay", arguments: [], area: "report/running", pace: :usual }
-  DiskBench { batch, sample: with_ledger(""), report_folder: "report" }
+  desk = Desk { area: "report/running", cpus: [0] }
+  DiskBench { batch, desk, sample: with_ledger(""), report_folder: "report" }
 }
 
 fn trial_with(kills: Size) -> Trial {

@@ -1,6 +1,7 @@
 // A payroll batch that runs in memory, on a bench whose kills land exactly where a test wants.
 import ./batch { Purpose, Run }
 import ./filter { Filter }
+import ./reader { Job, Reading }
 import ./snapshot { Entry, Snapshot }
 import ./stages { Action, Event, Point, Stage, Vocabulary }
 import ./trial { Baseline, Bench, Remains, Trial }
@@ -100,6 +101,16 @@ fn FakeBench.play(edit self, take purpose: Purpose) -> Run {
   run
 }
 
+// A reader here is a text to look for. It prints the lines that have it, and fails if none does.
+fn grep(wanted: Str, text: Str) -> Reading {
+  printed = text.lines().filter(line => line.contains(wanted)).map(line => "{line}\n").join("")
+  Reading {
+    ending: :exited(if printed.is_empty() { 1 } else { 0 }),
+    printed: printed.bytes,
+    took: 2s,
+  }
+}
+
 pub FakeBench is Bench {
   fn reset(edit self) -> Bench.reset {
     @files = Map()
@@ -111,6 +122,10 @@ pub FakeBench is Bench {
   }
 
   fn look(self) -> Bench.look { :found(@files) }
+
+  fn read(self, files: Snapshot, jobs: [Job], _time_limit: Duration) -> Bench.read {
+    :got(Map.of(jobs, job => (job.path, grep(job.reader, text_of(files, job.path)))))
+  }
 
   fn preserve(edit self, trial: Trial, remains: [Remains]) -> Bench.preserve {
     @preserved.push((trial, copy remains))
@@ -128,6 +143,7 @@ pub fn baseline_of(design: Design) -> Baseline {
     events,
     vocabulary: Vocabulary.learn(events, events),
     time_limit: 1m,
+    reading_time_limit: 1m,
   }
 }
 

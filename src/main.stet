@@ -12,6 +12,7 @@ import ./disk_bench { DiskBench }
 import ./filter { Filter, Mask }
 import ./pace { Pace }
 import ./plan { Count }
+import ./reader { Desk }
 import ./report
 import ./snapshot { Snapshot }
 import ./trial { Bench }
@@ -141,17 +142,20 @@ fn run(options: Options) -> u8 {
     last read_sample returned first_read and identical(bench.sample, first_read)
   }
 
-  // There's no verdict unless the original sample was found unchanged after the batch's last run.
+  // There's no verdict unless the original sample was found unchanged after the last run or
+  // reading.
   claim after DiskBench.run(_, _, _) returned _ { fails or check_unchanged returned _ }
+  claim after DiskBench.read(_, _, _, _) returned _ { fails or check_unchanged returned _ }
   claim before check_unchanged(_, expected) {
     last read_sample returned first_read and identical(expected, first_read)
   }
 
-  // No folder is made, no file is saved and no batch is run until the report folder is private.
+  // No folder is made, no file is saved and nothing is run until the report folder is private.
   claim before make_private(folder) { identical(folder, options.report.path()) }
   claim before file_details.make_folder(_, _, _) { make_private returned _ }
   claim before io.save(_, _, _) { make_private returned _ }
   claim before DiskBench.run(_, _, _) { make_private returned _ }
+  claim before DiskBench.read(_, _, _, _) { make_private returned _ }
 
   // Every option reaches the code that it's for.
   claim before clean_runs.establish(_, request) {
@@ -196,6 +200,9 @@ fn run(options: Options) -> u8 {
   report_folder = options.report.path()
   sample = read_sample(sample_folder)
   area = make_report_folder(report_folder, sample_folder)
+
+  // This comes before the move to one CPU, since readers aren't slowed.
+  desk = Desk { area, cpus: Process.cpus() }
   batch_pace = if options.full_speed { Pace.usual } else { pace.share_one_cpu() }
   batch = Batch {
     program: options.command[0],
@@ -212,7 +219,7 @@ fn run(options: Options) -> u8 {
 
   effort = campaign.Effort { kills: options.kills, recovery_kills: options.recovery_kills }
   results = {
-    with Bench = DiskBench { batch, sample, report_folder } {
+    with Bench = DiskBench { batch, desk, sample, report_folder } {
       (baseline, reference) = clean_runs.establish(sample, request)
       check_unchanged(sample_folder, sample)
       disk_bench.save_remains(

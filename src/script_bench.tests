@@ -1,6 +1,8 @@
 // A harmless batch that's seen to do whatever a test wants, on a bench whose kills land at once.
 import ./batch { Purpose, Run }
 import ./filter { Filter }
+import ./reader { Job }
+import ./snapshot { Snapshot }
 import ./stages { Event, Vocabulary }
 import ./trial { Baseline, Bench, Remains, Trial }
 
@@ -35,6 +37,8 @@ pub ScriptBench is Bench {
 
   fn look(self) -> Bench.look { :found(Map()) }
 
+  fn read(self, _files: Snapshot, _jobs: [Job], _time_limit: Duration) -> Bench.read { :got(Map()) }
+
   fn preserve(self, _trial: Trial, _remains: [Remains]) -> Bench.preserve { :done }
 }
 
@@ -46,5 +50,6 @@ pub fn baseline_of(events: [Event]) -> Baseline {
     events,
     vocabulary: Vocabulary.learn(events, events),
     time_limit: 1m,
+    reading_time_limit: 1m,
   }
 }

@@ -2,6 +2,7 @@
 import ./batch { Ending, Purpose, Run, Trouble }
 import ./compare { Difference, Files }
 import ./filter { Filter }
+import ./reader { Job, Readings }
 import ./snapshot { Snapshot }
 import ./stages { Event, Point, Stage, Trigger, Vocabulary }
 
@@ -16,6 +17,10 @@ pub port Bench {
   // Leaves the folder as it found it, though it may have to open what a run has closed.
   look() within forever -> found(Snapshot) | failed(Trouble)
 
+  // Runs the jobs' readers on a copy of `files`, apart from the work folder.
+  read(files: Snapshot, jobs: [Job], time_limit: Duration) within forever
+    -> got(Readings) | failed(Trouble)
+
   // Saves what each of a trial's runs left.
   preserve(trial: Trial, remains: [Remains]) keeps within forever -> done | failed(Trouble)
 }
@@ -28,6 +33,7 @@ pub data Baseline {
   events: List<Event>,
   vocabulary: Vocabulary,
   time_limit: Duration,
+  reading_time_limit: Duration,
   runs_with_missed_changes: Int = 0,
 }
 
@@ -48,7 +54,7 @@ pub data Trial {
   is_damaging: Bool,
 }
 
-pub data Remains { files: Snapshot, output: List<u8> }
+pub data Remains { files: Snapshot, output: List<u8>, readings: Readings = Map() }
 
 pub type Outcome =
   | missed(earlier_kills: List<Kill>)
@@ -74,12 +80,19 @@ spec fn has_last_run_timed_out() -> Bool {
 pub spec fn was_last_seen_intact(baseline: Baseline) -> Bool {
   last Bench.look returned seen
     and seen is :found(files)
-    and compare.is_intact(baseline.reference, baseline.filter.apply(files), baseline.order_matters)
+    and last Bench.read returned answer
+    and answer is :got(readings)
+    and compare.is_intact(
+      baseline.reference,
+      baseline.filter.apply(files, readings),
+      baseline.order_matters,
+    )
 }
 
 spec fn has_bench_failed() -> Bool {
   (any Bench.run returned answer { answer is not :ran(_) })
     or (any Bench.look returned seen { seen is not :found(_) })
+    or (any Bench.read returned answer { answer is not :got(_) })
     or any Bench.preserve returned kept { kept is not :done }
 }
 
@@ -121,8 +134,22 @@ pub fn attempt(baseline: Baseline, number: Int, aims: [Point]) -> Outcome {
   claim if succeeds and result is :tested(tested, _) and not tested.is_damaging {
     last Bench.look returned seen
       and seen is :found(last_files)
-      and compare.has_same_records(baseline.reference, baseline.filter.apply(last_files))
+      and last Bench.read returned answer
+      and answer is :got(readings)
+      and compare.has_same_records(baseline.reference, baseline.filter.apply(last_files, readings))
   }
+
+  // Readers get all of those files, and only once the attempt is done with the work folder.
+  claim before Bench.read(files, jobs, time_limit) {
+    last Bench.look returned seen
+      and seen is :found(last_files)
+      and identical(files, last_files)
+      and jobs == baseline.filter.jobs(files)
+      and time_limit == baseline.reading_time_limit
+  }
+
+  claim before Bench.run(_, _) { Bench.read never called }
+  claim before Bench.look() { Bench.read never called }
 
   // It's damaging exactly if its rerun hung, or those files aren't what a rerun has to leave.
   claim if succeeds and result is :tested(tested, _) {
@@ -181,7 +208,8 @@ pub fn attempt(baseline: Baseline, number: Int, aims: [Point]) -> Outcome {
       }
 
       if killed.ending is :kill_too_late | :timed_out {
-        is_harmless = not baseline.is_damage(killed.ending, baseline.differences(look()))
+        left = remains_of(killed, baseline.filter, baseline.reading_time_limit)
+        is_harmless = not baseline.is_damage(killed.ending, baseline.differences(left))
         return if is_harmless { :missed(kills) } else { :in_doubt(kills[0].landed.stage, kills) }
       }
 
@@ -210,20 +238,27 @@ fn judge(
   take remains: List<Remains>,
   rerun: Run,
 ) -> Trial {
-  files = look()
-  differences = baseline.differences(files)
+  left = remains_of(rerun, baseline.filter, baseline.reading_time_limit)
+  differences = baseline.differences(left)
   is_damaging = baseline.is_damage(rerun.ending, differences)
   trial = Trial { number, kills, rerun_ending: rerun.ending, differences, is_damaging }
   if is_damaging {
-    remains.push(Remains { files, output: rerun.output })
+    remains.push(left)
     preserve(trial, remains)
   }
 
   trial
 }
 
-fn Baseline.differences(self, files: Snapshot) -> List<Difference> {
-  compare.differences(@reference, @filter.apply(files))
+// What a run has just left, and what the readers make of it.
+pub fn remains_of(finished: Run, filter: Filter, reading_time_limit: Duration) -> Remains {
+  files = look()
+  readings = read(files, filter, reading_time_limit)
+  Remains { files, output: finished.output, readings }
+}
+
+fn Baseline.differences(self, left: Remains) -> List<Difference> {
+  compare.differences(@reference, @filter.apply(left.files, left.readings))
 }
 
 fn Baseline.is_damage(self, ending: Ending, differences: [Difference]) -> Bool {
@@ -258,6 +293,14 @@ pub fn run(take purpose: Purpose, time_limit: Duration) -> Run {
 pub fn look() -> Snapshot {
   match Bench.look() {
     :found(files) => files
+    :failed(trouble) => fail trouble
+    else => fail batch.stopped()
+  }
+}
+
+pub fn read(files: Snapshot, filter: Filter, time_limit: Duration) -> Readings {
+  match Bench.read(files, filter.jobs(files), time_limit) {
+    :got(readings) => readings
     :failed(trouble) => fail trouble
     else => fail batch.stopped()
   }

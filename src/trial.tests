@@ -1,4 +1,5 @@
-import ./fake_bench { FakeBench, baseline_of, point, text_of }
+import ./fake_bench { Design, FakeBench, baseline_of, point, text_of }
+import ./reader { Reading }
 import ./records { Mismatch }
 
 fn tested(outcome: Outcome) -> Trial {
@@ -131,4 +132,48 @@ test "a rerun that can't start is judged by the files, even if it was to be kill
   expect trial.rerun_ending is :not_started(_) and trial.kills.size == 1
   expect trial.differences == [Difference { path: "ledger", change: :missing }]
   expect Bench.preserved.size == 1
+}
+
+// Compares only what the fake's reader for `wanted` prints of the ledger.
+fn reading_for(wanted: Str, design: Design) -> Baseline {
+  Baseline {
+    ..baseline_of(design),
+    filter: Filter(["done"], [], ["ledger={wanted}"]),
+    reference: Map.of_pairs([("ledger", :file(concat([wanted, "\n"])))]),
+  }
+}
+
+test "a double payment is damage exactly if the reader shows it, and the true files are preserved"
+    with Bench = FakeBench { design: :pays_then_notes } {
+  wanted = each("pay 1", "pay 2")
+  trial = tested(attempt(reading_for(wanted, :pays_then_notes), 1, [point(:wrote, "ledger", 2)]))
+  expect trial.is_damaging == (wanted == "pay 2")
+  for (_, remains) in Bench.preserved {
+    expect text_of(remains[1].files, "ledger") == "pay 1\npay 2\npay 2\npay 3\n"
+    expect remains[1].readings["ledger"].printed == "pay 2\npay 2\n".bytes
+  }
+}
+
+test "a reader that prints the right records but fails is damage, or a doubt after a late kill"
+    with Bench = FakeBench { design: :checks_ledger, jitter: [0, 99] } {
+  ending: Ending = each(:exited(1), :crashed(11), :timed_out)
+  Bench.read.answer_next(:got(Map.of_pairs([("ledger", Reading { ending, printed: "pay 2\n" })])))
+  aims = List.filled(each(1, 2), point(:wrote, "ledger", 1))
+  outcome = attempt(reading_for("pay 2", :checks_ledger), 1, aims)
+  if aims.size == 2 {
+    expect outcome is :in_doubt(_, _)
+  } else {
+    expect tested(outcome).is_damaging
+    expect tested(outcome).differences
+      == [Difference { path: "ledger", change: :unreadable(ending) }]
+  }
+}
+
+test "the tester's own failure to read ends the test, and isn't damage"
+    with Bench = FakeBench { design: :checks_ledger } {
+  Bench.read.answer_next(each(:failed(Trouble { message: "full" }), :canceled))
+  expect attempt(reading_for("pay 2", :checks_ledger), 1, [
+    point(:wrote, "ledger", 1),
+  ]) fails Trouble { .. }
+  expect Bench.preserved.is_empty()
 }
