@@ -1,7 +1,8 @@
 // Makes the uninterrupted runs that trials are compared with.
 import ./batch { Run, Trouble }
-import ./compare
+import ./compare { Difference }
 import ./filter { Filter }
+import ./reader { Readings }
 import ./report
 import ./snapshot { Snapshot }
 import ./stages { Event, Vocabulary }
@@ -21,10 +22,27 @@ pub fn establish(sample: Snapshot, request: Request) -> (Baseline, Remains) {
     identical(baseline.filter, request.filter)
       and baseline.order_matters == request.order_matters
       and (request.timeout is none or request.timeout == baseline.time_limit)
-      and identical(baseline.reference, request.filter.apply(result.1.files))
+      and (request.timeout is none or request.timeout == baseline.reading_time_limit)
+      and identical(baseline.reference, request.filter.apply(result.1.files, result.1.readings))
       and any Bench.look() returned seen {
         seen is :found(files) and identical(files, result.1.files)
       }
+  }
+
+  // The reference's records were read from its files, by readers that all worked.
+  claim if succeeds {
+    reference = result.1
+    (every _, reading in reference.readings { reading.ending is :exited(0) })
+      and request.filter.pattern_without_records(reference.readings) is none
+      and any Bench.read(files, _, _) returned answer {
+        identical(files, reference.files)
+          and answer is :got(readings)
+          and identical(readings, reference.readings)
+      }
+  }
+
+  claim before Bench.read(files, jobs, time_limit) {
+    jobs == request.filter.jobs(files) and time_limit == (request.timeout else forever)
   }
 
   // Both runs begin from the sample, are left alone and exit with 0, and their files agree.
@@ -51,16 +69,23 @@ pub fn establish(sample: Snapshot, request: Request) -> (Baseline, Remains) {
     }
   }
 
-  (first, first_files) = run_cleanly(request.timeout else forever)
-  reference = request.filter.apply(first_files)
-  if reference == request.filter.apply(sample) {
+  (first, first_left) = run_cleanly(request)
+  if request.filter.pattern_without_records(first_left.readings) is some(pattern) {
+    fail Trouble { message: "--read {pattern} gave no records" }
+  }
+
+  // A file of the sample's that can't be read differs from any of the reference's.
+  reference = request.filter.apply(first_left.files, first_left.readings)
+  sample_readings = trial.read(sample, request.filter, request.timeout else forever)
+  if reference == request.filter.apply(sample, sample_readings) {
     fail Trouble {
       message: "the batch changed none of the compared files. It has to write below its working folder",
     }
   }
 
-  (second, second_files) = run_cleanly(request.timeout else forever)
-  unstable = compare.differences(reference, request.filter.apply(second_files))
+  (second, second_left) = run_cleanly(request)
+  repeated = request.filter.apply(second_left.files, second_left.readings)
+  unstable = compare.differences(reference, repeated)
     .filter(difference => difference.is_damage(request.order_matters))
   if not unstable.is_empty() {
     fail trouble(
@@ -71,9 +96,10 @@ pub fn establish(sample: Snapshot, request: Request) -> (Baseline, Remains) {
     )
   }
 
-  first_events = first.events + unseen.changes(first, sample, first_files)
-  second_events = second.events + unseen.changes(second, sample, second_files)
+  first_events = first.events + unseen.changes(first, sample, first_left.files)
+  second_events = second.events + unseen.changes(second, sample, second_left.files)
   vocabulary = Vocabulary.learn(first_events, second_events)
+  slowest_reading = max(longest_time(first_left.readings), longest_time(second_left.readings))
   baseline = Baseline {
     reference,
     filter: request.filter,
@@ -86,14 +112,21 @@ pub fn establish(sample: Snapshot, request: Request) -> (Baseline, Remains) {
       with_missing_stages(vocabulary, first_events, second_events)
     },
     vocabulary,
-    time_limit: request.timeout else (max(first.took, second.took) * 10 + 10s),
-    reading_time_limit: request.timeout else forever,
+    time_limit: request.timeout else allowance(max(first.took, second.took)),
+    reading_time_limit: request.timeout else allowance(slowest_reading),
     runs_with_missed_changes: [first.has_missed_changes, second.has_missed_changes].count(
       has => has
     ),
   }
 
-  (baseline, Remains { files: first_files, output: first.output })
+  (baseline, first_left)
+}
+
+// A trial's time limit for something that took this long when nothing was killed.
+fn allowance(took: Duration) -> Duration { took * 10 + 10s }
+
+fn longest_time(readings: Readings) -> Duration {
+  readings.map((_, reading) => reading.took).max() else 0s
 }
 
 // Adds those of `others` whose stages `events` doesn't have.
@@ -104,16 +137,31 @@ fn with_missing_stages(vocabulary: Vocabulary, events: [Event], others: [Event])
   events + others.filter(event => not known.has(vocabulary.stage_of(event)))
 }
 
-fn run_cleanly(time_limit: Duration) -> (Run, Snapshot) {
+fn run_cleanly(request: Request) -> (Run, Remains) {
+  time_limit = request.timeout else forever
   trial.reset()
   run = trial.run(:observe, time_limit)
   if run.ending is :not_started(cause) { fail cause.refusal() }
   if run.ending is not :exited(0) {
-    last_lines = run.output.utf8_lossy().lines().last_items(max_lines_shown).map(line => copy line)
-    fail trouble("an uninterrupted run {report.ending_text(run.ending)}", last_lines)
+    fail trouble("an uninterrupted run {report.ending_text(run.ending)}", last_lines(run.output))
   }
 
-  (run, trial.look())
+  left = trial.remains_of(run, request.filter, time_limit)
+  check_all_read(left.readings)
+  (run, left)
+}
+
+fn check_all_read(readings: Readings) {
+  for path, reading in readings {
+    if reading.has_failed() {
+      line = report.difference_lines(Difference { path, change: :unreadable(reading.ending) })
+      fail trouble(report.as_text(line).trim_end(), last_lines(reading.errors))
+    }
+  }
+}
+
+fn last_lines(output: [u8]) -> List<Text> {
+  output.utf8_lossy().lines().last_items(max_lines_shown).map(line => copy line)
 }
 
 fn trouble(summary: Str, details: [Text]) -> Trouble {

@@ -1,5 +1,8 @@
+import ./batch { Ending }
 import ./campaign
 import ./fake_bench { Design, FakeBench }
+import ./filter { ReadOption }
+import ./reader { Reading }
 import ./snapshot { Entry }
 import ./stages { Event }
 
@@ -14,8 +17,8 @@ fn one_file(name: Str, text: Str) -> Snapshot {
 }
 
 // The first line of the refusal, or none if the clean runs are accepted.
-fn refusal(asked: Request) -> Text? {
-  _ = establish(Snapshot(), asked) catch e { return e.message.lines()[0] }
+fn refusal(asked: Request, sample: Snapshot = Map()) -> Text? {
+  _ = establish(sample, asked) catch e { return e.message.lines()[0] }
   none
 }
 
@@ -82,4 +85,67 @@ test "whichever files can't be watched, a pass takes a kill after a change to ea
   if design is :checks_ledger {
     expect (results.verdict() is :safe) == not hidden.has(:ledger)
   }
+}
+
+fn reading(reads: [ReadOption] = ["ledger=pay"], timeout: Duration? = none) -> Request {
+  Request { filter: Filter([], [], reads), order_matters: false, timeout }
+}
+
+const paid = Reading { ending: :exited(0), printed: "pay 1\n" }
+const unpaid = Reading { ending: :exited(0), printed: "" }
+
+fn ledger_reads_as(first: Reading, sample: Reading, second: Reading) {
+  for answer in [first, sample, second] {
+    Bench.read.answer_next(:got(Map.of_pairs([("ledger", answer)])))
+  }
+}
+
+test "a trial's reader gets ten times the slowest after a clean run and 10s, or the user's limit" {
+  (first, second) = each((3s, 5s), (5s, 3s))
+  timeout: Duration? = each(none, 7s)
+  ledger_reads_as(
+    first: Reading { ..paid, took: first },
+    sample: Reading { ..unpaid, took: 6s },
+    second: Reading { ..paid, took: second },
+  )
+
+  baseline = establish(Snapshot(), reading(timeout: timeout)).0
+  expect baseline.reading_time_limit == (timeout else 60s)
+  expect baseline.time_limit == (timeout else 20s)
+}
+
+test "a reader that fails after either clean run is refused, with its last ten lines of errors" {
+  errors = List.filled_by(12, at => "{at + 1}\n").join("")
+  broken = Reading { ending: :exited(4), printed: "", errors: errors.bytes }
+  (first, second) = each((broken, paid), (paid, broken))
+  ledger_reads_as(first, sample: unpaid, second: second)
+  expect establish(Snapshot(), reading()) fails Trouble {
+    message: "ledger can't be read: its reader exited with 4\n  3\n  4\n  5\n  6\n  7\n  8\n  9\n  10\n  11\n  12",
+  }
+}
+
+test "a file of the sample with the reference's records is unchanged, unless its reader failed" {
+  ending: Ending = each(:exited(0), :exited(1), :crashed(11), :timed_out)
+  ledger_reads_as(first: paid, sample: Reading { ..paid, ending }, second: paid)
+  refused = refusal(reading(), one_file("ledger", "other bytes"))
+  if ending is :exited(0) {
+    expect refused is some(line) and line.starts_with("the batch changed none")
+  } else {
+    expect refused is none
+  }
+}
+
+test "clean runs with the same bytes are refused if their readers print other records" {
+  ledger_reads_as(first: paid, sample: unpaid, second: Reading {
+    ..paid,
+    printed: "pay 1\npay 1\n",
+  })
+
+  expect refusal(reading()) is some(line) and line.starts_with("two uninterrupted runs left")
+}
+
+test "a --read with no file or no records is refused for that, even if nothing changed" {
+  expect refusal(reading(["ledger=pay", "*.db=pay"])) == "--read *.db gave no records"
+  Bench.read.answer_next(:got(Map.of_pairs([("ledger", unpaid)])))
+  expect refusal(reading()) == "--read ledger gave no records"
 }

@@ -9,7 +9,7 @@ import ./batch { Batch, Trouble }
 import ./campaign
 import ./clean_runs
 import ./disk_bench { DiskBench }
-import ./filter { Filter, Mask }
+import ./filter { Filter, Mask, ReadOption }
 import ./pace { Pace }
 import ./plan { Count }
 import ./reader { Desk }
@@ -28,9 +28,11 @@ data Options {
   recovery_kills: Count = 3,  // the fewest points to try in each safe stage's recovery, or 0
   ignore: List<Text>,         // don't compare these files, named as in .gitignore
   mask: List<Mask>,           // don't compare the numbers in this text, as in '#:#:#'
+  read: List<ReadOption>,     // compare what the shell line READER prints for each such file, "$1"
   ordered: Bool,              // count records in another order as damage
   full_speed: Bool,           // let the batch use every CPU, though more kills will land late
-  timeout: TimeLimit?,        // each run's time limit (a trial's default: 10 clean runs + 10s)
+  // each run's or reader's time limit (a trial's default: 10 clean ones + 10s)
+  timeout: TimeLimit?,
 }
 
 type Words = List<Text> where it.size > 0
@@ -42,7 +44,8 @@ Options is cli.Cli {
   report as "REPORT",
   command as "COMMAND",
   ignore as "--ignore PATTERN",
-  mask as "--mask TEXT"
+  mask as "--mask TEXT",
+  read as "--read PATTERN=READER"
 }
 
 fn read_sample(path: Path) -> Snapshot {
@@ -159,7 +162,7 @@ fn run(options: Options) -> u8 {
 
   // Every option reaches the code that it's for.
   claim before clean_runs.establish(_, request) {
-    identical(request.filter, Filter(options.ignore, options.mask))
+    identical(request.filter, Filter(options.ignore, options.mask, options.read))
       and request.order_matters == options.ordered
       and request.timeout == options.timeout
   }
@@ -212,7 +215,7 @@ fn run(options: Options) -> u8 {
   }
 
   request = clean_runs.Request {
-    filter: Filter(options.ignore, options.mask),
+    filter: Filter(options.ignore, options.mask, options.read),
     order_matters: options.ordered,
     timeout: options.timeout,
   }

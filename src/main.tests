@@ -34,6 +34,15 @@ test "a wrong command line is refused" with scenarios {
   })
 }
 
+test "a --read without both its sides is refused before the report folder is made" with scenarios {
+  option = each("pay.db", "pay.db=", "=cat", "=")
+  with_tool(() => {
+    refused = run_command("--read {option} sample report -- pay")
+    expect refused.exit_code == 2 and refused.stderr.contains("has to be PATTERN=READER")
+    expect run_command("report other -- pay") == refusal("report: no such file or folder")
+  })
+}
+
 type OwnersMode = Int where 0o700 <= it <= 0o777
 type FailingCall = Int where 0 <= it <= 40
 
