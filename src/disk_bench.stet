@@ -1,13 +1,20 @@
 // The real bench: a work folder on disk, and the user's command.
 import io
 import ./batch { Batch, Purpose, Trouble }
-import ./reader { Desk, Job }
+import ./observer
+import ./reader { Desk, Job, Readings }
 import ./report
 import ./snapshot { Snapshot }
 import ./trial { Bench, Remains, Trial }
 
 // Every run has the same work folder, so that a path that the batch records is the same too.
-pub data DiskBench { batch: Batch, desk: Desk, sample: Snapshot, report_folder: Path }
+pub data DiskBench {
+  batch: Batch,
+  desk: Desk,
+  sample: Snapshot,
+  report_folder: Path,
+  has_readers: Bool,
+}
 
 pub DiskBench is Bench {
   fn reset(self) -> Bench.reset {
@@ -84,12 +91,35 @@ fn DiskBench.save_trial(self, trial: Trial, remains: [Remains]) {
     save_remains("{folder}/{name}", "{folder}/{log_name}", left)
   }
 
+  if @has_readers and remains.last() is some(rerun) {
+    save_records("{folder}/records", rerun.readings)
+    var log = List<u8>()
+    for _, reading in rerun.readings { observer.add_to_log(edit log, reading.errors) }
+    io.save("{folder}/readers.log", log, durable: false)
+  }
+
   io.save("{folder}/differences.txt", report.as_text(report.describe(trial)), durable: false)
 }
 
-pub fn save_remains(folder: Path, log: Path, remains: Remains) {
+pub fn save_reference(report_folder: Path, reference: Remains) {
+  save_remains("{report_folder}/reference", "{report_folder}/reference.log", reference)
+  if not reference.readings.is_empty() {
+    save_records("{report_folder}/reference-records", reference.readings)
+  }
+}
+
+fn save_remains(folder: Path, log: Path, remains: Remains) {
   snapshot.write_folder(folder, remains.files)
 
   // The terminal added the carriage returns.
   io.save(log, remains.output.replace("\r\n", "\n"), durable: false)
+}
+
+fn save_records(folder: Path, readings: Readings) {
+  io.make_folders(folder, durable: false)
+  top = io.Folder.open_to_edit(folder)
+  for path, reading in readings {
+    if path.cut_last('/') is (parent, some(_)) { top.make_folders(parent, durable: false) }
+    top.save(path, reading.printed, durable: false)
+  }
 }

@@ -3,6 +3,7 @@ import file_details
 import system { FakeDisk }
 import ./compare { Difference }
 import ./fake_bench { point }
+import ./reader { Reading }
 import ./snapshot { Entry }
 import ./stages { Event }
 import ./trial { Kill }
@@ -16,11 +17,11 @@ fn with_ledger(text: Str) -> Snapshot {
   ])
 }
 
-fn new_bench() -> DiskBench {
+fn new_bench(has_readers: Bool = false) -> DiskBench {
   io.make_folders("report/running")
   batch = Batch { program: "pay", arguments: [], area: "report/running", pace: :usual }
   desk = Desk { area: "report/running", cpus: [0] }
-  DiskBench { batch, desk, sample: with_ledger(""), report_folder: "report" }
+  DiskBench { batch, desk, sample: with_ledger(""), report_folder: "report", has_readers }
 }
 
 fn trial_with(kills: Size) -> Trial {
@@ -72,6 +73,26 @@ test "wherever the disk fails, a trial is either preserved whole or not called p
   answer = bench.preserve(trial_with(kills: 1), remains_of(names))
   Fs.failing_changes = []
   if answer is :done { expect_preserved(names) } else { expect answer is :failed(_) }
+}
+
+test "wherever the disk fails, a trial that's called preserved has all that its readers printed" {
+  bench = new_bench(has_readers: true)
+  var remains = remains_of(["after-kill-1", "after-rerun"])
+  remains[1].readings = Map.of_pairs([
+    ("db", Reading { ending: :exited(1), printed: "ann\r\n", errors: "torn\n" }),
+    ("out/may/db", Reading { ending: :exited(0), printed: "bo\n", errors: "slow\n" }),
+  ])
+
+  failing_change = each(0..=80)
+  Fs.failing_changes = [failing_change]
+  answer = bench.preserve(trial_with(kills: 1), remains)
+  Fs.failing_changes = []
+  if failing_change == 80 { expect answer is :done }
+  if answer is :done {
+    expect io.read_text("report/trial-007/records/db") == "ann\r\n"
+    expect io.read_text("report/trial-007/records/out/may/db") == "bo\n"
+    expect io.read_text("report/trial-007/readers.log") == "torn\nslow\n"
+  }
 }
 
 // Does what a killed batch might, in its folder and beside it.

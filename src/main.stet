@@ -221,15 +221,12 @@ fn run(options: Options) -> u8 {
   }
 
   effort = campaign.Effort { kills: options.kills, recovery_kills: options.recovery_kills }
+  has_readers = not options.read.is_empty()
   results = {
-    with Bench = DiskBench { batch, desk, sample, report_folder } {
+    with Bench = DiskBench { batch, desk, sample, report_folder, has_readers } {
       (baseline, reference) = clean_runs.establish(sample, request)
       check_unchanged(sample_folder, sample)
-      disk_bench.save_remains(
-        "{report_folder}/reference",
-        "{report_folder}/reference.log",
-        reference,
-      )
+      disk_bench.save_reference(report_folder, reference)
       campaign.run(baseline, effort)
     }
   } catch e {

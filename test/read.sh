@@ -2,6 +2,7 @@
 # Tests what --read reports of real batches. readers.sh tests how the readers are run.
 set -eu
 . "$(dirname "$0")/common.sh"
+export LC_ALL=C
 
 # Makes a new sample, whose batch is the standard input.
 new_sample() {
@@ -35,6 +36,9 @@ Dangerous: after it wrote to ledger.gz
 
 NOT SAFE to run again: damage in 1 of 3 trials.
 EOF
+[ "$(ls report | xargs)" = 'reference reference-records reference.log report.txt trial-002' ]
+[ "$(xargs < report/reference-records/ledger.gz)" = '1,Ann,4000' ]
+[ "$(xargs < report/trial-002/records/ledger.gz)" = '1,Ann,4000 1,Ann,4000' ]
 
 # Masks and the order of records are treated as in any other file.
 new_sample <<'EOF'
@@ -51,6 +55,10 @@ wrote to ledger.gz       1      1         0  safe
 Reruns that only changed the order of records (see --ordered): 3
 NO DAMAGE in 3 trials.
 EOF
+check_pay 1 --read '*.gz=gzip -dc "$1"' --mask 'run #' --ordered
+has out '^  ledger.gz has the same records in another order$'
+has report/reference-records/ledger.gz '^1,Ann,run [0-9]+$'
+has report/trial-001/records/ledger.gz '^1,Ann,run [0-9]+$'
 
 # An archive that was cut short is damage, though its reader prints the right record.
 new_sample <<'EOF'
@@ -74,6 +82,7 @@ Dangerous: after it wrote to ledger.gz
 
 NOT SAFE to run again: damage in 1 of 3 trials.
 EOF
+has report/trial-002/readers.log 'unexpected end of file'
 
 # The rows are in an ignored journal, and the reader changes its copy.
 new_sample <<'EOF'
@@ -100,6 +109,8 @@ Dangerous: after it wrote to pay.db-wal
 
 NOT SAFE to run again: damage in 1 of 3 trials.
 EOF
+[ "$(ls report/trial-002/after-rerun | xargs)" = 'done pay.db pay.db-wal pay.sh' ]
+cmp sample/pay.db report/reference/pay.db
 
 # The first --read that matches wins, and a left-over file is only that, though its reader fails.
 new_sample <<'EOF'
