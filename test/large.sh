@@ -15,6 +15,15 @@ check 1 --kills 1 --recovery-kills 0 -- sh -c '
 has out 'duplicated record \(found 2, expected 1\): 123456,employee,160'
 lacks out 'more in'
 
+# The same in an archive, whose reader prints 45 MB with the duplicate near the start.
+check 1 --kills 1 --recovery-kills 0 \
+  --read 'ledger=gzip -dc "$1" | sed "s/\$/,$(printf %0200d 0)/"' -- sh -c '
+  if [ -s ledger ]; then echo 7,employee,160; fi | cat - hours | gzip -1 > "$HERE/next"
+  mv "$HERE/next" ledger; sleep 0.3'
+has out 'duplicated record \(found 2, expected 1\): 7,employee,160,0+$'
+lacks out 'more in'
+[ "$(wc -l < report/trial-001/records/ledger)" = 200001 ]
+
 # A rerun floods its output with 60 MB, of which the end is kept.
 check 1 --kills 1 --recovery-kills 0 -- sh -c '
   if [ -s ledger ]; then head -c 60000000 /dev/zero; echo the end; fi

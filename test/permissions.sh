@@ -91,6 +91,13 @@ has_mode "$kept/in" 0
 open_up report
 [ "$(cat "$kept/ledger" "$kept/in/hours" | xargs)" = 'ann ann' ]
 
+# A reader's copy is removed however it's left.
+check 1 --recovery-kills 0 --read 'ledger=cat "$1"; chmod 0 ledger in .' -- sh -c '
+  cat in/hours >> ledger; sleep 0.2'
+has out 'ledger has a duplicated record'
+[ ! -e report/running ]
+open_up report
+
 # The tester opens nothing in the sample.
 chmod 200 sample/in/hours
 check 2 -- true
