@@ -13,6 +13,10 @@ const max_lines_shown = 10
 
 pub data Request { filter: Filter, order_matters: Bool, timeout: Duration? }
 
+spec fn have_all_worked(readings: Readings) -> Bool {
+  every _, reading in readings { reading.ending is :exited(0) }
+}
+
 // There are two runs. If those differ, a difference after a kill would prove nothing.
 // Returns what the first one left, too.
 pub fn establish(sample: Snapshot, request: Request) -> (Baseline, Remains) {
@@ -31,14 +35,16 @@ pub fn establish(sample: Snapshot, request: Request) -> (Baseline, Remains) {
 
   // The reference's records were read from its files, by readers that all worked.
   claim if succeeds {
-    reference = result.1
-    (every _, reading in reference.readings { reading.ending is :exited(0) })
-      and request.filter.pattern_without_records(reference.readings) is none
-      and any Bench.read(files, _, _) returned answer {
-        identical(files, reference.files)
-          and answer is :got(readings)
-          and identical(readings, reference.readings)
-      }
+    any Bench.read(files, _, _) returned answer {
+      identical(files, result.1.files)
+        and answer is :got(readings)
+        and identical(readings, result.1.readings)
+    }
+  }
+
+  claim if succeeds { have_all_worked(result.1.readings) }
+  claim if succeeds {
+    request.filter.pattern_without_records(result.1.readings) is none
   }
 
   claim before Bench.read(files, jobs, time_limit) {
@@ -152,6 +158,8 @@ fn run_cleanly(request: Request) -> (Run, Remains) {
 }
 
 fn check_all_read(readings: Readings) {
+  claim succeeds == have_all_worked(readings)
+
   for path, reading in readings {
     if reading.has_failed() {
       line = report.difference_lines(Difference { path, change: :unreadable(reading.ending) })

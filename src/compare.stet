@@ -47,6 +47,7 @@ pub spec fn same_records(expected: Content, found: Content) -> Bool {
 
 fn change_between(expected: Content, found: Content) -> Change? {
   claim (result is none) == same_bytes(expected, found)
+  claim if found is :unreadable(ending) { result == :unreadable(ending) }
   claim (result is none | some(:reordered)) == same_records(expected, found)
 
   if found is :unreadable(ending) { return :unreadable(ending) }
@@ -101,13 +102,15 @@ pub fn differences(reference: Files, actual: Files) -> List<Difference> {
       or actual.get(difference.path) is some(:unreadable(_))
   }
 
-  // A file that couldn't be read is damage, whatever the reference has.
-  claim every path, found in actual {
-    if found is :unreadable(_) {
-      any difference in result {
-        difference.path == path and difference.change is not :reordered
-      }
+  // A file that couldn't be read is listed as that, or else as left over.
+  claim every path, _ in reference {
+    if actual.get(path) is some(:unreadable(ending)) {
+      result.has(Difference { path, change: :unreadable(ending) })
     }
+  }
+
+  claim every path, _ in actual {
+    reference.has(path) or result.has(Difference { path, change: :extra })
   }
 
   var listed = List<Difference>()

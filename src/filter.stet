@@ -41,8 +41,27 @@ fn Filter.rule_for(self, path: Str) -> Size? {
   @read_rules.find_where(rule => rule.files.ignores(path, is_folder: false))
 }
 
+pub spec fn Filter.is_to_be_read(self, entries: Snapshot, path: Text) -> Bool {
+  entries.get(path)?.content is some(:file(_))
+    and not @ignored.ignores(path, is_folder: false)
+    and @rule_for(path) is not none
+}
+
 // The files that have readers, in byte order of path.
 pub fn Filter.jobs(self, entries: Snapshot) -> List<Job> {
+  // Each regular file that isn't ignored gets its first rule's reader, and nothing else is read.
+  claim every path, _ in entries {
+    if @is_to_be_read(entries, path) {
+      any job in result { job.path == path }
+    }
+  }
+
+  claim every job in result {
+    @is_to_be_read(entries, job.path)
+      and @rule_for(job.path) is some(first)
+      and job.reader == @read_rules[first].reader
+  }
+
   var jobs = List<Job>()
   for path, entry in entries {
     rule = @rule_for(path) else continue
@@ -74,6 +93,12 @@ pub fn Filter.apply(self, entries: Snapshot, readings: Readings = Map()) -> File
   claim result.size
     == entries.count((name, entry) => { not @ignored.ignores(name, entry.content is :folder) })
 
+  // Each of the others reaches the comparison, under some path.
+  claim every name, entry in entries {
+    @ignored.ignores(name, entry.content is :folder)
+      or result.values().has(@content_of(name, entry, readings))
+  }
+
   var kept = List<Masked>()
   for name, entry in entries {
     if @ignored.ignores(name, entry.content is :folder) { continue }
@@ -84,6 +109,12 @@ pub fn Filter.apply(self, entries: Snapshot, readings: Readings = Map()) -> File
     })
   }
 
+  spec unsorted = kept
+  prove every name, entry in entries {
+    @ignored.ignores(name, entry.content is :folder)
+      or any file in kept { file.content == @content_of(name, entry, readings) }
+  }
+
   // Names that have become the same are put in order by their contents, so that the masked numbers
   // have no say in which file is compared with which.
   if Set.of(kept.map(file => file.name)).size < kept.size {
@@ -91,10 +122,20 @@ pub fn Filter.apply(self, entries: Snapshot, readings: Readings = Map()) -> File
     kept.sort_by(file => (file.name[..], hashes[file.true_name]))
   }
 
+  prove every file in unsorted { kept.has(file) }
   with_distinct_paths(kept)
 }
 
 fn Filter.content_of(self, name: Str, entry: Entry, readings: Readings) -> Content {
+  // What a reader printed is used exactly if it exited with 0. With no masks, that's every byte.
+  claim if readings.get(name) is some(reading) {
+    if reading.ending is :exited(0) {
+      result is :file(bytes) and (bytes == reading.printed or not @masks.is_empty())
+    } else {
+      result == :unreadable(reading.ending)
+    }
+  }
+
   if readings.get(name) is some(reading) {
     return if reading.has_failed() {
       :unreadable(reading.ending)
@@ -122,6 +163,7 @@ data Masked { true_name: Text, name: Text, content: Content }
 // gets " (2)", and if it's a folder, it keeps its own files.
 fn with_distinct_paths(take kept: List<Masked>) -> Files {
   claim result.size == (old kept).size
+  claim every file in old kept { result.values().has(file.content) }
 
   var files = Files(), folders = Map<Text, Text>(), uses = Map<Text, Int>()
   for file in take kept {

@@ -89,6 +89,18 @@ pub spec fn was_last_seen_intact(baseline: Baseline) -> Bool {
     )
 }
 
+spec fn has_unreadable_file(filter: Filter, files: Snapshot, readings: Readings) -> Bool {
+  any path, reading in readings {
+    filter.is_to_be_read(files, path) and reading.ending is not :exited(0)
+  }
+}
+
+spec fn has_reader_failed(filter: Filter) -> Bool {
+  last Bench.read(files, _, _) returned answer
+    and answer is :got(readings)
+    and has_unreadable_file(filter, files, readings)
+}
+
 spec fn has_bench_failed() -> Bool {
   (any Bench.run returned answer { answer is not :ran(_) })
     or (any Bench.look returned seen { seen is not :found(_) })
@@ -137,6 +149,11 @@ pub fn attempt(baseline: Baseline, number: Int, aims: [Point]) -> Outcome {
       and last Bench.read returned answer
       and answer is :got(readings)
       and compare.has_same_records(baseline.reference, baseline.filter.apply(last_files, readings))
+  }
+
+  // Nor is it harmless, or forgotten, if one of those files couldn't be read.
+  claim if succeeds and has_reader_failed(baseline.filter) {
+    result is :in_doubt(_, _) or (result is :tested(tested, _) and tested.is_damaging)
   }
 
   // Readers get all of those files, and only once the attempt is done with the work folder.
@@ -258,6 +275,10 @@ pub fn remains_of(finished: Run, filter: Filter, reading_time_limit: Duration) -
 }
 
 fn Baseline.differences(self, left: Remains) -> List<Difference> {
+  claim if has_unreadable_file(@filter, left.files, left.readings) {
+    result.any(difference => difference.change is not :reordered)
+  }
+
   compare.differences(@reference, @filter.apply(left.files, left.readings))
 }
 
