@@ -49,8 +49,8 @@ check_twice 1 --timeout 1s \
 has out "^  db can't be read: its reader didn't finish within the time limit \(see --timeout\)\$"
 [ ! -e "/proc/$(cat pid)" ] || fail "a reader's worker was left running"
 
-# So is a reader that prints forever, and only some of that is saved.
-check_twice 1 --timeout 1s --read "db=$only_after_rerun; yes >&2 & yes"
+# So is a reader that floods both its streams, and only some of that is saved.
+check_twice 1 --timeout 1s --read "db=$only_after_rerun; yes | head -c 60000000; yes >&2"
 has out "its reader didn't finish"
 for file in records/db readers.log; do [ "$(wc -c < report/trial-001/$file)" -lt 34000000 ]; done
 
