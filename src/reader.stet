@@ -165,9 +165,9 @@ fn wait_for_all(child: exec.ChildId) -> Ending {
 
   // One that ended while they were being listed may have left another.
   loop {
-    has_survivors = Exec.adopted() is :ok(survivors) and not survivors.is_empty()
+    :ok(survivors) = Exec.adopted() else fail Trouble { message: "can't list a reader's processes" }
     if reap() { continue }
-    if not has_survivors { return ending }
+    if survivors.is_empty() { return ending }
     if tasks.sleep(poll_interval) is not :woke { return :timed_out }
   }
 }

@@ -46,6 +46,12 @@ test "a failure to start sh is never the reader's" (reason: system.FsError?) {
   expect new_desk().run(job, 1m) fails Trouble { .. }
 }
 
+test "a failure to list a reader's processes isn't taken for their end" {
+  Exec.register("sh", Script {})
+  Exec.adopted.answer_next(:failed(:busy))
+  expect new_desk().run(job, 1m) fails Trouble { .. }
+}
+
 fn read_two_files(desk: Desk, time_limit: Duration) -> Readings {
   jobs = [Job { path: "a", reader: "first" }, Job { path: "b", reader: "second" }]
   desk.read(Map.of(jobs, each => (each.path, Entry { content: :file([]) })), jobs, time_limit)
