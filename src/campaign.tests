@@ -89,6 +89,35 @@ fn events_of(moves: [Move]) -> List<Event> {
   moves.map(move => Event { action: move.action, subject: move.subject })
 }
 
+type SomeKills = Size where 2 <= it <= 6
+type LoopSize = Size where 1 <= it <= 20
+type Staff = Size where 1 <= it <= 25
+type FewWrites = Size where it <= 5
+
+test "a kill lands after each step of a loop that fills the row, whatever the number of staff" (
+  kills: SomeKills,
+  loop_size: LoopSize,
+  staff: Staff,
+  heading: FewWrites,
+  footer: FewWrites,
+) {
+  row_size = 4 * (kills - 1)
+  steps = min(loop_size, row_size)
+  loop_end = heading + steps * staff
+  count = loop_end + footer
+  first = (count - row_size) / 2 + 1
+  if count > row_size and (first <= heading or first + row_size - 1 > loop_end) { return }
+
+  clean = events_of(List.filled(count, Move.pay))
+  with Bench = ScriptBench { clean, recovery: [] } {
+    results = run(script_bench.baseline_of(clean), Effort { kills, recovery_kills: 0 })
+    in_loop = results.trials
+      .map(tested => tested.kills[0].landed.occurrence)
+      .filter(number => heading < number <= loop_end)
+    expect Set.of(in_loop.map(number => number % steps)).size == steps
+  }
+}
+
 // Whether the run has this message, or this file change straight after the file change `before`.
 fn takes(run: [Point], before: Stage?, stage: Stage) -> Bool {
   if stage.action is :printed { return run.any(other => other.stage == stage) }

@@ -3,6 +3,15 @@ import ./stages { Point, Stage, Steps }
 
 pub type Count = Int where it >= 0
 
+// A stage of file changes has a row: its middle 4 × (kills - 1) points, or all of them if it has no
+// more than that.
+spec fn is_in_row(number: Int, stage: Stage, count: Int, kills: Int) -> Bool {
+  size = 4 * (kills - 1)
+  first = (count - size) / 2 + 1
+  stage.action is not :printed
+    and if count <= size { 1 <= number <= count } else { first <= number < first + size }
+}
+
 // Up to `per_stage` points in every stage, so that a step that happens once is never crowded out by
 // one that happens for each employee.
 pub fn kill_points(event_counts: Map<Stage, Int>, per_stage: Count) -> List<Point> {
@@ -12,6 +21,26 @@ pub fn kill_points(event_counts: Map<Stage, Int>, per_stage: Count) -> List<Poin
   }
 
   points
+}
+
+// However often a loop goes round, and wherever it begins, each of its steps gets a kill if it
+// fills the row and is no longer than that.
+pub proof fn no_step_of_a_loop_is_missed(
+  event_counts: Map<Stage, Int>,
+  kills: Count,
+  stage: Stage,
+  loop_size: Int,
+  step: Int,
+) {
+  require event_counts.has(stage), stage.action is not :printed
+  require 0 <= step < loop_size <= min(4 * (kills - 1), event_counts[stage])
+  claim if kill_points(event_counts, kills) returns points {
+    any point in points {
+      point.stage == stage
+        and is_in_row(point.occurrence, stage, event_counts[stage], kills)
+        and point.occurrence % loop_size == step
+    }
+  }
 }
 
 // Where to kill a recovery: after each of its `steps` that isn't in the `routine` of an
