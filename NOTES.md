@@ -18,6 +18,9 @@ None.
     that's compared without a reader.
 11. A file that couldn't be read after a rerun never counts as right.
 12. A record that's duplicated or lost in what a reader prints is never overlooked.
+13. If a loop repeats up to 4 × (N − 1) changes in one stage, with `--kills N`, and fills that stage's
+    row, a kill is aimed after each step of that loop, however many employees there are.
+14. A first kill is aimed at each of a stage's spaced points, whether or not the stage has a row.
 
 ## Other rules that a user would notice
 - A record is a line, with its line end. A file whose reference has a zero byte isn't text, and has
@@ -56,8 +59,12 @@ None.
 - The batch gets no input. Its output is a terminal, with TERM=dumb and PAGER=cat.
 - Events share a stage if they differ only in their numbers, in a name that changes from run to run,
   or in one of more than 8 similar names (40 unrelated ones). The report shows those as # and *.
-- A stage's points are about evenly spaced. Five or more reach every step of a loop that has up to 4
-  events in that stage. A longer loop may have a step that no kill is aimed at.
+- A stage's spaced points are only about even. Five or more reach every step of a loop that has up to
+  4 events and runs all through that stage, even one of messages.
+- In a stage of P points, a row of R begins at point (P − R) / 2 + 1, rounded down. A point that's both
+  spaced and in the row is chosen once, and a stage's points are tried in rising order.
+- The recovery that's killed is that of the middle trial among those that landed in its stage,
+  counting the row's. A recovery gets no row of its own.
 - Swapping two folders in one step (renameat2) shows as several changes that no kill can land between,
   so such a batch is INCOMPLETE at best.
 - The points that only make up `--recovery-kills` are among a recovery's first 100,000 events.

@@ -15,8 +15,9 @@ pub data Results {
   runs_with_missed_changes: Int = 0,  // of the clean runs and those that were killed
 }
 
-// The most points to try in each stage, and the fewest in the recovery from each safe stage.
-pub data Effort { kills: plan.Count, recovery_kills: plan.Count }
+// How many evenly spaced points to try in each stage, which also sets the size of its row, and the
+// fewest to try in the recovery from each safe stage.
+pub data Effort { kills: plan.KillCount, recovery_kills: plan.Count }
 
 // A recovery that worked when it was left alone, and where to kill it.
 data Recovery { after: Point, points: List<Point> }
@@ -51,7 +52,7 @@ pub fn run(baseline: Baseline, effort: Effort) -> Results {
   }
 
   // The user's counts are those by which points are chosen.
-  claim before plan.kill_points(_, per_stage) { per_stage == effort.kills }
+  claim before plan.kill_points(_, kills) { kills == effort.kills }
   claim before plan.recovery_points(_, _, _, wanted) { wanted == effort.recovery_kills }
 
   // Every trial is held to the clean runs, and every stage of theirs is in the results.

@@ -11,7 +11,7 @@ import ./clean_runs
 import ./disk_bench { DiskBench }
 import ./filter { Filter, Mask, ReadOption }
 import ./pace { Pace }
-import ./plan { Count }
+import ./plan { Count, KillCount }
 import ./reader { Desk }
 import ./report
 import ./snapshot { Snapshot }
@@ -24,7 +24,8 @@ data Options {
   sample: cli.File,
   report: cli.File,
   command: Words,
-  kills: KillCount = 5,       // how many points to try in each stage
+  // try N spaced points in each stage, and 4 x (N - 1) in a row in each stage of file changes
+  kills: KillCount = 5,
   recovery_kills: Count = 3,  // the fewest points to try in each safe stage's recovery, or 0
   ignore: List<Text>,         // don't compare these files, named as in .gitignore
   mask: List<Mask>,           // don't compare the numbers in this text, as in '#:#:#'
@@ -36,7 +37,6 @@ data Options {
 }
 
 type Words = List<Text> where it.size > 0
-type KillCount = Int where it >= 1
 type TimeLimit = Duration where it > 0s, "has to be more than 0s"
 
 Options is cli.Cli {

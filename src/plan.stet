@@ -2,6 +2,7 @@
 import ./stages { Point, Stage, Steps }
 
 pub type Count = Int where it >= 0
+pub type KillCount = Int where it >= 1
 
 // A stage of file changes has a row: its middle 4 × (kills - 1) points, or all of them if it has no
 // more than that.
@@ -12,12 +13,50 @@ spec fn is_in_row(number: Int, stage: Stage, count: Int, kills: Int) -> Bool {
     and if count <= size { 1 <= number <= count } else { first <= number < first + size }
 }
 
-// Up to `per_stage` points in every stage, so that a step that happens once is never crowded out by
-// one that happens for each employee.
-pub fn kill_points(event_counts: Map<Stage, Int>, per_stage: Count) -> List<Point> {
+spec fn has_point(points: [Point], stage: Stage, number: Int) -> Bool {
+  any point in points {
+    point.stage == stage and point.occurrence == number and point.among is :all
+  }
+}
+
+spec fn is_rising(points: [Point]) -> Bool {
+  every later in 0..points.size {
+    every earlier in 0..later {
+      points[earlier].stage != points[later].stage
+        or points[earlier].occurrence < points[later].occurrence
+    }
+  }
+}
+
+// Every stage gets its own points, so that a step that happens once is never crowded out by one
+// that happens for each employee.
+pub fn kill_points(event_counts: Map<Stage, Int>, kills: KillCount) -> List<Point> {
+  // Each stage has its evenly spaced points and its row, and no others.
+  claim every stage, count in event_counts {
+    every number in spread(count, kills) { has_point(result, stage, number) }
+  }
+
+  claim every stage, count in event_counts {
+    every number in 1..=count {
+      if is_in_row(number, stage, count, kills) { has_point(result, stage, number) }
+    }
+  }
+
+  claim every point in result {
+    event_counts.get(point.stage) is some(count)
+      and (spread(count, kills).has(point.occurrence)
+        or is_in_row(point.occurrence, point.stage, count, kills))
+  }
+
+  // Each stage's points rise, so none is chosen twice.
+  claim is_rising(result)
+
   var points = List<Point>()
   for stage, count in event_counts {
-    for occurrence in spread(count, per_stage) { points.push(Point { stage, occurrence }) }
+    invariant every point in points { not _rest.has(point.stage) }
+    invariant is_rising(points)
+
+    points.append(points_in(stage, count, kills))
   }
 
   points
@@ -27,7 +66,7 @@ pub fn kill_points(event_counts: Map<Stage, Int>, per_stage: Count) -> List<Poin
 // fills the row and is no longer than that.
 pub proof fn no_step_of_a_loop_is_missed(
   event_counts: Map<Stage, Int>,
-  kills: Count,
+  kills: KillCount,
   stage: Stage,
   loop_size: Int,
   step: Int,
@@ -41,6 +80,48 @@ pub proof fn no_step_of_a_loop_is_missed(
         and point.occurrence % loop_size == step
     }
   }
+
+  count = event_counts[stage]
+  first = max(count - 4 * (kills - 1), 0) / 2 + 1
+  number = first + (step - first).floor_mod(loop_size)
+  prove number % loop_size == step
+  prove is_in_row(number, stage, count, kills)
+  prove if kill_points(event_counts, kills) returns points { has_point(points, stage, number) }
+}
+
+fn points_in(stage: Stage, count: Int, kills: KillCount) -> List<Point> {
+  claim every number in spread(count, kills) { has_point(result, stage, number) }
+  claim every number in 1..=count {
+    if is_in_row(number, stage, count, kills) { has_point(result, stage, number) }
+  }
+
+  claim every point in result {
+    point.stage == stage
+      and (spread(count, kills).has(point.occurrence)
+        or is_in_row(point.occurrence, stage, count, kills))
+  }
+
+  claim is_rising(result)
+
+  numbers = Set.of(spread(count, kills) + row(stage, count, kills))
+  numbers.keys().sorted().map(occurrence => Point { stage, occurrence })
+}
+
+// Spaced points can all fall on the same few steps of a loop, and consecutive ones can't.
+fn row(stage: Stage, count: Int, kills: KillCount) -> List<Int> {
+  claim every number in result { is_in_row(number, stage, count, kills) }
+  claim every number in 1..=count {
+    if is_in_row(number, stage, count, kills) { result.has(number) }
+  }
+
+  if stage.action is :printed { return [] }
+
+  // There's no upper limit on `kills`, so the product may not fit in an Int.
+  size = Int(min(4 * i128(kills - 1), count))
+  first = (count - size) / 2 + 1
+  numbers = List.filled_by(size, offset => first + offset)
+  prove every number in first..first + size { numbers[number - first] == number }
+  numbers
 }
 
 // Where to kill a recovery: after each of its `steps` that isn't in the `routine` of an

@@ -19,7 +19,24 @@ test "a rare stage gets its kill beside a busy one" {
   rare = Stage { action: :renamed, name: "bank" }
   expect kill_points(Map.of_pairs([(busy, 5000), (rare, 1)]), 2)
       .map(point => (point.stage, Int(point.occurrence)))
-    == [(busy, 1), (busy, 5000), (rare, 1)]
+    == [(busy, 1), (busy, 2499), (busy, 2500), (busy, 2501), (busy, 2502), (busy, 5000), (rare, 1)]
+}
+
+fn chosen_in(action: stages.Action, count: Int, kills: KillCount) -> List<Int> {
+  kill_points(Map.of_pairs([(Stage { action, name: "log" }, count)]), kills)
+    .map(point => Int(point.occurrence))
+}
+
+test chosen_in {
+  :wrote, 20, 5                => [1, 3, 4, 5, 6, 7, 8, 9, 10, 11, 12, 13, 14, 15, 16, 17, 18, 20]
+  :wrote, 16, 3                => [1, 5, 6, 7, 8, 9, 10, 11, 12, 16]
+  :wrote, 9, 2                 => [1, 3, 4, 5, 6, 9]
+  :wrote, 7, 5                 => [1, 2, 3, 4, 5, 6, 7]
+  :wrote, 9, 1                 => [1]
+  :removed, 7, 2               => [1, 2, 3, 4, 5, 7]
+  :printed, 7, 2               => [1, 7]
+  :printed, 100, 5             => [1, 26, 51, 75, 100]
+  :created, 3, Int.max_value() => [1, 2, 3]
 }
 
 fn wrote(name: Str, occurrence: Int) -> Point {

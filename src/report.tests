@@ -11,17 +11,17 @@ test "a report maps the stages, and shows the damage"
     with Bench = FakeBench { design: :notes_then_pays } {
   expect report_on(:notes_then_pays) == """
     Killed after it  Points  Kills  Damaging  Verdict
-    wrote to done         3      2         2  DANGEROUS
-    wrote to ledger       3      2         0  safe
+    wrote to done         3      3         3  DANGEROUS
+    wrote to ledger       3      3         0  safe
     printed "pay #"       3      2         0  safe
 
     Dangerous: after it wrote to done
       The first run was killed after it wrote to done (point 1).
       The rerun exited with 0.
       ledger has a lost record (found 0, expected 1): pay 1
-      Preserved in trial-001, trial-002
+      Preserved in trial-001, trial-002, trial-003
 
-    NOT SAFE to run again: damage in 2 of 6 trials.
+    NOT SAFE to run again: damage in 3 of 8 trials.
 
     """
 }
@@ -33,7 +33,7 @@ test "a report says what wasn't tested"
     wrote to ledger       3      0         0  not tested
     printed "pay #"       3      0         0  not tested
 
-    Kills that came after completion or never came, and don't count: 12
+    Kills that came after completion or never came, and don't count: 15
     Stages in which no kill landed: 2
     NOTHING WAS TESTED: no kill arrived before the batch completed.
 

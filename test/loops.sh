@@ -50,3 +50,75 @@ Dangerous: after it wrote to log
 
 NOT SAFE to run again: damage in 1 of 10 trials.
 END
+
+# The row can't be exactly in the middle here, so it begins at the earlier point.
+write_batch 0.06 Ann 'begin rate pay tax net slip post bank done'
+check 1 --kills 2 --recovery-kills 0 --read "$payments" -- sh pay.sh
+report_is <<'END'
+Killed after it  Points  Kills  Damaging  Verdict
+wrote to log          9      6         4  DANGEROUS
+
+Dangerous: after it wrote to log
+  The first run was killed after it wrote to log (point 3).
+  The rerun exited with 0.
+  log has a duplicated record (found 2, expected 1): pay Ann
+  Preserved in trial-002, trial-003, trial-004, trial-005
+
+NOT SAFE to run again: damage in 4 of 6 trials.
+END
+
+# A stage that's shorter than the row has every point tried, once.
+write_batch 0.06 Ann 'begin rate tax net slip post pay'
+check 0 --recovery-kills 0 --read "$payments" -- sh pay.sh
+report_is <<'END'
+Killed after it  Points  Kills  Damaging  Verdict
+wrote to log          7      7         0  safe
+
+NO DAMAGE in 7 trials.
+END
+
+# There's no row with --kills 1, in a stage of messages, or in a recovery.
+write_batch 0.06 'Ann Bo Cy' 'begin rate pay'
+check 0 --kills 1 --recovery-kills 0 --read "$payments" -- sh pay.sh
+report_is <<'END'
+Killed after it  Points  Kills  Damaging  Verdict
+wrote to log          9      1         0  safe
+
+NO DAMAGE in 1 trial.
+END
+
+mv sample/log sample/ledger
+cat > sample/pay.sh <<'END'
+set -e
+if [ -s ledger ]; then pause=:; else pause='sleep 0.04'; fi
+for id in 1 2 3 4 5 6 7; do
+  if grep -qx "$id,4000" ledger; then continue; fi
+  echo "$id,4000" >> ledger; $pause
+  echo "paid $id"; $pause
+done
+END
+check 0 --kills 2 --recovery-kills 0 -- sh pay.sh
+report_is <<'END'
+Killed after it   Points  Kills  Damaging  Verdict
+wrote to ledger        7      6         0  safe
+printed "paid #"       7      2         0  safe
+
+NO DAMAGE in 8 trials.
+END
+
+echo old > sample/ledger
+cat > sample/pay.sh <<'END'
+set -e
+: > ledger; sleep 0.03
+for id in 1 2 3 4 5 6 7; do echo "$id,4000" >> ledger; sleep 0.03; done
+END
+check 0 --kills 2 --recovery-kills 2 -- sh pay.sh
+report_is <<'END'
+Killed after it  Points  Kills  Damaging  Verdict
+wrote to ledger       8      6         0  safe
+
+Killed after it  and in recovery after it  Kills  Damaging  Verdict
+wrote to ledger  wrote to ledger               2         0  safe
+
+NO DAMAGE in 8 trials.
+END

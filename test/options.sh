@@ -32,8 +32,10 @@ has "$kept/after-kill-1/ledger" '^ann 12 at [0-9]+ by [0-9]+$'
 # The batch has one stage of three points, which are far enough apart for any kill to land.
 rewrites='for n in 1 2 3; do echo ann 1<> ledger; sleep 0.25; done'
 check 0 --kills 2 --recovery-kills 1 -- sh -c "$rewrites"
-has out '^wrote to ledger +3 +2 +0 +safe'
+has out '^wrote to ledger +3 +3 +0 +safe'
 has out '^wrote to ledger +wrote to ledger +1 +0 +safe'
+check 0 --kills 1 --recovery-kills 0 -- sh -c "$rewrites"
+has out '^wrote to ledger +3 +1 +0 +safe'
 
 # The batch has one CPU, unless it's told to run at full speed. Its arguments come through whole.
 counts_cpus='echo "$(nproc) [$1] [$2]" > ledger; sleep 0.2'
