@@ -39,6 +39,10 @@ spec fn has_every_doubt(doubts: [Stage]) -> Bool {
   }
 }
 
+spec fn was_aimed_at(point: Point) -> Bool {
+  any trial.attempt(_, _, aims) returned _ { aims.size == 1 and aims[0] == point }
+}
+
 pub fn run(baseline: Baseline, effort: Effort) -> Results {
   claim if succeeds { accounts_for_attempts(result) and trial.attempt never failed }
   claim if succeeds { has_every_doubt(result.doubts) }
@@ -54,6 +58,13 @@ pub fn run(baseline: Baseline, effort: Effort) -> Results {
   // The user's counts are those by which points are chosen.
   claim before plan.kill_points(_, kills) { kills == effort.kills }
   claim before plan.recovery_points(_, _, _, wanted) { wanted == effort.recovery_kills }
+
+  // A first kill is aimed at each point that's chosen from the clean run's stages.
+  claim if succeeds {
+    last plan.kill_points(counts, _) returned chosen
+      and identical(counts, result.event_counts)
+      and every point in chosen { was_aimed_at(point) }
+  }
 
   // Every trial is held to the clean runs, and every stage of theirs is in the results.
   claim before trial.attempt(used, _, _) { identical(used, baseline) }
@@ -73,6 +84,7 @@ pub fn run(baseline: Baseline, effort: Effort) -> Results {
   aims = plan.kill_points(results.event_counts, effort.kills)
   for index, aim in aims {
     invariant has_every_doubt(results.doubts)
+    invariant every point in aims[..index] { was_aimed_at(point) }
 
     if aim.occurrence == 1 { Log.line("Tried {index} of {aims.size} points.") }
     results.try_aims(baseline, [aim], (tested, rerun) => {
