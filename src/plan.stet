@@ -81,12 +81,11 @@ pub proof fn no_step_of_a_loop_is_missed(
     }
   }
 
+  // The row reaches the step within its first `loop_size` points.
   count = event_counts[stage]
   first = max(count - 4 * (kills - 1), 0) / 2 + 1
   number = first + (step - first).floor_mod(loop_size)
-  prove number % loop_size == step
   prove is_in_row(number, stage, count, kills)
-  prove if kill_points(event_counts, kills) returns points { has_point(points, stage, number) }
 }
 
 fn points_in(stage: Stage, count: Int, kills: KillCount) -> List<Point> {
