@@ -1,7 +1,9 @@
 # Notes
 
 ## Open questions about the spec
-None.
+- Should `--clear` force its way into a read-only folder that doesn't match, to delete a lock there?
+  For now it doesn't, and the exit code is 2, since whoever follows the instructions after a crash
+  would be refused too. A folder that does match is deleted whatever its modes.
 
 ## Rules that must always hold
 1. A duplicated or lost entry is never overlooked: records are compared with their counts.
@@ -9,7 +11,7 @@ None.
 3. Recovery starts only after the killed processes are gone.
 4. A kill that arrives after completion doesn't count as a tested interruption.
 5. Nothing is called safe unless a kill landed there, and no such kill did damage or left a doubt.
-6. Each folder that led to damage is preserved as the kill left it.
+6. Each folder that led to damage is preserved as the kill left it, before anything is cleared.
 7. Unless I turn recovery kills off, a chosen recovery has a kill aimed after each kind of step of its
    own.
 8. A COMMAND that couldn't start even before any kill is refused, and never reported as damage.
@@ -21,6 +23,9 @@ None.
 13. If a loop repeats up to 4 × (N − 1) changes in one stage, with `--kills N`, and fills that stage's
     row, a kill is aimed after each step of that loop, however many employees there are.
 14. A first kill is aimed at each of a stage's spaced points, whether or not the stage has a row.
+15. No rerun or recovery begins with anything in its folder that a `--clear` matches.
+16. Nothing else is deleted, and nothing at all for a clean run or after a run that ends by itself.
+17. A report names every `--clear` that its verdict depends on.
 
 ## Other rules that a user would notice
 - A record is a line, with its line end. A file whose reference has a zero byte isn't text, and has
@@ -87,3 +92,8 @@ None.
 - A file that can't be read after a recovery whose kill came late leaves a doubt, as other files do.
 - `readers.log` has the readers' standard error in the order that they ran, with nothing added. Of a
   reader that ran out of time, only the first 32 MB that it printed are saved.
+- The `--clear` patterns are read together, as those of `--ignore` are, so a later `!PATTERN` spares what
+  an earlier one matched, unless it's in a folder that matches.
+- `--clear` follows no link, and to a PATTERN that ends in a slash, a link to a folder isn't a folder.
+- A recovery whose kill came late isn't run again, so nothing is cleared before it's compared.
+- A file of the sample's that's cleared, and that the rerun doesn't make again, is missing like any other.
