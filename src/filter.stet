@@ -1,5 +1,5 @@
 // Takes out of a snapshot what rightly varies from run to run, such as logs and timestamps, and
-// says which files are compared through a reader.
+// says which files are compared through a reader, and which are deleted after a kill.
 import glob
 import siphash
 import system
@@ -25,15 +25,42 @@ fn ReadRule.new(option: ReadOption) -> ReadRule {
   ReadRule { pattern, files: glob.parse_gitignore(pattern), reader }
 }
 
-pub type Filter { ignored: glob.Gitignore, masks: List<Mask>, read_rules: List<ReadRule> }
+pub type Filter {
+  ignored: glob.Gitignore,
+  masks: List<Mask>,
+  read_rules: List<ReadRule>,
+  cleared: glob.Gitignore,
+}
 
-// `ignored` holds patterns as in a .gitignore file.
-pub fn Filter.new(ignored: [Text], masks: [Mask], reads: [ReadOption] = []) -> Filter {
+// `ignored` and `cleared` hold patterns as in a .gitignore file.
+pub fn Filter.new(
+  ignored: [Text],
+  masks: [Mask],
+  reads: [ReadOption] = [],
+  cleared: [Text] = [],
+) -> Filter {
   Filter {
     ignored: glob.parse_gitignore(ignored.join("\n")),
     masks: copy masks,
     read_rules: reads.map(option => ReadRule(option)),
+    cleared: glob.parse_gitignore(cleared.join("\n")),
   }
+}
+
+// What to delete of the files that a kill left. A folder comes before all that's in it.
+pub fn Filter.paths_to_clear(self, entries: Snapshot) -> List<Text> {
+  // That's all that matches by its real name, even if it's ignored, and nothing else.
+  claim every path, entry in entries {
+    if @cleared.ignores(path, entry.content is :folder) { result.has(path) }
+  }
+
+  claim every path in result {
+    entries.get(path) is some(entry) and @cleared.ignores(path, entry.content is :folder)
+  }
+
+  entries.filter_map((path, entry) => {
+    if @cleared.ignores(path, entry.content is :folder) { copy path } else { none }
+  })
 }
 
 // The position of the first rule that matches a file.
