@@ -165,6 +165,40 @@ pub fn remove_folder(path: Path) {
   io.remove_tree(path, durable: false)
 }
 
+const to_empty_folder = 0o700
+
+// Removes the entries `names` from the folder `top`. A folder has to come before all that's in it,
+// and is removed even if it's read-only. Those that stay keep their modes, and needn't be readable,
+// as they would for an io.Folder.
+pub fn remove_entries(top: Path, names: [Text]) {
+  // Each is removed by its own name, so that nothing else can go with it.
+  claim if succeeds {
+    every name in names {
+      any io.remove(removed, _) returned _ { identical(removed, path_of(top, name)) }
+    }
+  }
+
+  claim before io.remove(removed, _) { is_among(removed, top, names) }
+  claim before file_details.chmod(opened, _) { is_among(opened, top, names) }
+  claim never uses files except [files.read, io.remove, file_details.chmod]
+
+  for name in names {
+    path = path_of(top, name)
+    details = file_details.metadata(path, follow: false) else fail io.error(path, :missing)
+    if details.kind is :folder and (details.mode & to_empty_folder) != to_empty_folder {
+      file_details.chmod(path, to_empty_folder)
+    }
+  }
+
+  for name in reverse names { io.remove(path_of(top, name), durable: false) }
+}
+
+fn path_of(top: Path, name: Str) -> Path { top.inside(name) else panic("the name was listed") }
+
+spec fn is_among(path: Path, top: Path, names: [Text]) -> Bool {
+  any name in names { identical(path, path_of(top, name)) }
+}
+
 // Returns an entry that a copy would share with the original or lack. With one of those, trials
 // wouldn't all begin from the same files.
 pub fn first_uncopyable(entries: Snapshot) -> Text? {

@@ -61,6 +61,51 @@ test "whatever its modes, a folder can be copied, read without changing them, an
   expect not io.exists("copy")
 }
 
+// Removing an entry changes its folder's time.
+fn without_times(entries: Snapshot) -> List<(Text, Content, Mode)> {
+  entries.map((name, entry) => (name, entry.content, entry.mode))
+}
+
+test "whatever its modes, a folder is removed with all that's in it, and a file's other name stays" {
+  file = each(0, 0o444)
+  write_folder("copy", nested(outer: each(0, 0o300, 0o555, 0o755), inner: each(0, 0o555), file))
+  remove_entries("copy", ["a", "a/b", "a/b/ledger"])
+  expect without_times(read_own_folder("copy")) == [("same", :file("ann\n"), file)]
+}
+
+test "an entry of any kind is removed alone, and a link isn't followed" {
+  var entries = every_kind()
+  entries["in"].mode = 0o755
+  entries["to folder"] = Entry { content: :link("in"), mode: 0o777 }
+  entries["to nothing"] = Entry { content: :link("nobody"), mode: 0o777 }
+  name: Text = each("in/hours.csv", "in/none", "latest", "queue", "to folder", "to nothing")
+  write_folder("copy", entries)
+  remove_entries("copy", [name])
+  entries.retain((other, _) => other != name)
+  expect without_times(read_folder("copy")) == without_times(entries)
+}
+
+test "a folder that stays isn't opened, nor is an entry removed that wasn't named" {
+  entries = nested(outer: 0o755, inner: each(0, 0o555), file: 0o644)
+  write_folder("copy", entries)
+  expect remove_entries("copy", ["a/b/ledger"]) fails io.Error { reason: :denied, .. }
+  expect remove_entries("copy", ["a"]) fails io.Error { reason: :not_empty, .. }
+  expect read_own_folder("copy") == entries
+}
+
+test "a closed folder is no obstacle if there's nothing to remove" {
+  write_folder("copy", every_kind())
+  file_details.chmod("copy", 0)
+  remove_entries("copy", [])
+}
+
+test "an entry is removed from a folder that can be written but not listed" {
+  write_folder("copy", nested(outer: 0o100, inner: 0o300, file: 0o644))
+  remove_entries("copy", ["a/b/ledger"])
+  expect read_own_folder("copy").map((name, entry) => (name, entry.mode))
+    == [("a", 0o100), ("a/b", 0o300), ("same", 0o644)]
+}
+
 test "a sample with an unreadable part is refused, and not opened or read in part" {
   write_folder("sample", each(nested(0o755, 0o300, 0o644), nested(0o755, 0o755, 0o200)))
   expect read_folder("sample") fails io.Error { reason: :denied, .. }
