@@ -59,6 +59,7 @@ pub fn establish(sample: Snapshot, request: Request) -> (Baseline, Remains) {
       and last Bench.reset returned :done
   }
 
+  claim never uses Bench.clear
   claim if succeeds {
     Bench.run.calls.size == 2
       and every Bench.run(_, _) returned answer { answer is :ran(ran) and ran.ending is :exited(0) }

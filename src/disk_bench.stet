@@ -43,6 +43,22 @@ pub DiskBench is Bench {
     :found(snapshot.read_own_folder(@batch.work_folder()) catch e { return :failed(trouble(e)) })
   }
 
+  fn clear(self, paths: [Text]) -> Bench.clear {
+    // It's done only once those paths have been removed from the work folder.
+    claim if result is :done { snapshot.remove_entries returned _ }
+    claim before snapshot.remove_entries(top, names) {
+      identical(top, @batch.work_folder()) and names == paths
+    }
+
+    claim never uses files except [snapshot.remove_entries]
+
+    snapshot.remove_entries(@batch.work_folder(), paths) catch e {
+      return :failed(Trouble { message: "--clear can't delete {e.unquoted()}" })
+    }
+
+    :done
+  }
+
   fn read(self, files: Snapshot, jobs: [Job], time_limit: Duration) -> Bench.read {
     // What's proved of the desk's readings holds of the bench's.
     claim before Desk.read(_, copied, done, limit) {

@@ -130,6 +130,20 @@ test "wherever the disk fails, a reset either leaves the sample's files or says 
   }
 }
 
+test "wherever the disk fails, a clearing either deletes all that it's given or says that it failed" {
+  bench = new_bench()
+  expect bench.reset() is :done
+  io.save("report/running/work/lock", "")
+  io.save("report/running/work/slip", "")
+  failing_change = each(0..=10)
+  Fs.failing_changes = [failing_change]
+  answer = bench.clear(["lock", "out", "out/ledger"])
+  Fs.failing_changes = []
+  expect (answer is :done) == (io.list_names("report/running/work") == ["slip"])
+  if failing_change == 0 { expect answer is :failed(_) }
+  if failing_change == 10 { expect answer is :done }
+}
+
 test "a link that a run leaves is removed, and not what it leads to" {
   bench = new_bench()
   snapshot.write_folder("elsewhere", with_ledger("ann\n"))

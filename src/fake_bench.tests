@@ -123,6 +123,11 @@ pub FakeBench is Bench {
 
   fn look(self) -> Bench.look { :found(@files) }
 
+  fn clear(edit self, paths: [Text]) -> Bench.clear {
+    @files.retain((path, _) => not paths.has(path))
+    :done
+  }
+
   fn read(self, files: Snapshot, jobs: [Job], _time_limit: Duration) -> Bench.read {
     :got(Map.of(jobs, job => (job.path, grep(job.reader, text_of(files, job.path)))))
   }

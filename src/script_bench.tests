@@ -37,6 +37,8 @@ pub ScriptBench is Bench {
 
   fn look(self) -> Bench.look { :found(Map()) }
 
+  fn clear(self, _paths: [Text]) -> Bench.clear { :done }
+
   fn read(self, _files: Snapshot, _jobs: [Job], _time_limit: Duration) -> Bench.read { :got(Map()) }
 
   fn preserve(self, _trial: Trial, _remains: [Remains]) -> Bench.preserve { :done }

@@ -1,4 +1,5 @@
-// One trial: lay out the sample, kill the batch, run it again, and compare the files.
+// One trial: lay out the sample, kill the batch, clear its locks, run it again, and compare the
+// files.
 import ./batch { Ending, Purpose, Run, Trouble }
 import ./compare { Difference, Files }
 import ./filter { Filter }
@@ -16,6 +17,9 @@ pub port Bench {
 
   // Leaves the folder as it found it, though it may have to open what a run has closed.
   look() within forever -> found(Snapshot) | failed(Trouble)
+
+  // Deletes these from the work folder. A folder has to come before all that's in it.
+  clear(paths: [Text]) keeps within forever -> done | failed(Trouble)
 
   // Runs the jobs' readers on a copy of `files`, apart from the work folder.
   read(files: Snapshot, jobs: [Job], time_limit: Duration) within forever
@@ -104,6 +108,7 @@ spec fn has_reader_failed(filter: Filter) -> Bool {
 spec fn has_bench_failed() -> Bool {
   (any Bench.run returned answer { answer is not :ran(_) })
     or (any Bench.look returned seen { seen is not :found(_) })
+    or (any Bench.clear returned answer { answer is not :done })
     or (any Bench.read returned answer { answer is not :got(_) })
     or any Bench.preserve returned kept { kept is not :done }
 }
@@ -119,9 +124,26 @@ spec fn are_all_that_was_seen(folders: [Remains]) -> Bool {
 pub fn attempt(baseline: Baseline, number: Int, aims: [Point]) -> Outcome {
   require aims.size > 0
 
-  // Nothing runs until the sample has been laid out afresh, and a crash's files are then left be.
+  // Nothing runs until the sample has been laid out afresh, and it isn't laid out again.
   claim before Bench.run(_, _) { Bench.reset returned :done }
   claim before Bench.reset() { Bench.run never called }
+
+  // No run follows a kill until what it left has been cleared.
+  claim before Bench.run(_, _) {
+    Bench.clear.calls.size == Bench.run.calls.size
+      and every Bench.clear(_) returned answer { answer is :done }
+  }
+
+  // Only a kill is followed by a clearing, which takes just what matches of the files that it left.
+  claim before Bench.clear(paths) {
+    last Bench.run returned answer
+      and answer is :ran(killed)
+      and killed.ending is :interrupted
+      and Bench.look.calls.size == Bench.run.calls.size
+      and last Bench.look returned seen
+      and seen is :found(files)
+      and paths == baseline.filter.paths_to_clear(files)
+  }
 
   // A trial counts only if a kill interrupted it, and it lists as many kills as did.
   claim if succeeds and result is :tested(tested, _) {
@@ -207,8 +229,9 @@ pub fn attempt(baseline: Baseline, number: Int, aims: [Point]) -> Outcome {
     kept.number == number and folders.size == kept.kills.size + 1
   }
 
-  // Those are the folders as each run left them, in order.
+  // Those are the folders as each run left them, in order, and before they were cleared.
   claim before Bench.look() { Bench.look.calls.size + 1 == Bench.run.calls.size }
+  claim before Bench.look() { Bench.clear.calls.size + 1 == Bench.run.calls.size }
   claim before Bench.run(_, _) { Bench.look.calls.size == Bench.run.calls.size }
   claim before Bench.preserve(_, folders) { are_all_that_was_seen(folders) }
 
@@ -237,7 +260,9 @@ pub fn attempt(baseline: Baseline, number: Int, aims: [Point]) -> Outcome {
 
     kill = kill_of(killed, aim, baseline.vocabulary)
     kills.push(kill)
-    remains.push(Remains { files: look(), output: killed.output })
+    files = look()
+    clear(files, baseline.filter)
+    remains.push(Remains { files, output: killed.output })
 
     // The next aim was chosen for another state, and would take the blame for this one's damage.
     if kill.landed.stage != aim.stage { break }
@@ -317,6 +342,12 @@ pub fn look() -> Snapshot {
     :failed(trouble) => fail trouble
     else => fail batch.stopped()
   }
+}
+
+fn clear(files: Snapshot, filter: Filter) {
+  answer = Bench.clear(filter.paths_to_clear(files))
+  if answer is :failed(trouble) { fail trouble }
+  if answer is not :done { fail batch.stopped() }
 }
 
 pub fn read(files: Snapshot, filter: Filter, time_limit: Duration) -> Readings {

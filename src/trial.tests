@@ -177,3 +177,44 @@ test "the tester's own failure to read ends the test, and isn't damage"
   ]) fails Trouble { .. }
   expect Bench.preserved.is_empty()
 }
+
+fn clearing(pattern: Text, design: Design) -> Baseline {
+  Baseline { ..baseline_of(design), filter: Filter([], [], cleared: [pattern]) }
+}
+
+test "a stale lock does no damage if it's cleared, after a recovery's kill too"
+    with Bench = FakeBench { design: :hangs_on_lock } {
+  aims = List.filled(each(1, 2), point(:wrote, "ledger", 1))
+  trial = tested(attempt(clearing("lock", :hangs_on_lock), 1, aims))
+  expect not trial.is_damaging and trial.kills.size == aims.size
+}
+
+test "a lock is cleared even if the kill landed in another stage"
+    with Bench = FakeBench { design: :hangs_on_lock, delay: 1 } {
+  aims = List.filled(2, point(:wrote, "ledger", 1))
+  trial = tested(attempt(clearing("lock", :hangs_on_lock), 1, aims))
+  expect not trial.is_damaging and trial.kills.size == 1
+}
+
+test "a preserved folder still has what was cleared, and the rerun's files aren't cleared"
+    with Bench = FakeBench { design: :pays_then_notes } {
+  aims = [point(:wrote, "done", 1), point(:wrote, "done", 2)]
+  expect tested(attempt(clearing("done", :pays_then_notes), 1, aims)).is_damaging
+  expect Bench.preserved[0].1.map(remains => text_of(remains.files, "done"))
+    == ["pay 1\n", "pay 1\npay 2\n", "pay 1\npay 2\npay 3\n"]
+}
+
+test "nothing is cleared after a recovery that ended before its kill"
+    with Bench = FakeBench { design: :checks_ledger, jitter: [0, 99] } {
+  aims = [point(:wrote, "ledger", 1), point(:wrote, "ledger", each(1, 9))]
+  expect attempt(clearing("ledger", :checks_ledger), 1, aims) is :missed([_])
+  expect Bench.clear.calls.size == 1
+}
+
+test "a lock that can't be cleared ends the test before any rerun"
+    with Bench = FakeBench { design: :hangs_on_lock } {
+  Bench.clear.answer_next(each(:failed(Trouble { message: "denied" }), :canceled))
+  aims = [point(:wrote, "ledger", 1)]
+  expect attempt(clearing("lock", :hangs_on_lock), 1, aims) fails Trouble { .. }
+  expect Bench.run.calls.size == 1 and Bench.preserved.is_empty()
+}
