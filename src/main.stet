@@ -30,6 +30,7 @@ data Options {
   ignore: List<Text>,         // don't compare these files, named as in .gitignore
   mask: List<Mask>,           // don't compare the numbers in this text, as in '#:#:#'
   read: List<ReadOption>,     // compare what the shell line READER prints for each such file, "$1"
+  clear: List<Text>,          // delete these after each kill, named as in .gitignore
   ordered: Bool,              // count records in another order as damage
   full_speed: Bool,           // let the batch use every CPU, though more kills will land late
   // each run's or reader's time limit (a trial's default: 10 clean ones + 10s)
@@ -45,7 +46,8 @@ Options is cli.Cli {
   command as "COMMAND",
   ignore as "--ignore PATTERN",
   mask as "--mask TEXT",
-  read as "--read PATTERN=READER"
+  read as "--read PATTERN=READER",
+  clear as "--clear PATTERN"
 }
 
 fn read_sample(path: Path) -> Snapshot {
@@ -162,7 +164,7 @@ fn run(options: Options) -> u8 {
 
   // Every option reaches the code that it's for.
   claim before clean_runs.establish(_, request) {
-    identical(request.filter, Filter(options.ignore, options.mask, options.read))
+    identical(request.filter, Filter(options.ignore, options.mask, options.read, options.clear))
       and request.order_matters == options.ordered
       and request.timeout == options.timeout
   }
@@ -177,8 +179,8 @@ fn run(options: Options) -> u8 {
   claim pace.share_one_cpu.calls.size <= if options.full_speed { 0 } else { 1 }
 
   // The report and the exit code come from the results of the whole test.
-  claim before report.render(shown) {
-    last campaign.run returned results and identical(shown, results)
+  claim before report.render(shown, cleared) {
+    last campaign.run returned results and identical(shown, results) and cleared == options.clear
   }
 
   claim if succeeds {
@@ -215,7 +217,7 @@ fn run(options: Options) -> u8 {
   }
 
   request = clean_runs.Request {
-    filter: Filter(options.ignore, options.mask, options.read),
+    filter: Filter(options.ignore, options.mask, options.read, options.clear),
     order_matters: options.ordered,
     timeout: options.timeout,
   }
@@ -235,7 +237,7 @@ fn run(options: Options) -> u8 {
   }
 
   snapshot.remove_folder(area)
-  text = report.render(results)
+  text = report.render(results, options.clear)
   io.save("{report_folder}/report.txt", text)
 
   // The report is kept either way, since it may have been the user who changed the sample.

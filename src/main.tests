@@ -31,6 +31,7 @@ test "a wrong command line is refused" with scenarios {
     expect run_command("sample report").exit_code == 2
     expect run_command("--timeout 0s sample report -- pay").exit_code == 2
     expect run_command("--help").stdout.contains("usage")
+    expect run_command("--help").stdout.contains("--clear PATTERN")
   })
 }
 

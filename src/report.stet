@@ -13,13 +13,15 @@ const max_lines_shown = 6
 
 pub fn folder_of(tested: Trial) -> Text { "trial-{tested.number.zero_pad(3)}" }
 
-pub fn render(results: Results) -> Text {
+// `cleared` holds the patterns of what was deleted after each kill.
+pub fn render(results: Results, cleared: [Text] = []) -> Text {
   places = places_of(results)
   sections = [
     stage_map(results, places),
     recovery_map(results, places),
     dangers(results),
-    conclusion(results, places),
+    as_text(cleared.map(pattern => "Cleared after each kill: {pattern}"))
+      + conclusion(results, places),
   ]
   sections.filter(section => not section.is_empty()).join("\n")
 }

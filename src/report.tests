@@ -40,6 +40,23 @@ test "a report says what wasn't tested"
     """
 }
 
+test "the last paragraph begins with each pattern that was cleared, on a line of its own"
+    with Bench = FakeBench { design: :checks_ledger, delay: 99 } {
+  results =
+    campaign.run(baseline_of(:checks_ledger), campaign.Effort { kills: 2, recovery_kills: 0 })
+  expect render(results, cleared: ["run/", "a\nb", "run/"]).ends_with("""
+    not tested
+
+    Cleared after each kill: run/
+    Cleared after each kill: a\u{fffd}b
+    Cleared after each kill: run/
+    Kills that came after completion or never came, and don't count: 15
+    Stages in which no kill landed: 2
+    NOTHING WAS TESTED: no kill arrived before the batch completed.
+
+    """)
+}
+
 fn shown(record: Str, expected: Size, found: Size) -> Text {
   as_text([mismatch_text(Mismatch { record: copy record.bytes, expected, found })])
 }
