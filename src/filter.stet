@@ -47,7 +47,7 @@ pub fn Filter.new(
   }
 }
 
-// What to delete of the files that a kill left. A folder comes before all that's in it.
+// What to delete of the files that a kill left.
 pub fn Filter.paths_to_clear(self, entries: Snapshot) -> List<Text> {
   // That's all that matches by its real name, even if it's ignored, and nothing else.
   claim every path, entry in entries {

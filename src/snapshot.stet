@@ -151,7 +151,8 @@ fn create(top: io.Folder, name: Str, entry: Entry) {
   }
 }
 
-// Removes the folder if it's there, even if parts of it are read-only.
+// Removes the folder if it's there, even if parts of it are read-only. If it's a file or a link,
+// just that is removed.
 pub fn remove_folder(path: Path) {
   if io.stat_no_follow(path)?.kind == :folder {
     file_details.chmod(path, 0o700)
@@ -165,39 +166,32 @@ pub fn remove_folder(path: Path) {
   io.remove_tree(path, durable: false)
 }
 
-const to_empty_folder = 0o700
-
-// Removes the entries `names` from the folder `top`. A folder has to come before all that's in it,
-// and is removed even if it's read-only. Those that stay keep their modes, and needn't be readable,
-// as they would for an io.Folder.
+// Removes the entries `names` from the folder `top`, each with all that's in it. The folders that
+// stay keep their modes, and needn't be readable, as they would for an io.Folder.
 pub fn remove_entries(top: Path, names: [Text]) {
-  // Each is removed by its own name, so that nothing else can go with it.
+  // Each is removed, unless it goes with the folder that it's in, and nothing else is touched.
   claim if succeeds {
     every name in names {
-      any io.remove(removed, _) returned _ { identical(removed, path_of(top, name)) }
+      (name.cut_last('/') is (parent, some(_)) and names.has(parent))
+        or any remove_folder(removed) returned _ { identical(removed, path_of(top, name)) }
     }
   }
 
-  claim before io.remove(removed, _) { is_among(removed, top, names) }
-  claim before file_details.chmod(opened, _) { is_among(opened, top, names) }
-  claim never uses files except [files.read, io.remove, file_details.chmod]
+  claim before remove_folder(removed) {
+    any name in names { identical(removed, path_of(top, name)) }
+  }
 
+  claim never uses files except [remove_folder]
+
+  named = Set.of(names)
   for name in names {
-    path = path_of(top, name)
-    details = file_details.metadata(path, follow: false) else fail io.error(path, :missing)
-    if details.kind is :folder and (details.mode & to_empty_folder) != to_empty_folder {
-      file_details.chmod(path, to_empty_folder)
-    }
+    // What's deep in a folder may have too long a path to be removed by itself.
+    if name.cut_last('/') is (parent, some(_)) and named.has(parent) { continue }
+    remove_folder(path_of(top, name))
   }
-
-  for name in reverse names { io.remove(path_of(top, name), durable: false) }
 }
 
 fn path_of(top: Path, name: Str) -> Path { top.inside(name) else panic("the name was listed") }
-
-spec fn is_among(path: Path, top: Path, names: [Text]) -> Bool {
-  any name in names { identical(path, path_of(top, name)) }
-}
 
 // Returns an entry that a copy would share with the original or lack. With one of those, trials
 // wouldn't all begin from the same files.

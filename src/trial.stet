@@ -18,7 +18,7 @@ pub port Bench {
   // Leaves the folder as it found it, though it may have to open what a run has closed.
   look() within forever -> found(Snapshot) | failed(Trouble)
 
-  // Deletes these from the work folder. A folder has to come before all that's in it.
+  // Deletes these from the work folder, each with all that's in it.
   clear(paths: [Text]) keeps within forever -> done | failed(Trouble)
 
   // Runs the jobs' readers on a copy of `files`, apart from the work folder.

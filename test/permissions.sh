@@ -98,6 +98,25 @@ has out 'ledger has a duplicated record'
 [ ! -e report/running ]
 open_up report
 
+# A folder that matches a --clear goes however it's left, and one that stays keeps its mode.
+check 1 --kills 1 --recovery-kills 0 --clear run/ --clear '*.lock' -- sh -c '
+  if [ -s ledger ]; then exit; fi
+  mkdir -p box run/held; touch box/pay.lock run/held/owner; chmod 0 run/held run; chmod 300 box
+  sleep 0.2; echo ann >> ledger; sleep 0.2; echo bo >> ledger'
+kept=$(preserved 'after it wrote to ledger')
+has_mode "$kept/after-kill-1/run" 0
+has_mode "$kept/after-rerun/box" 300
+open_up report
+[ -e "$kept/after-kill-1/box/pay.lock" ] || fail "the lock wasn't preserved"
+[ ! -e "$kept/after-rerun/box/pay.lock" ] && [ ! -e "$kept/after-rerun/run" ] || fail "not cleared"
+
+# A match in a read-only folder can't be deleted.
+chmod 555 sample/in
+check 2 --kills 1 --recovery-kills 0 --clear hours -- sh -c 'echo ann > ledger; sleep 0.2'
+has err "can't delete .*/in/hours: access is denied"
+[ ! -s out ] && [ ! -e report/running ] || fail "the test didn't end cleanly"
+open_up report
+
 # The tester opens nothing in the sample.
 chmod 200 sample/in/hours
 check 2 -- true
