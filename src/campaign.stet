@@ -39,6 +39,10 @@ spec fn has_every_doubt(doubts: [Stage]) -> Bool {
   }
 }
 
+spec fn was_nothing_in_doubt() -> Bool {
+  every trial.attempt(_, _, _) returned outcome { outcome is not :in_doubt(_, _) }
+}
+
 spec fn was_aimed_at(point: Point) -> Bool {
   any trial.attempt(_, _, aims) returned _ { aims.size == 1 and aims[0] == point }
 }
@@ -46,9 +50,7 @@ spec fn was_aimed_at(point: Point) -> Bool {
 pub fn run(baseline: Baseline, effort: Effort) -> Results {
   claim if succeeds { accounts_for_attempts(result) and trial.attempt never failed }
   claim if succeeds { has_every_doubt(result.doubts) }
-  claim if succeeds and result.doubts.is_empty() {
-    every trial.attempt(_, _, _) returned outcome { outcome is not :in_doubt(_, _) }
-  }
+  claim if succeeds and result.doubts.is_empty() { was_nothing_in_doubt() }
 
   // A trial's number names its folder, so no two may share one.
   claim if succeeds {
@@ -84,6 +86,7 @@ pub fn run(baseline: Baseline, effort: Effort) -> Results {
   aims = plan.kill_points(results.event_counts, effort.kills)
   for index, aim in aims {
     invariant has_every_doubt(results.doubts)
+    invariant if results.doubts.is_empty() { was_nothing_in_doubt() }
     invariant every point in aims[..index] { was_aimed_at(point) }
 
     if aim.occurrence == 1 { Log.line("Tried {index} of {aims.size} points.") }
@@ -98,6 +101,7 @@ pub fn run(baseline: Baseline, effort: Effort) -> Results {
   if effort.recovery_kills > 0 { Log.line("Now killing recoveries.") }
   for stage, candidates in recoveries {
     invariant has_every_doubt(results.doubts)
+    invariant if results.doubts.is_empty() { was_nothing_in_doubt() }
 
     // Where one kill does damage already, a second would show nothing new.
     if results.verdict_in([stage]) is not :safe { continue }
@@ -105,6 +109,8 @@ pub fn run(baseline: Baseline, effort: Effort) -> Results {
     // Halfway through a stage, a recovery has both work to skip and work to do.
     recovery = candidates[candidates.size / 2]
     for aim in recovery.points {
+      invariant if results.doubts.is_empty() { was_nothing_in_doubt() }
+
       results.try_aims(baseline, [recovery.after, aim], (_, _) => {})
     }
   }
