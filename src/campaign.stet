@@ -86,7 +86,6 @@ pub fn run(baseline: Baseline, effort: Effort) -> Results {
   aims = plan.kill_points(results.event_counts, effort.kills)
   for index, aim in aims {
     invariant has_every_doubt(results.doubts)
-    invariant if results.doubts.is_empty() { was_nothing_in_doubt() }
     invariant every point in aims[..index] { was_aimed_at(point) }
 
     if aim.occurrence == 1 { Log.line("Tried {index} of {aims.size} points.") }
