@@ -79,3 +79,86 @@ README.md or NOTES.md allows each of these. The first five gave NO DAMAGE and ex
    "Cleared after each kill: ./pay.lock". A safe batch is then NOT SAFE, with no hint of why.
 7. **A record is printed whole.** A ledger that's one line of JSON, with 50,000 entries, put a report of
    7 MB on the terminal.
+
+## 2027-01-08, a second look
+
+The program is the same, so the bugs and gaps above stand. Nothing wrong was found in:
+- Read-only, write-only and closed folders, as root with no capabilities, and a limit on file size.
+- Three testers at once, two with one REPORT, the tester as its own batch, `nohup`, and 301 trials with
+  only 64 open files allowed.
+- A C loop that pays twice (caught 115 times of 115), and a repair inside a new folder (30 of 30).
+- `cp -a`, `tar x`, `kill 0`, escape codes in messages and names, odd arguments, and times in 1950 and 2400.
+- A file of 2.3 GB, 40,000 folders, and 100,000 writes. Folders nested 450 deep took 2 s, and 500 deep
+  took 48 s, but no real sample is like that.
+
+Not tried: a user other than root and a full disk, which this workplace rules out, and overflowing
+notifications.
+
+### Bugs
+
+**1. A mapped write passes untested if its folder is then renamed.** The sample has `open/bal`, with
+the line `0000`, and this `pay.py`:
+
+    import os, mmap
+    if os.path.exists("open"):
+        with open("open/bal", "r+b") as f:
+            m = mmap.mmap(f.fileno(), 0); m[:4] = b"%04d" % (int(m[:4]) + 100); m.close()
+        os.rename("open", "closed")
+
+    tmp/main sample report -- python3 pay.py
+
+A crash before the rename adds to the balance twice. The right answer is INCOMPLETE, since README.md says
+that a file that changed only through a mapping gets a "not tested" row, and the batch can't pass. Unlike
+in gap 4 above, no change to `bal` or to any other file was seen. 3 of 3 tests gave "NO DAMAGE in 1
+trial" and exit code 0, with no warning, and only the row `renamed a file to closed`. If the batch
+creates `done` in place of the rename, it does get the row, and exit code 3.
+
+**2. Pausing the tester with Ctrl-Z makes a safe batch NOT SAFE.** The sample has an empty `ledger`, and
+this `pay.sh`:
+
+    #!/bin/sh
+    for e in 1 2 3; do grep -qx "pay $e" ledger || echo "pay $e" >> ledger; done
+    sleep 0.5
+    seq -f 'checked employee %g' 5000
+
+    tmp/main sample report --kills 1 --recovery-kills 0 -- ./pay.sh 2> err & p=$!
+    until grep -q Tried err; do sleep 0.02; done
+    sleep 0.3; kill -STOP $p; sleep 30; kill -CONT $p; wait $p
+
+The right answer is NO DAMAGE, as it is with no pause (4 of 4), or at worst a doubt, since the batch
+neither hung nor left a wrong file. 3 of 3 tests gave exit code 1, with `wrote to ledger` DANGEROUS and
+"The rerun didn't finish within the time limit". In the one that I compared, `after-rerun/` was the same
+as `reference/`. Ctrl-Z in a terminal and `fg` 25 s later, with the default options, gave NOT SAFE 2
+times of 2. A batch that prints nothing passed after a pause of 20 s.
+
+### Known gaps that could hurt, for the owner to decide
+
+README.md or NOTES.md allows each of these.
+
+1. **The ledger loses its own stage to the slips, so a payroll that pays twice passes.** This is gap 3
+   above, but for a file that's written just once:
+
+       import os, sys
+       def put(name, mode):
+           with open(name, mode) as f: f.write("100\n")
+       for n in "abcdefghijklmnopqrstuvwxyz"[:int(sys.argv[1])]: put(n + ".csv", "w")
+       if not os.path.exists("posted"): put("ledger.csv", "a"); open("posted", "w").close()
+       put("summary.csv", "w")
+
+   With a `ledger.csv` in the sample, it's NOT SAFE with 5 employees. With 20 or 26 it gets NO DAMAGE
+   and exit code 0, and `wrote to *.csv` is marked safe, though no kill followed the ledger's write.
+2. **A time in the records is blamed on the kills, if both clean runs fall in one second.** This safe
+   batch, with an empty `ledger`, was NOT SAFE 10 times of 10, with "lost" records. With 6 employees it
+   was NOT SAFE 3 times of 12, and passed the rest. It was never refused with the advice to use `--mask`.
+
+       for e in $(seq 20); do grep -q "^pay $e " ledger || echo "pay $e $(date +%T)" >> ledger; done
+
+3. **A batch can change the original sample without the user being told.** If `pay.sh` begins with
+   `cd "$(dirname "$0")"`, and COMMAND is its absolute path in the sample, it pays into the sample's own
+   ledger. The exit code is 2, but the message only says that it "changed none of the compared files".
+   The next test would start from a sample that's already paid.
+4. **A safe script that logs with `exec > >(tee -a run.log)` didn't pass,** even with `--ignore '*.log'`,
+   when its one message came at its end. 6 of 6 tests were INCOMPLETE, with `wrote to run.log` not tested.
+   Piping the script into `tee` passed.
+5. **A rerun that's stuck appending to the ledger can fill the memory and the disk.** Two such trials of
+   a small Python batch, with an empty ledger for a sample, took 9 GB of memory and left 3.5 GB in REPORT.
