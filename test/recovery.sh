@@ -112,3 +112,64 @@ END
 check 1 --ignore journal -- sh pay.sh
 has out 'journal +wrote to draft .* DANGEROUS'
 has out 'ledger has a duplicated record \(found 2, expected 1\): total'
+
+# A ledger that ends in a half-done payment is repaired first. The middle trial's doesn't.
+# Usage: write_payroll REPAIR
+write_payroll() {
+  cat > sample/pay.sh <<END
+if tail -n 1 ledger | grep -q ^pay; then
+  kept=\$(sed '\$d' ledger)
+  $1
+fi
+for name in Ann Bo Cy; do
+  if grep -qsx "done \$name" ledger; then continue; fi
+  echo "pay \$name" >> ledger; sleep 0.04
+  echo "done \$name" >> ledger; sleep 0.04
+done
+END
+}
+
+rm sample/hours.csv
+echo 'last month' > sample/ledger
+write_payroll 'rm ledger; sleep 0.04; : > ledger; sleep 0.04; echo "$kept" >> ledger; sleep 0.04'
+check 1 -- sh pay.sh
+report_is <<'END'
+Killed after it  Points  Kills  Damaging  Verdict
+wrote to ledger       6      6         0  safe
+
+Killed after it  and in recovery after it  Kills  Damaging  Verdict
+wrote to ledger  wrote to ledger               3         0  safe
+wrote to ledger  removed ledger                1         1  DANGEROUS
+wrote to ledger  created ledger                1         1  DANGEROUS
+
+Dangerous: in recovery, after it removed ledger
+  The first run was killed after it wrote to ledger (point 1).
+  The recovery was killed after it removed ledger (point 1).
+  The rerun exited with 0.
+  ledger has a lost record (found 0, expected 1): last month
+  Preserved in trial-009
+
+Dangerous: in recovery, after it created ledger
+  The first run was killed after it wrote to ledger (point 1).
+  The recovery was killed after it created ledger (point 1).
+  The rerun exited with 0.
+  ledger has a lost record (found 0, expected 1): last month
+  Preserved in trial-010
+
+NOT SAFE to run again: damage in 2 of 11 trials.
+END
+
+write_payroll ': > mended; sleep 0.04; echo "$kept" >> mended; sleep 0.04; mv mended ledger; sleep 0.04'
+check 0 -- sh pay.sh
+report_is <<'END'
+Killed after it  Points  Kills  Damaging  Verdict
+wrote to ledger       6      6         0  safe
+
+Killed after it  and in recovery after it  Kills  Damaging  Verdict
+wrote to ledger  wrote to ledger               3         0  safe
+wrote to ledger  created mended                1         0  safe
+wrote to ledger  wrote to mended               1         0  safe
+wrote to ledger  renamed a file to ledger      1         0  safe
+
+NO DAMAGE in 12 trials.
+END
