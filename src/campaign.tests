@@ -126,8 +126,8 @@ fn takes(run: [Point], before: Stage?, stage: Stage) -> Bool {
 }
 
 // Each point at which the recovery first takes a step of its own, and the file change before it.
-fn own_steps(baseline: Baseline, recovery: [Move]) -> List<(Point, Stage?)> {
-  points = baseline.vocabulary.points(events_of(recovery))
+fn own_steps(baseline: Baseline, recovery: [Event]) -> List<(Point, Stage?)> {
+  points = baseline.vocabulary.points(recovery)
   routine = baseline.vocabulary.points(baseline.events)
   var own = List<(Point, Stage?)>()
   for at, step in points {
@@ -152,7 +152,7 @@ test "a recovery is killed after each kind of step of its own, and at the least 
   least: FewKills,
 ) with Bench = ScriptBench { clean: events_of(clean), recovery: events_of(recovery) } {
   baseline = script_bench.baseline_of(events_of(clean))
-  own = own_steps(baseline, recovery).map(step => step.0)
+  own = own_steps(baseline, events_of(recovery)).map(step => step.0)
   results = run(baseline, Effort { kills: 1, recovery_kills: least })
   for stage, _ in results.event_counts {
     killed = recovery_kills_from(stage, results)
@@ -176,10 +176,93 @@ test "whatever a rerun merges, each step that it still shows gets its kill in th
       merges: true,
     } {
   baseline = script_bench.baseline_of(events_of(clean))
-  shown = own_steps(baseline, recovery).filter(((step, before)) => before != step.stage)
+  shown = own_steps(baseline, events_of(recovery)).filter(((step, before)) => before != step.stage)
   results = run(baseline, Effort { kills: 1, recovery_kills: 1 })
   for stage, _ in results.event_counts {
     killed = recovery_kills_from(stage, results)
     expect shown.all(step => killed.has(step.0))
   }
+}
+
+type FewMoves = List<Move> where it.size <= 4
+type Repairs = List<FewMoves> where it.size <= 12
+type Period = Size where 2 <= it <= 5
+
+fn repairing(clean: [Move], repairs: [FewMoves], late_every: Size = 0) -> ScriptBench {
+  ScriptBench {
+    clean: events_of(clean),
+    recovery: events_of([:pay, :note]),
+    repairs: repairs.map(repair => events_of(repair)),
+    late_every,
+  }
+}
+
+// What the batch does when it's run again after a trial's first kill.
+fn ScriptBench.recovery_in(self, tested: Trial, baseline: Baseline) -> List<Event> {
+  index = baseline.vocabulary.points(@clean).find(tested.kills[0].landed) else panic("it landed")
+  @recovery_after(index)
+}
+
+test "each kind of step of its own that any rerun from a safe stage took gets a kill" (
+  clean: Moves,
+  repairs: Repairs,
+  late_every: Period,
+) {
+  bench = repairing(clean, repairs, each(0, late_every))
+  baseline = script_bench.baseline_of(bench.clean)
+  results = {
+    with Bench = copy bench { run(baseline, Effort { kills: 2, recovery_kills: 1 }) }
+  }
+
+  var taken = Set<(Stage, Stage?, Stage)>(), killed = Set<(Stage, Stage?, Stage)>()
+  for tested in results.trials {
+    for (step, before) in own_steps(baseline, bench.recovery_in(tested, baseline)) {
+      change_before = if step.stage.action is :printed { none } else { before }
+      kind = (tested.kills[0].landed.stage, change_before, step.stage)
+      if tested.kills.size == 1 { taken.add(kind) }
+      if tested.kills.get(1)?.landed == step { killed.add(kind) }
+    }
+  }
+
+  expect taken.difference(killed).is_empty()
+}
+
+test "after the middle trial's recovery, the others are killed in order, at just their new steps" (
+  clean: Moves,
+  repairs: Repairs,
+  least: FewKills,
+) {
+  bench = repairing(clean, repairs)
+  baseline = script_bench.baseline_of(bench.clean)
+  results = {
+    with Bench = copy bench { run(baseline, Effort { kills: 2, recovery_kills: least }) }
+  }
+
+  var rest = results.trials
+    .filter(tested => tested.kills.size == 2)
+    .map(tested => (tested.kills[0].landed, tested.kills[1].landed))
+  for stage, _ in results.event_counts {
+    if least == 0 { break }
+    trials = results.trials_in([stage])
+    middle = trials[trials.size / 2]
+    chosen = bench.recovery_in(middle, baseline)
+    count = max(own_steps(baseline, chosen).size, min(least, chosen.size))
+    expect rest.first_items(count).count(kills => kills.0 == middle.kills[0].landed) == count
+    rest.remove_range(0, count)
+
+    var recoveries = List<List<Point>>()
+    recoveries.push(baseline.vocabulary.points(chosen))
+    for other in trials {
+      recovery = bench.recovery_in(other, baseline)
+      for (step, before) in own_steps(baseline, recovery) {
+        if recoveries.any(earlier => takes(earlier, before, step.stage)) { continue }
+        expect rest.first() == (other.kills[0].landed, step)
+        _ = rest.remove(0)
+      }
+
+      recoveries.push(baseline.vocabulary.points(recovery))
+    }
+  }
+
+  expect rest.is_empty()
 }
