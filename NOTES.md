@@ -12,8 +12,8 @@
 4. A kill that arrives after completion doesn't count as a tested interruption.
 5. Nothing is called safe unless a kill landed there, and no such kill did damage or left a doubt.
 6. Each folder that led to damage is preserved as the kill left it, before anything is cleared.
-7. Unless I turn recovery kills off, a chosen recovery has a kill aimed after each kind of step of its
-   own.
+7. Unless I turn recovery kills off, each kind of step of its own that any rerun from a safe stage took
+   has a kill aimed after it.
 8. A COMMAND that couldn't start even before any kill is refused, and never reported as damage.
 9. REPORT is private whenever it holds anything.
 10. Nothing that a reader does in its copy reaches a run of the batch, a preserved folder or a file
@@ -68,8 +68,11 @@
   4 events and runs all through that stage, even one of messages.
 - In a stage of P points, a row of R begins at point (P − R) / 2 + 1, rounded down. A point that's both
   spaced and in the row is chosen once, and a stage's points are tried in rising order.
-- The recovery that's killed is that of the middle trial among those that landed in its stage,
-  counting the row's. A recovery gets no row of its own.
+- A stage's middle trial is the middle one of those that landed in it, counting the row's. A recovery
+  gets no row of its own.
+- Recoveries are killed a stage at a time. If a first kill strays into another stage meanwhile, that
+  trial's recovery waits until the end. A stage that's in doubt still has its other recoveries killed.
+- A rerun's steps are taken from the trials with one kill, and not from runs that were to be killed.
 - Swapping two folders in one step (renameat2) shows as several changes that no kill can land between,
   so such a batch is INCOMPLETE at best.
 - The points that only make up `--recovery-kills` are among a recovery's first 100,000 events.

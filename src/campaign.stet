@@ -1,7 +1,7 @@
 // The whole test: a trial for each chosen point, and what the trials say about each stage.
 import ./batch { Run }
 import ./plan
-import ./stages { Point, Stage }
+import ./stages { Point, Stage, Steps }
 import ./trial { Baseline, Bench, Trial }
 
 // A kill races with the batch, so one that misses its point is tried again.
@@ -19,8 +19,9 @@ pub data Results {
 // fewest to try in the recovery from each safe stage.
 pub data Effort { kills: plan.KillCount, recovery_kills: plan.Count }
 
-// A recovery that worked when it was left alone, and where to kill it.
-data Recovery { after: Point, points: List<Point> }
+// A recovery that worked when it was left alone, and the points that may make up the number of its
+// kills.
+data Recovery { after: Point, steps: Steps, points: List<Point> = [] }
 
 // Every attempt so far is among the trials or counted as missed, and no trial is made up.
 spec fn accounts_for_attempts(results: Results) -> Bool {
@@ -93,28 +94,44 @@ pub fn run(baseline: Baseline, effort: Effort) -> Results {
       landed = tested.kills[0].landed
       passed = baseline.vocabulary.aims(rerun.events)
       points = plan.recovery_points(routine, rerun.steps, passed, effort.recovery_kills)
-      recoveries.get_or_insert(landed.stage, []).push(Recovery { after: landed, points })
+      recovery = Recovery { after: landed, steps: rerun.steps, points }
+      recoveries.get_or_insert(landed.stage, []).push(recovery)
     })
   }
 
   if effort.recovery_kills > 0 { Log.line("Now killing recoveries.") }
-  for stage, candidates in recoveries {
+  var waiting = Deque.of(recoveries.values().flat_map(candidates => in_killing_order(candidates)))
+  var known_steps = Map<Stage, Steps>()  // the routine's, and those of the recoveries killed so far
+  while waiting.pop_front() is some(recovery) {
     invariant has_every_doubt(results.doubts)
     invariant if results.doubts.is_empty() { was_nothing_in_doubt() }
 
-    // Where one kill does damage already, a second would show nothing new.
-    if results.verdict_in([stage]) is not :safe { continue }
+    edit known = known_steps.get_or_insert_by(recovery.after.stage, () => routine)
+    points = plan.recovery_points(known, recovery.steps, recovery.points, effort.recovery_kills)
+    for step, point in recovery.steps { known[step] = point }
 
-    // Halfway through a stage, a recovery has both work to skip and work to do.
-    recovery = candidates[candidates.size / 2]
-    for aim in recovery.points {
+    // Where one kill does damage already, a second would show nothing new.
+    if points.is_empty() or results.verdict_in([recovery.after.stage]) is :dangerous { continue }
+
+    for aim in points {
       invariant if results.doubts.is_empty() { was_nothing_in_doubt() }
 
-      results.try_aims(baseline, [recovery.after, aim], (_, _) => {})
+      results.try_aims(baseline, [recovery.after, aim], (tested, rerun) => {
+        // A first kill that strays into another stage makes one more trial of that stage.
+        if tested.kills is [kill] {
+          waiting.push_back(Recovery { after: kill.landed, steps: rerun.steps })
+        }
+      })
     }
   }
 
   results
+}
+
+// Halfway through a stage, a recovery has both work to skip and work to do. So that one comes
+// first, and the rest are killed only after the steps that it didn't take.
+fn in_killing_order(candidates: [Recovery]) -> List<Recovery> {
+  [candidates[candidates.size / 2]] + candidates.map(other => Recovery { ..other, points: [] })
 }
 
 fn Results.try_aims(edit self, baseline: Baseline, aims: [Point], on_trial: fn(Trial, Run)) {

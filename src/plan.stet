@@ -123,25 +123,20 @@ fn row(stage: Stage, count: Int, kills: KillCount) -> List<Int> {
   numbers
 }
 
-// Where to kill a recovery: after each of its `steps` that isn't in the `routine` of an
-// uninterrupted run, since those are the batch's recovery code. If they're fewer than `wanted`, the
-// rest are spread over its `points`.
-pub fn recovery_points(
-  routine: Steps,
-  steps: Steps,
-  points: [Point],
-  wanted: Count,
-) -> List<Point> {
+// Where to kill a recovery: after each of its `steps` that isn't `known` from an uninterrupted run
+// or an earlier recovery, since those are untried recovery code. If they're fewer than `wanted`,
+// the rest are spread over its `points`.
+pub fn recovery_points(known: Steps, steps: Steps, points: [Point], wanted: Count) -> List<Point> {
   // No step of the recovery's own is left out, unless none is to be killed.
   claim if wanted == 0 {
     result.is_empty()
   } else {
-    every step, point in steps { routine.has(step) or result.has(point) }
+    every step, point in steps { known.has(step) or result.has(point) }
   }
 
   if wanted == 0 { return [] }
 
-  own = steps.filter_map((step, point) => if routine.has(step) { none } else { point })
+  own = steps.filter_map((step, point) => if known.has(step) { none } else { point })
   if own.size >= wanted { return own }
   others = points.filter(point => not own.has(point))
   own + spread(others.size, wanted - own.size).map(number => others[number - 1])
