@@ -1,0 +1,54 @@
+#!/bin/sh
+# Tests which files get a stage of their own.
+set -eu
+. "$(dirname "$0")/common.sh"
+mkdir sample
+
+# The sample's ledger isn't lost among nine new slips.
+echo 'last month' > sample/ledger.csv
+cat > sample/pay.sh <<'END'
+for name in ann bo cy di ed flo gus hal ida; do
+  if [ -s $name.csv ]; then continue; fi
+  : > $name.csv; sleep 0.02
+  echo 100 >> $name.csv; sleep 0.02
+done
+if [ ! -e posted ]; then
+  echo 900 >> ledger.csv; sleep 0.06
+  : > posted; sleep 0.06
+fi
+END
+check 1 --kills 1 --recovery-kills 0 -- sh pay.sh
+report_is <<'END'
+Killed after it      Points  Kills  Damaging  Verdict
+created *.csv             9      1         0  safe
+wrote to *.csv            9      1         0  safe
+wrote to ledger.csv       1      1         1  DANGEROUS
+created posted            1      1         0  safe
+
+Dangerous: after it wrote to ledger.csv
+  The first run was killed after it wrote to ledger.csv (point 1).
+  The rerun exited with 0.
+  ledger.csv has a duplicated record (found 2, expected 1): 900
+  Preserved in trial-003
+
+NOT SAFE to run again: damage in 1 of 4 trials.
+END
+
+# Nor is a new file lost among nine slips of the sample's.
+rm sample/*
+for name in ann bo cy di ed flo gus hal ida; do : > sample/$name.csv; done
+cat > sample/pay.sh <<'END'
+for name in ann bo cy di ed flo gus hal ida; do
+  if [ -s $name.csv ]; then continue; fi
+  echo 100 >> $name.csv; sleep 0.04
+done
+: > total.csv; sleep 0.06
+END
+check 0 --kills 1 --recovery-kills 0 -- sh pay.sh
+report_is <<'END'
+Killed after it    Points  Kills  Damaging  Verdict
+wrote to *.csv          9      1         0  safe
+created total.csv       1      1         0  safe
+
+NO DAMAGE in 2 trials.
+END
