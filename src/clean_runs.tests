@@ -149,3 +149,73 @@ test "a --read with no file or no records is refused for that, even if nothing c
   Bench.read.answer_next(:got(Map.of_pairs([("ledger", unpaid)])))
   expect refusal(reading()) == "--read ledger gave no records"
 }
+
+// The stages that come of two clean runs with these events, from a sample that has these names.
+fn vocabulary_of(sample: [Text], first: [Event], second: [Event]) -> Vocabulary {
+  files: Snapshot = Map.of(sample, name => (copy name, Entry { content: :file([]) }))
+  for events in [first, second] {
+    Bench.run.answer_next(:ran(Run {
+      ending: :exited(0),
+      events: events + [Event { action: :created, subject: "done" }],
+      output: [],
+      took: 1s,
+    }))
+
+    Bench.look.answer_next(:found(one_file("done", "")))
+  }
+
+  establish(files, request()).0.vocabulary
+}
+
+fn writes(names: [Text]) -> List<Event> {
+  names.map(name => Event { action: :wrote, subject: name })
+}
+
+// Names that crowd each kind of wildcard.
+type Layout = slips | in_folder | extensions | bare | folders | dated
+type Staff = Size where it <= 45
+data Crowd { layout: Layout, size: Staff }
+type Crowds = List<Crowd> where it.size <= 3
+
+fn names_in(crowds: [Crowd], prefix: Str) -> List<Text> {
+  crowds.flat_map(crowd => List.filled_by(crowd.size, at => {
+    name = "{prefix}{"x".repeat(at)}"
+    match crowd.layout {
+      :slips => "{name}.csv"
+      :in_folder => "out/{name}.csv"
+      :extensions => "slip.{name}"
+      :bare => name
+      :folders => "{name}/slip.csv"
+      :dated => "{name}-2026.csv"
+    }
+  }))
+}
+
+test "neither new files nor the sample's cost the other kind a stage of its own" (
+  old_crowds: Crowds,
+  new_crowds: Crowds,
+) {
+  old_names = names_in(old_crowds, "old") + ["ledger.csv", "out/ledger.csv"]
+  new_names = names_in(new_crowds, "new") + ["total.csv", "out/total.csv"]
+
+  // Last year's slips are in the sample too, but the batch leaves them alone.
+  last_year = new_names.filter(name => name.contains("2026")).map(name => name.replace("26", "25"))
+  sample = old_names + last_year
+  both = writes(old_names + new_names)
+  together = vocabulary_of(sample, both, both)
+  for events in [writes(old_names), writes(new_names)] {
+    alone = vocabulary_of(sample, events, events)
+    for event in events {
+      stage = alone.stage_of(event)
+      if not stage.name.contains("*") { expect together.stage_of(event) == stage }
+    }
+  }
+}
+
+test "names that differ only in numbers share a stage, whichever of them came with the sample" {
+  events = writes(
+    ["slip-1.csv", "slip-2.csv"] + names_in([Crowd { layout: :slips, size: each(0, 9) }], "a")
+  )
+  vocabulary = vocabulary_of([each("slip-1.csv", "slip-2.csv")], events, events)
+  expect vocabulary.stage_of(events[0]) == vocabulary.stage_of(events[1])
+}
