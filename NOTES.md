@@ -26,6 +26,8 @@
 15. No rerun or recovery begins with anything in its folder that a `--clear` matches.
 16. Nothing else is deleted, and nothing at all for a clean run or after a run that ends by itself.
 17. A report names every `--clear` that its verdict depends on.
+18. However many new files a batch makes, they never cost a file of the sample its own stage, unless
+    their names differ from its only in numbers.
 
 ## Other rules that a user would notice
 - A record is a line, with its line end. A file whose reference has a zero byte isn't text, and has
@@ -64,6 +66,8 @@
 - The batch gets no input. Its output is a terminal, with TERM=dumb and PAGER=cat.
 - Events share a stage if they differ only in their numbers, in a name that changes from run to run,
   or in one of more than 8 similar names (40 unrelated ones). The report shows those as # and *.
+- A name came with the sample only if the sample has that very path, digits and all. Those that the
+  clean runs leave alone aren't counted. If both kinds are over their limit, they share the wildcard.
 - A stage's spaced points are only about even. Five or more reach every step of a loop that has up to
   4 events and runs all through that stage, even one of messages.
 - In a stage of P points, a row of R begins at point (P − R) / 2 + 1, rounded down. A point that's both

@@ -105,7 +105,7 @@ pub fn establish(sample: Snapshot, request: Request) -> (Baseline, Remains) {
 
   first_events = first.events + unseen.changes(first, sample, first_left.files)
   second_events = second.events + unseen.changes(second, sample, second_left.files)
-  vocabulary = Vocabulary.learn(first_events, second_events)
+  vocabulary = Vocabulary.learn(first_events, second_events, Set.of(sample.keys()))
   slowest_reading = max(longest_time(first_left.readings), longest_time(second_left.readings))
   baseline = Baseline {
     reference,

@@ -35,8 +35,32 @@ data Name { is_message: Bool, text: Text }
 // The names that are specific enough to be useful, and that will come up again in the next run.
 pub type Vocabulary { names: Set<Name> = Set() }
 
+// The sample's files and the rest are learned apart, so that neither crowds the other out.
+pub fn Vocabulary.learn(
+  first_run: [Event],
+  second_run: [Event],
+  sample_paths: Set<Text> = Set(),
+) -> Vocabulary {
+  (first_old, first_new) = split_by_sample(first_run, sample_paths)
+  (second_old, second_new) = split_by_sample(second_run, sample_paths)
+  Vocabulary {
+    names: useful_names(first_old, second_old).union(useful_names(first_new, second_new)),
+  }
+}
+
+// Returns the changes to the sample's files, and then all the other events.
+fn split_by_sample(events: [Event], sample_paths: Set<Text>) -> (List<Event>, List<Event>) {
+  var in_sample = List<Event>(), others = List<Event>()
+  for event in events {
+    is_in_sample = event.action is not :printed and sample_paths.has(event.subject)
+    if is_in_sample { in_sample.push(event) } else { others.push(event) }
+  }
+
+  (in_sample, others)
+}
+
 // A name that only one of two clean runs used, such as a temporary file's, can't be aimed at.
-pub fn Vocabulary.learn(first_run: [Event], second_run: [Event]) -> Vocabulary {
+fn useful_names(first_run: [Event], second_run: [Event]) -> Set<Name> {
   in_second_run = Set.of(second_run.flat_map(event => names_of(event)))
   var narrower_names = Map<Name, Set<Name>>()
   for event in first_run {
@@ -47,13 +71,13 @@ pub fn Vocabulary.learn(first_run: [Event], second_run: [Event]) -> Vocabulary {
     }
   }
 
-  var vocabulary = Vocabulary {}
+  var useful = Set<Name>()
   for wider, narrower in narrower_names {
     limit = if wider.text == "*" { max_unrelated_names } else { max_similar_names }
-    if narrower.size <= limit { vocabulary.names.add_all(narrower) }
+    if narrower.size <= limit { useful.add_all(narrower) }
   }
 
-  vocabulary
+  useful
 }
 
 pub fn Vocabulary.stage_of(self, event: Event) -> Stage {
