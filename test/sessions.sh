@@ -1,0 +1,56 @@
+#!/bin/sh
+# Tests that a batch doesn't pass by doing its work in a session of its own, where kills come late.
+set -eu
+. "$(dirname "$0")/common.sh"
+needs_idle_cpu
+mkdir sample
+touch sample/ledger
+
+# With pauses, the damage is found, and reported as for any batch.
+cat > sample/pay.sh <<'END'
+if grep -qx "done Ann" ledger; then exit 0; fi
+echo "pay Ann" >> ledger; sleep 0.2
+echo "done Ann" >> ledger; sleep 0.2
+END
+check 1 --recovery-kills 0 -- setsid -w sh pay.sh
+report_is <<'END'
+Killed after it  Points  Kills  Damaging  Verdict
+wrote to ledger       2      2         1  DANGEROUS
+
+Dangerous: after it wrote to ledger
+  The first run was killed after it wrote to ledger (point 1).
+  The rerun exited with 0.
+  ledger has a duplicated record (found 2, expected 1): pay Ann
+  Preserved in trial-001
+
+NOT SAFE to run again: damage in 1 of 2 trials.
+END
+
+# Checks that damage is found, or else that the report says why it may not have been. Which of those
+# it is depends on the scheduler. Usage: never_passes TIMES COMMAND...
+never_passes() {
+  times=$1
+  shift
+  for _ in $(seq "$times"); do
+    rm -rf report
+    code=0
+    "$PROGRAM" sample report -- "$@" > out 2> err 9<&- || code=$?
+    case $code in
+      1) has out 'duplicated record .*: pay' ;;
+      3) has out 'session of its own'; has out '^INCOMPLETE' ;;
+      *) fail "$*: a payroll that pays twice got exit code $code" ;;
+    esac
+  done
+}
+
+cat > sample/pay.sh <<'END'
+#!/bin/sh
+seen=$(cat ledger)
+for e in 1 2 3 4 5 6; do
+  case "$seen" in *"done $e"*) continue;; esac
+  echo "pay $e" >> ledger; echo "done $e" >> ledger
+done
+END
+chmod +x sample/pay.sh
+never_passes 3 setsid -w ./pay.sh
+never_passes 3 sh -c 'setsid -w ./pay.sh; exit $?'
