@@ -54,3 +54,19 @@ END
 chmod +x sample/pay.sh
 never_passes 3 setsid -w ./pay.sh
 never_passes 3 sh -c 'setsid -w ./pay.sh; exit $?'
+
+# However the worker is started, and whoever waits for it.
+for start in 'timeout 9' 'setsid -w' 'setsid -w timeout 9' 'timeout 9 setsid -w'; do
+  never_passes 1 sh -c "$start ./pay.sh; :"
+  never_passes 1 sh -c "$start ./pay.sh | cat & wait"
+  never_passes 1 sh -c "($start ./pay.sh &); sleep 0.05"
+  never_passes 1 sh -c "echo starting; : > began; exec $start ./pay.sh"
+done
+
+# A process can also move to a new session long after it began, and with no setsid program.
+if command -v perl > /dev/null; then
+  never_passes 2 perl -MPOSIX -e '
+    if (fork) { wait; exit }
+    open my $began, ">", "began"; select undef, undef, undef, 0.01;
+    setsid; exec "./pay.sh"'
+fi
