@@ -28,6 +28,8 @@
 17. A report names every `--clear` that its verdict depends on.
 18. However many new files a batch makes, they never cost a file of the sample its own stage, unless
     their names differ from its only in numbers.
+19. A batch that's seen to run in another session never passes, unless that's only in a recovery and I
+    turn recovery kills off.
 
 ## Other rules that a user would notice
 - A record is a line, with its line end. A file whose reference has a zero byte isn't text, and has
@@ -63,6 +65,8 @@
   as `slip-#`, `slip-# (2)` and so on. If one is lost or changed, others may be listed as changed too.
 - A run lasts until its background processes have ended too, so a batch that starts a daemon never
   finishes. Clean runs have no time limit without `--timeout`.
+- Any process of the batch's in another session counts, even one that changes no file, and at any pace.
+  Another process group, as under `timeout`, doesn't.
 - The batch gets no input. Its output is a terminal, with TERM=dumb and PAGER=cat.
 - Events share a stage if they differ only in their numbers, in a name that changes from run to run,
   or in one of more than 8 similar names (40 unrelated ones). The report shows those as # and *.

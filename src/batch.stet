@@ -5,8 +5,10 @@ import io
 import net
 import system
 import tasks
+import unix
 import ./observer { Observer }
 import ./pace { Pace }
+import ./sessions { Lookout }
 import ./stages { Event, Steps, Trail, Trigger, Vocabulary }
 
 // Something that keeps the test from going on, in words for the user.
@@ -43,9 +45,10 @@ pub type Ending =
 pub data Run {
   ending: Ending,
   events: List<Event>,
-  found_late: List<Event> = [],      // what went into a new folder before it could be watched
-  steps: Steps = Map(),              // of a run that was left to finish, however many events it had
+  found_late: List<Event> = [],  // what went into a new folder before it could be watched
+  steps: Steps = Map(),  // of a run that was left to finish, however many events it had
   has_missed_changes: Bool = false,  // The system dropped some notifications.
+  has_other_session: Bool = false,  // A process was seen in one, in a run that wasn't to be killed.
   output: List<u8>,
   took: Duration,
 }
@@ -94,6 +97,7 @@ pub fn Batch.run(self, take purpose: Purpose, time_limit: Duration) -> Run {
     :observe | :kill(_) => Observer()
   }
 
+  var lookout = Lookout(Process.pid())
   started_at = Clock.monotonic()
   pace = if purpose is :finish(_) { Pace.usual } else { @pace }
   child = @start(take batch_side, pace) catch Unstartable(cause) {
@@ -102,7 +106,7 @@ pub fn Batch.run(self, take purpose: Purpose, time_limit: Duration) -> Run {
   }
 
   stop = tasks.limit_waits(time_limit, () => {
-    follow(child.id(), terminal.id(), edit watch, edit observer, edit purpose)
+    follow(child.id(), terminal.id(), edit watch, edit observer, edit lookout, edit purpose)
   })
 
   if stop is not :ended { kill(child.id()) }
@@ -119,6 +123,7 @@ pub fn Batch.run(self, take purpose: Purpose, time_limit: Duration) -> Run {
     found_late: observer.found_late,
     steps: observer.trail?.steps else Map(),
     has_missed_changes: observer.has_missed_changes,
+    has_other_session: lookout.has_seen_other_session,
     output: observer.output,
     took,
   }
@@ -205,15 +210,21 @@ fn Batch.child_of(self, take started: exec.StartResult) -> exec.Child {
   }
 }
 
+// A batch that gives way at each step is soon heard from again. It takes longer than this to start
+// a process, or to end one.
+const long_wait = 100us
+
 // Records events as they happen.
 fn follow(
   child: exec.ChildId,
   terminal: net.ConnId,
   edit watch: TreeWatch,
   edit observer: Observer,
+  edit lookout: Lookout,
   edit purpose: Purpose,
 ) -> Stop {
   while not tasks.is_canceled() {
+    waiting_since = Clock.monotonic()
     var watch_failure: io.Error? = none
     (changes, output, waited) = tasks.race(
       () => watch.next() catch e {
@@ -225,6 +236,14 @@ fn follow(
     )
 
     if watch_failure is some(e) { fail e }
+
+    // Looking would delay a kill, and a run that's to be killed only repeats one that wasn't.
+    has_waited = Clock.monotonic() - waiting_since >= long_wait
+    if purpose is not :kill(_) and changes is not none and has_waited {
+      lookout.look() catch e {
+        if not tasks.is_canceled() { fail e }
+      }
+    }
 
     // Messages go first, so that no file has changed since a run's last event.
     observer.hear(output)

@@ -20,6 +20,9 @@ const paces: List<Pace> = [:usual, :nice(10), :nice(19), :idle]
 // Gets the fakes ready for one run.
 fn batch_at(pace: Pace) -> Batch {
   io.make_folders("area/work")
+  Process.pid.answer_next(7)
+  io.make_folders("/proc/7")
+  io.save("/proc/7/stat", "7 (main) R 6 7 5 0")
   :ok(terminal, batch_side) = Exec.pipe() else panic("the fake has pipes")
   Exec.open_terminal.answer_next(:ok(terminal, batch_side))
   Batch { program: "./pay", arguments: [], area: "area", pace }

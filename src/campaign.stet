@@ -2,7 +2,7 @@
 import ./batch { Run }
 import ./plan
 import ./stages { Point, Stage, Steps }
-import ./trial { Baseline, Bench, Trial }
+import ./trial { Baseline, Bench, Kill, Trial }
 
 // A kill races with the batch, so one that misses its point is tried again.
 const max_attempts = 3
@@ -13,6 +13,7 @@ pub data Results {
   missed_kills: Int = 0,
   doubts: List<Stage> = [],           // the first kill's stage, for each attempt that's in doubt
   runs_with_missed_changes: Int = 0,  // of the clean runs and those that were killed
+  has_other_session: Bool = false,    // Part of the batch ran where kills can't be kept exact.
 }
 
 // How many evenly spaced points to try in each stage, which also sets the size of its row, and the
@@ -21,7 +22,11 @@ pub data Effort { kills: plan.KillCount, recovery_kills: plan.Count }
 
 // A recovery that worked when it was left alone, and the points that may make up the number of its
 // kills.
-data Recovery { after: Point, steps: Steps, points: List<Point> = [] }
+data Recovery { after: Point, steps: Steps, has_other_session: Bool, points: List<Point> = [] }
+
+fn Recovery.new(kill: Kill, rerun: Run) -> Recovery {
+  Recovery { after: kill.landed, steps: rerun.steps, has_other_session: rerun.has_other_session }
+}
 
 // Every attempt so far is among the trials or counted as missed, and no trial is made up.
 spec fn accounts_for_attempts(results: Results) -> Bool {
@@ -75,11 +80,14 @@ pub fn run(baseline: Baseline, effort: Effort) -> Results {
     result.event_counts == baseline.vocabulary.count(baseline.events)
   }
 
+  claim if succeeds and baseline.has_other_session { result.has_other_session }
+
   claim never uses Bench except [trial.attempt]
 
   var results = Results {
     event_counts: baseline.vocabulary.count(baseline.events),
     runs_with_missed_changes: baseline.runs_with_missed_changes,
+    has_other_session: baseline.has_other_session,
   }
 
   routine = baseline.vocabulary.steps(baseline.events)
@@ -91,11 +99,10 @@ pub fn run(baseline: Baseline, effort: Effort) -> Results {
 
     if aim.occurrence == 1 { Log.line("Tried {index} of {aims.size} points.") }
     results.try_aims(baseline, [aim], (tested, rerun) => {
-      landed = tested.kills[0].landed
       passed = baseline.vocabulary.aims(rerun.events)
       points = plan.recovery_points(routine, rerun.steps, passed, effort.recovery_kills)
-      recovery = Recovery { after: landed, steps: rerun.steps, points }
-      recoveries.get_or_insert(landed.stage, []).push(recovery)
+      recovery = Recovery { ..Recovery(tested.kills[0], rerun), points }
+      recoveries.get_or_insert(recovery.after.stage, []).push(recovery)
     })
   }
 
@@ -105,6 +112,8 @@ pub fn run(baseline: Baseline, effort: Effort) -> Results {
   while waiting.pop_front() is some(recovery) {
     invariant has_every_doubt(results.doubts)
     invariant if results.doubts.is_empty() { was_nothing_in_doubt() }
+
+    if recovery.has_other_session and effort.recovery_kills > 0 { results.has_other_session = true }
 
     edit known = known_steps.get_or_insert_by(recovery.after.stage, () => routine)
     points = plan.recovery_points(known, recovery.steps, recovery.points, effort.recovery_kills)
@@ -118,9 +127,7 @@ pub fn run(baseline: Baseline, effort: Effort) -> Results {
 
       results.try_aims(baseline, [recovery.after, aim], (tested, rerun) => {
         // A first kill that strays into another stage makes one more trial of that stage.
-        if tested.kills is [kill] {
-          waiting.push_back(Recovery { after: kill.landed, steps: rerun.steps })
-        }
+        if tested.kills is [kill] { waiting.push_back(Recovery(kill, rerun)) }
       })
     }
   }
@@ -169,6 +176,7 @@ pub fn Results.verdict_in(self, place: [Stage]) -> Verdict {
   claim (result is :dangerous)
     == any tested in @trials { stages_of(tested) == place and tested.is_damaging }
 
+  claim result is not :inexact
   claim if result is :safe | :in_doubt {
     (result is :in_doubt) == (place.size == 1 and @doubts.has(place[0]))
   }
@@ -182,6 +190,7 @@ pub table Verdict | exit_code: u8 {
   dangerous       | 1
   untested        | 3
   in_doubt        | 3
+  inexact         | 3
 }
 
 pub fn verdict_of(trials: [Trial]) -> Verdict {
@@ -203,13 +212,16 @@ pub fn verdict_of(trials: [Trial]) -> Verdict {
 // a message are those after the last change before it.
 pub fn Results.verdict(self) -> Verdict {
   // One damaging trial condemns the batch, and passing takes a kill after every kind of file
-  // change, with no recovery in doubt.
+  // change, with no recovery in doubt and no process out of a kill's reach.
   claim (result is :dangerous) == any tested in @trials { tested.is_damaging }
   claim if result is not :dangerous {
     (result is :safe)
-      == (@trials.size > 0 and @doubts.is_empty() and every stage, _ in @event_counts {
-        stage.action is :printed or any tested in @trials { stages_of(tested) == [stage] }
-      })
+      == (@trials.size > 0
+        and @doubts.is_empty()
+        and not @has_other_session
+        and every stage, _ in @event_counts {
+          stage.action is :printed or any tested in @trials { stages_of(tested) == [stage] }
+        })
   }
 
   verdict = verdict_of(@trials)
@@ -217,6 +229,7 @@ pub fn Results.verdict(self) -> Verdict {
     stage.action is not :printed and not @trials.any(tested => stages_of(tested) == [stage])
   })
 
+  if verdict is not :dangerous and @has_other_session { return :inexact }
   if verdict is not :safe { return verdict }
   if has_gap { :untested } else if @doubts.is_empty() { :safe } else { :in_doubt }
 }

@@ -52,6 +52,17 @@ test "a batch doesn't pass if no kill landed after one of its file changes"
   expect results.verdict() is :untested
 }
 
+test "a batch with a session of its own never passes, and any damage is still found" (
+  design: Design,
+  delay: Delay,
+) with Bench = FakeBench { design, delay } {
+  usual = run_on(design, recovery_kills: 3)
+  baseline = Baseline { ..baseline_of(design), has_other_session: true }
+  results = run(baseline, Effort { kills: 5, recovery_kills: 3 })
+  expect results.trials == usual.trials
+  expect results.verdict() == if usual.verdict() is :dangerous { :dangerous } else { :inexact }
+}
+
 type Delay = Size where it <= 4
 
 test "however late each kill is, every trial that the bench saw reaches the results" (

@@ -76,6 +76,11 @@ pub fn establish(sample: Snapshot, request: Request) -> (Baseline, Remains) {
     }
   }
 
+  // If either was seen to use another session, that's passed on.
+  claim if succeeds and not result.0.has_other_session {
+    every Bench.run(_, _) returned answer { answer is :ran(ran) and not ran.has_other_session }
+  }
+
   (first, first_left) = run_cleanly(request)
   if request.filter.pattern_without_records(first_left.readings) is some(pattern) {
     fail Trouble { message: "--read {pattern} gave no records" }
@@ -124,6 +129,7 @@ pub fn establish(sample: Snapshot, request: Request) -> (Baseline, Remains) {
     runs_with_missed_changes: [first.has_missed_changes, second.has_missed_changes].count(
       has => has
     ),
+    has_other_session: first.has_other_session or second.has_other_session,
   }
 
   (baseline, first_left)

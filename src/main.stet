@@ -188,7 +188,7 @@ fn run(options: Options) -> u8 {
       and result == match results.verdict() {
         :safe => 0
         :dangerous => 1
-        :untested | :in_doubt => 3
+        :untested | :in_doubt | :inexact => 3
       }
   }
 

@@ -35,10 +35,10 @@ fn places_of(results: Results) -> List<List<Stage>> {
 }
 
 table verdict_text(verdict: Verdict) -> Str {
-  :safe      => "safe"
-  :dangerous => "DANGEROUS"
-  :untested  => "not tested"
-  :in_doubt  => "in doubt"
+  :safe                 => "safe"
+  :dangerous            => "DANGEROUS"
+  :untested             => "not tested"
+  :in_doubt or :inexact => "in doubt"
 }
 
 fn stage_map(results: Results, places: [List<Stage>]) -> Text {
@@ -214,8 +214,13 @@ fn conclusion(results: Results, places: [List<Stage>]) -> Text {
   ]
 
   var lines = caveats.filter(caveat => caveat.0 > 0).map(((count, what)) => "{what}: {count}")
+  verdict = results.verdict()
+  if verdict is :inexact {
+    lines.push("Part of the batch ran in a session of its own (setsid), where kills can come late.")
+  }
+
   trials = results.trials.size.with_noun("trial", "trials")
-  lines.push(match results.verdict() {
+  lines.push(match verdict {
     :safe => "NO DAMAGE in {trials}."
     :dangerous =>
       "NOT SAFE to run again: damage in {results.trials.size - harmless.size} of {trials}."
@@ -223,6 +228,7 @@ fn conclusion(results: Results, places: [List<Stage>]) -> Text {
       "NOTHING WAS TESTED: no kill arrived before the batch completed."
     :untested => "INCOMPLETE: no damage in {trials}, but some file changes weren't tested."
     :in_doubt => "INCOMPLETE: no damage in {trials}, but some recoveries are in doubt."
+    :inexact => "INCOMPLETE: no damage in {trials}, but kills couldn't be kept exact."
   })
 
   as_text(lines)

@@ -39,6 +39,7 @@ pub data Baseline {
   time_limit: Duration,
   reading_time_limit: Duration,
   runs_with_missed_changes: Int = 0,
+  has_other_session: Bool = false,
 }
 
 // A kill that interrupted a run. It's credited to where it landed, which may be past its aim.

@@ -14,11 +14,13 @@ echo $$ > "$HERE/pid"
 echo ann > ledger
 sleep 0.4
 EOF2
-check 0 -- sh -c '
+check 3 -- sh -c '
   if [ -s "$HERE/pid" ] && [ -e "/proc/$(cat "$HERE/pid")" ]; then touch "$HERE/overlap"; fi
   (setsid sh "$HERE/worker.sh" &)
   sleep 0.3'
 has out '^wrote to ledger .* safe'
+has out "^INCOMPLETE: no damage .* kills couldn't be kept exact"
+lacks out 'DANGEROUS|in doubt|not tested'
 [ ! -e overlap ] || fail "a run began while an earlier run's worker was alive"
 
 # Every run notes what it began with. A first run leaves junk, so each that finds none is a trial's

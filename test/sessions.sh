@@ -55,11 +55,12 @@ chmod +x sample/pay.sh
 never_passes 3 setsid -w ./pay.sh
 never_passes 3 sh -c 'setsid -w ./pay.sh; exit $?'
 
-# However the worker is started, and whoever waits for it.
+# However the worker is started, and whoever waits for it. One that has lost its parent stays for a
+# moment, since the tester can miss it otherwise, as README.md says.
 for start in 'timeout 9' 'setsid -w' 'setsid -w timeout 9' 'timeout 9 setsid -w'; do
   never_passes 1 sh -c "$start ./pay.sh; :"
   never_passes 1 sh -c "$start ./pay.sh | cat & wait"
-  never_passes 1 sh -c "($start ./pay.sh &); sleep 0.05"
+  never_passes 1 sh -c "($start sh -c './pay.sh; sleep 0.02' &); sleep 0.05"
   never_passes 1 sh -c "echo starting; : > began; exec $start ./pay.sh"
 done
 
@@ -70,3 +71,26 @@ if command -v perl > /dev/null; then
     open my $began, ">", "began"; select undef, undef, undef, 0.01;
     setsid; exec "./pay.sh"'
 fi
+
+# A safe batch gets no pass either, unless its session is only in a recovery that isn't killed.
+check 3 --kills 1 -- setsid -w sh -c 'echo ann 1<> ledger; sleep 0.1'
+report_is <<'END'
+Killed after it  Points  Kills  Damaging  Verdict
+wrote to ledger       1      1         0  safe
+
+Killed after it  and in recovery after it  Kills  Damaging  Verdict
+wrote to ledger  wrote to ledger               1         0  safe
+
+Part of the batch ran in a session of its own (setsid), where kills can come late.
+INCOMPLETE: no damage in 2 trials, but kills couldn't be kept exact.
+END
+
+repairs='if [ -s ledger ]; then set -- setsid -w; fi; "$@" sh -c "echo ann 1<> ledger; sleep 0.1"'
+check 3 -- sh -c "$repairs"
+has out 'session of its own'
+check 0 --recovery-kills 0 -- sh -c "$repairs"
+
+# Other people's sessions, which come and go meanwhile, aren't the batch's.
+(for _ in $(seq 20); do setsid -w sleep 0.05; done) 9<&- &
+check 0 -- sh -c 'sleep 0.1; echo ann 1<> ledger; sleep 0.1'
+wait
