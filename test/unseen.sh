@@ -66,3 +66,48 @@ check 1 --kills 1 --recovery-kills 0 --ignore '*.log' -- sh -c '
 trials=$(sed -n 's/.* of \([0-9]*\) trials.*/\1/p' out)
 tail -n 2 out | head -n 1 > above_verdict
 has above_verdict "^Runs in which changes were missed, so a stage may be wrongly named: $((trials + 2))$"
+
+# Renaming a folder doesn't hide an unseen write, which gets its row under the file's final name.
+rm -r sample/*
+mkdir -p sample/open/old
+echo 0000 > sample/open/bal
+echo Ann > sample/open/old/staff
+cat > sample/pay.py <<'END'
+import mmap, os, time
+if os.path.exists("open"):
+    with open("open/bal", "r+b") as f:
+        m = mmap.mmap(f.fileno(), 0)
+        m[:4] = b"%04d" % (int(m[:4]) + 100)
+        m.close()
+    time.sleep(0.06)
+    os.rename("open", "closed")
+    time.sleep(0.06)
+END
+if command -v python3 > /dev/null; then
+  check 3 --recovery-kills 0 -- python3 pay.py
+  report_is <<'END'
+Killed after it           Points  Kills  Damaging  Verdict
+renamed a file to closed       1      1         0  safe
+wrote to closed/bal            1      0         0  not tested
+
+Kills that came after completion or never came, and don't count: 3
+Stages in which no kill landed: 1
+INCOMPLETE: no damage in 1 trial, but some file changes weren't tested.
+END
+fi
+
+# It adds no row for a file that's unchanged, or was seen to change.
+check 0 --recovery-kills 0 -- sh -c '
+  if [ -e open ]; then
+    echo 0100 1<> open/bal; sleep 0.06
+    mv open closing; sleep 0.06
+  fi
+  if [ -e closing ]; then mv closing closed; sleep 0.06; fi'
+report_is <<'END'
+Killed after it            Points  Kills  Damaging  Verdict
+wrote to open/bal               1      1         0  safe
+renamed a file to closing       1      1         0  safe
+renamed a file to closed        1      1         0  safe
+
+NO DAMAGE in 3 trials.
+END
