@@ -1,3 +1,5 @@
+import unix
+import ./observer { Observer }
 import ./snapshot { Content, Entry }
 import ./stages { Action }
 
@@ -41,4 +43,120 @@ test "a write through one of a file's names explains the others" {
 test "a file that was found late is unseen, unless it was reported as well" {
   run = run_with([event(:created, "a")], found_late: [event(:created, "a"), event(:created, "b")])
   expect changes(run, Snapshot(), Snapshot()) == [event(:created, "b")]
+}
+
+table Folder | path: Str {
+  open       | "work/open"
+  inner      | "work/open/old"
+  closed     | "work/closed"
+  spare      | "work/spare"
+  beside     | "beside"
+}
+
+type File = bal | staff
+
+type Deed =
+  | write(Folder, File, is_reported: Bool)
+  | make(Folder)
+  | rename_folder(Folder, Folder)
+  | rename_file(Folder, File, Folder, File)
+
+// What's at a path, and what the tester has been told of it, under whatever name.
+data Thing { content: Content, is_from_sample: Bool = false, has_changed: Bool, was_reported: Bool }
+
+// The area that's watched, and the system's notifications.
+data Area { things: Map<Text, Thing> = Map(), notices: List<unix.Change> = [] }
+
+fn Area.notify(edit self, kind: unix.ChangeKind, path: Str, move_id: Int = 0) {
+  @notices.push(unix.Change { id: 1, kind, name: copy path.bytes, move_id })
+}
+
+fn Area.has_place_for(self, path: Str) -> Bool {
+  parent = path.cut_last('/').0
+  parent == "work" or path == "beside" or @things.has(parent)
+}
+
+fn Area.rename(edit self, from: Str, to: Str) {
+  if not @things.has(from) or not @has_place_for(to) or "{to}/".starts_with("{from}/") { return }
+  if @things.get(to)?.content is some(:folder) { return }
+
+  _ = @things.swap_remove(to)
+  for path in @things.keys() {
+    if not "{path}/".starts_with("{from}/") { continue }
+    @things["{to}{path[from.size..]}"] = @things.swap_remove(path) else panic("it was listed")
+  }
+
+  move_id = @notices.size + 1
+  @notify(:moved_away, from, move_id)
+  @notify(:moved_here, to, move_id)
+
+  // A new file's own rename is taken for its making.
+  if to.starts_with("work/") and not @things[to].is_from_sample { @things[to].was_reported = true }
+}
+
+fn Area.put(edit self, path: Str, content: Content, is_reported: Bool) {
+  is_new = not @things.has(path)
+  is_watched = path.starts_with("work/")
+  if not @has_place_for(path) or (is_new and not is_watched) { return }
+
+  edit thing =
+    @things.get_or_insert(path, Thing { content, has_changed: true, was_reported: false })
+  thing = Thing { ..thing, content, has_changed: true }
+  if is_reported and is_watched { thing.was_reported = true }
+  if is_reported {
+    @notify(if is_new { :created } else { :written }, path)
+  }
+}
+
+fn Area.work_folder(self) -> Snapshot {
+  var files = Snapshot()
+  for path in @things.keys().sorted() {
+    files[path.strip_prefix("work/") else continue] = Entry { content: @things[path].content }
+  }
+
+  files
+}
+
+test "whatever is renamed, just the files that changed unreported are unseen, by their final names" (
+  deeds: List<Deed>,
+  cut: Size,
+) {
+  var area = Area {}
+  for folder in [Folder.open, :inner, :closed] {
+    untouched = Thing {
+      content: :folder,
+      is_from_sample: true,
+      has_changed: false,
+      was_reported: false,
+    }
+
+    area.things[folder.path] = untouched
+    path = "{folder.path}/bal"
+    area.things[path] = Thing { ..untouched, content: :file(copy path.bytes) }
+  }
+
+  sample = area.work_folder()
+  for at, deed in deeds {
+    match deed {
+      :write(folder, file, is_reported) =>
+        area.put("{folder.path}/{file}", :file("{at}".into_bytes()), is_reported)
+      :make(folder) => if not area.things.has(folder.path) { area.put(folder.path, :folder, true) }
+      :rename_folder(from, to) => area.rename(from.path, to.path)
+      :rename_file(from, file, to, name) => area.rename("{from.path}/{file}", "{to.path}/{name}")
+    }
+  }
+
+  // The notifications may come in several lots, even a rename's two.
+  var observer = Observer()
+  first_lot = area.notices.first_items(cut % (area.notices.size + 1))
+  observer.see(first_lot, "work/")
+  observer.see(area.notices[first_lot.size..], "work/")
+
+  files = area.work_folder()
+  expected = files.keys().filter(path => {
+    thing = area.things["work/{path}"]
+    thing.has_changed and not thing.was_reported
+  })
+
+  expect changes(run_with(observer.events), sample, files).map(unseen => unseen.subject) == expected
 }
