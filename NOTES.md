@@ -30,6 +30,7 @@
     their names differ from its only in numbers.
 19. A batch that's seen to run in another session never passes, unless that's only in a recovery and I
     turn recovery kills off.
+20. Renaming a folder never hides a file that changed unseen.
 
 ## Other rules that a user would notice
 - A record is a line, with its line end. A file whose reference has a zero byte isn't text, and has
@@ -42,7 +43,10 @@
   empty. A failure of the tester's own, such as no room for a process, gives exit code 2. So does a
   COMMAND outside the sample that an earlier trial's kill has left unable to start.
 - A mapped write to a file that was also seen to change isn't tested, and doesn't keep a batch from
-  passing. README.md gives that limit.
+  passing. README.md gives that limit. Renaming a file of the sample's isn't a change to it.
+- The "not tested" row of a file of the sample's that has moved is always a row of its own, even if
+  another has the same words. One that's only moved to REPORT's folder beside the copy and back is
+  still followed.
 - There are two clean runs. Both have to exit with 0, agree with each other, change a compared file
   and leave the original sample alone, or the test is refused.
 - If the original sample changes during the trials, report.txt is saved but not printed, and the exit
@@ -70,8 +74,9 @@
 - The batch gets no input. Its output is a terminal, with TERM=dumb and PAGER=cat.
 - Events share a stage if they differ only in their numbers, in a name that changes from run to run,
   or in one of more than 8 similar names (40 unrelated ones). The report shows those as # and *.
-- A name came with the sample only if the sample has that very path, digits and all. Those that the
-  clean runs leave alone aren't counted. If both kinds are over their limit, they share the wildcard.
+- A name came with the sample only if the sample has that very path, digits and all, or a folder's
+  renaming took a file of the sample's there. Those that the clean runs leave alone aren't counted. If
+  both kinds are over their limit, they share the wildcard.
 - A stage's spaced points are only about even. Five or more reach every step of a loop that has up to
   4 events and runs all through that stage, even one of messages.
 - In a stage of P points, a row of R begins at point (P − R) / 2 + 1, rounded down. A point that's both
@@ -82,7 +87,7 @@
   trial's recovery waits until the end. A stage that's in doubt still has its other recoveries killed.
 - A rerun's steps are taken from the trials with one kill, and not from runs that were to be killed.
 - Swapping two folders in one step (renameat2) shows as several changes that no kill can land between,
-  so such a batch is INCOMPLETE at best.
+  so such a batch is INCOMPLETE at best, and the files that were swapped may get "not tested" rows.
 - The points that only make up `--recovery-kills` are among a recovery's first 100,000 events.
 - A kill is credited to the last event before it, and not to its aim. A missed aim gets 3 tries.
 - If a recovery ends before its kill is due, any damage counts against the first kill. One that hangs

@@ -6,7 +6,7 @@ import net
 import system
 import tasks
 import unix
-import ./observer { Observer }
+import ./observer { Move, Observer }
 import ./pace { Pace }
 import ./sessions { Lookout }
 import ./stages { Event, Steps, Trail, Trigger, Vocabulary }
@@ -46,6 +46,7 @@ pub data Run {
   ending: Ending,
   events: List<Event>,
   found_late: List<Event> = [],  // what went into a new folder before it could be watched
+  moves: List<Move> = [],
   steps: Steps = Map(),  // of a run that was left to finish, however many events it had
   has_missed_changes: Bool = false,  // The system dropped some notifications.
   has_other_session: Bool = false,  // A process was seen in one, in a run that wasn't to be killed.
@@ -121,6 +122,7 @@ pub fn Batch.run(self, take purpose: Purpose, time_limit: Duration) -> Run {
     ending: ending_of(stop, status),
     events: observer.events,
     found_late: observer.found_late,
+    moves: observer.moves,
     steps: observer.trail?.steps else Map(),
     has_missed_changes: observer.has_missed_changes,
     has_other_session: lookout.has_seen_other_session,

@@ -2,6 +2,7 @@
 import ./batch { Run, Trouble }
 import ./compare { Difference }
 import ./filter { Filter }
+import ./history { History }
 import ./reader { Readings }
 import ./report
 import ./snapshot { Snapshot }
@@ -110,7 +111,10 @@ pub fn establish(sample: Snapshot, request: Request) -> (Baseline, Remains) {
 
   first_events = first.events + unseen.changes(first, sample, first_left.files)
   second_events = second.events + unseen.changes(second, sample, second_left.files)
-  vocabulary = Vocabulary.learn(first_events, second_events, Set.of(sample.keys()))
+  sample_paths = Set.of(sample.keys())
+    .union(History(first, sample).sample_paths)
+    .union(History(second, sample).sample_paths)
+  vocabulary = Vocabulary.learn(first_events, second_events, sample_paths)
   slowest_reading = max(longest_time(first_left.readings), longest_time(second_left.readings))
   baseline = Baseline {
     reference,

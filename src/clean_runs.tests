@@ -2,6 +2,7 @@ import ./batch { Ending }
 import ./campaign
 import ./fake_bench { Design, FakeBench }
 import ./filter { ReadOption }
+import ./observer { Move }
 import ./reader { Reading }
 import ./snapshot { Entry }
 import ./stages { Event }
@@ -218,4 +219,35 @@ test "names that differ only in numbers share a stage, whichever of them came wi
   )
   vocabulary = vocabulary_of([each("slip-1.csv", "slip-2.csv")], events, events)
   expect vocabulary.stage_of(events[0]) == vocabulary.stage_of(events[1])
+}
+
+// The stages of a batch that makes the changes `before`, renames open to closed, and then makes
+// those `after`. Its sample has the file open/bal.csv, which ends up changed.
+fn stages_around_rename(before: [Event], after: [Event]) -> List<(Text, Int)> {
+  run = Run {
+    ending: :exited(0),
+    events: before + [Event { action: :renamed, subject: "closed" }] + after,
+    moves: [Move { from: "open", to: "closed", events_before: before.size }],
+    output: [],
+    took: 1s,
+  }
+
+  for _ in 0..2 {
+    Bench.run.answer_next(:ran(run))
+    Bench.look.answer_next(:found(one_file("closed/bal.csv", "100")))
+  }
+
+  baseline = establish(one_file("open/bal.csv", "0"), request()).0
+  baseline.vocabulary.count(baseline.events).map((stage, count) => (stage.name, count))
+}
+
+test "a file of the sample's keeps its stage in a renamed folder, whether or not its write is seen" {
+  slips = names_in([Crowd { layout: :slips, size: 9 }], "closed/slip")
+  expect stages_around_rename([], writes(slips) + each(writes([]), writes(["closed/bal.csv"])))
+    == [("closed", 1), ("closed/*.csv", 9), ("closed/bal.csv", 1)]
+}
+
+test "a write to the file that had its final name before doesn't stand in for an unseen one" {
+  expect stages_around_rename(writes(["closed/bal.csv"]), [])
+    == [("closed/bal.csv", 1), ("closed", 1), ("closed/bal.csv", 1)]
 }

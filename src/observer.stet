@@ -8,11 +8,16 @@ import ./stages { Action, Event, Trail }
 const kept_output_bytes = 16 << 20
 const kept_message_bytes = 500
 
+// A rename. A path outside the work folder begins with ../, and `from` is none if it isn't watched.
+pub data Move { from: Text?, to: Text, events_before: Size }
+
 pub type Observer {
   max_events: Int,  // Any later ones only reach the trail.
   pub readonly trail: Trail?,
   pub readonly events: List<Event> = [],
   pub readonly found_late: List<Event> = [],
+  pub readonly moves: List<Move> = [],
+  departures: Map<Int, Text> = Map(),  // the first halves of renames, by their IDs
   pub readonly has_missed_changes: Bool = false,
   pub readonly output: List<u8> = [],
   unfinished_line: List<u8> = [],
@@ -54,6 +59,7 @@ pub fn Observer.see(edit self, changes: [unix.Change], prefix: Str) {
   var is_listing_new_folder = false
   for change in changes {
     if change.kind is :events_lost { @has_missed_changes = true }
+    if change.kind is :moved_away | :moved_here { @note_move(change, prefix) }
 
     // The watch lists what's in a folder just after it arrives. If the folder was moved here,
     // nothing has happened to those files. If it's new, they were created unseen.
@@ -69,6 +75,18 @@ pub fn Observer.see(edit self, changes: [unix.Change], prefix: Str) {
 
     action = action_of(change, is_half_of_rename: arrivals.has(change.move_id)) else continue
     @record(Event { action, subject: system.decode_file_name(path) })
+  }
+}
+
+fn Observer.note_move(edit self, half: unix.Change, prefix: Str) {
+  if @moves.size + @departures.size >= @max_events { return }
+
+  path = system.decode_file_name(half.name.strip_prefix(prefix) else concat(["../", half.name]))
+  if half.kind is :moved_away {
+    @departures[half.move_id] = path
+  } else {
+    from = @departures.swap_remove(half.move_id)
+    @moves.push(Move { from, to: path, events_before: @events.size })
   }
 }
 

@@ -1,13 +1,17 @@
 // Sorts what a batch was seen to do into stages, under names that are the same in every run.
 import ./filter
 
-pub table Action | verb: Str {
-  printed        | "printed"
-  created        | "created"
-  wrote          | "wrote to"
-  renamed        | "renamed a file to"
-  removed        | "removed"
-  touched        | "touched"
+pub table Action  | verb: Str {
+  printed         | "printed"
+  created         | "created"
+  wrote           | "wrote to"
+  renamed         | "renamed a file to"
+  removed         | "removed"
+  touched         | "touched"
+
+  // This is an unseen write to a file of the sample's that ended up at another path. Whatever else
+  // was written at that path, or beside it, no kill is credited to this.
+  wrote_and_moved | "wrote to"
 }
 
 // One message or file change. The subject is the message, or the path below the work folder.
@@ -52,7 +56,8 @@ pub fn Vocabulary.learn(
 fn split_by_sample(events: [Event], sample_paths: Set<Text>) -> (List<Event>, List<Event>) {
   var in_sample = List<Event>(), others = List<Event>()
   for event in events {
-    is_in_sample = event.action is not :printed and sample_paths.has(event.subject)
+    is_in_sample = event.action is :wrote_and_moved
+      or (event.action is not :printed and sample_paths.has(event.subject))
     if is_in_sample { in_sample.push(event) } else { others.push(event) }
   }
 

@@ -1,7 +1,6 @@
 import unix
-import ./observer { Observer }
-import ./snapshot { Content, Entry }
-import ./stages { Action }
+import ./observer { Move, Observer }
+import ./snapshot { Entry }
 
 fn event(action: Action, subject: Str) -> Event { Event { action, subject } }
 
@@ -9,12 +8,18 @@ fn run_with(events: [Event], found_late: [Event] = []) -> Run {
   Run { ending: :exited(0), events, found_late, output: [], took: 1s }
 }
 
-// What's unseen if the file out/in/a goes from `before` to `after`, with just this event.
+// What's unseen if the file out/in/a goes from `before` to `after`, with just this event. A
+// rename is from outside.
 fn unseen_actions(before: Content?, after: Content, action: Action, subject: Str) -> List<Action> {
   var sample = Snapshot()
   if before is some(content) { sample["out/in/a"] = Entry { content } }
   files: Snapshot = Map.of_pairs([("out/in/a", Entry { content: after })])
-  changes(run_with([event(action, subject)]), sample, files).map(unseen => unseen.action)
+  var run = run_with([event(action, subject)])
+  if action is :renamed {
+    run.moves.push(Move { from: none, to: subject, events_before: 0 })
+  }
+
+  changes(run, sample, files).map(unseen => unseen.action)
 }
 
 test unseen_actions {
@@ -158,5 +163,6 @@ test "whatever is renamed, just the files that changed unreported are unseen, by
     thing.has_changed and not thing.was_reported
   })
 
-  expect changes(run_with(observer.events), sample, files).map(unseen => unseen.subject) == expected
+  run = Run { ..run_with(observer.events), moves: observer.moves }
+  expect changes(run, sample, files).map(unseen => unseen.subject) == expected
 }
