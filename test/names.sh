@@ -52,3 +52,24 @@ created total.csv       1      1         0  safe
 
 NO DAMAGE in 2 trials.
 END
+
+# A random name that happens to have the same shape in both clean runs gets no stage of its own.
+rm sample/*
+cat > sample/pay.sh <<'END'
+for n in 1 2 3 4 5 6; do
+  if [ $n = 3 ]; then form=u4; else form=x4; fi
+  name=$(od -An -N4 -t$form /dev/urandom | tr -d ' ').tmp
+  : > $name; sleep 0.03
+  mv $name slip-$n.txt; sleep 0.03
+done
+: > total.tmp; sleep 0.06
+END
+check 0 --kills 1 --ignore '*.tmp' --recovery-kills 0 -- sh pay.sh
+report_is <<'END'
+Killed after it               Points  Kills  Damaging  Verdict
+created *.tmp                      6      1         0  safe
+renamed a file to slip-#.txt       6      1         0  safe
+created total.tmp                  1      1         0  safe
+
+NO DAMAGE in 3 trials.
+END
