@@ -251,3 +251,58 @@ test "a write to the file that had its final name before doesn't stand in for an
   expect stages_around_rename(writes(["closed/bal.csv"]), [])
     == [("closed/bal.csv", 1), ("closed", 1), ("closed/bal.csv", 1)]
 }
+
+// Where a random part can be in a temporary file's path.
+table Pattern | before: Str | after: Str {
+  stem        | ""          | ".tmp"
+  nested      | "slips/"    | ".tmp"
+  extension   | "slip."     | ""
+  folder      | "slips/"    | "/part"
+}
+
+// The random part, with true for a digit and false for a letter.
+type Shape = [Bool; 3]
+type Shapes = List<Shape> where it.size <= 30
+
+// No two runs have the same name, since they don't have the same digit.
+fn temporaries(pattern: Pattern, shapes: [Shape], digit: Str) -> List<Event> {
+  writes(shapes.map(shape => {
+    part = shape.map(is_digit => if is_digit { copy digit } else { "e" }).join("")
+    "{pattern.before}{part}{digit}{pattern.after}"
+  }))
+}
+
+test "names that are seen to be random share one stage, and cost no steady name its own" (
+  pattern: Pattern,
+  common: Shapes,
+  more: Shapes,
+) {
+  steady = writes(["total.tmp", "week-7.tmp", "slips/total.tmp", "slips/week-7.tmp"])
+  odd = writes(["{pattern.before}fee{pattern.after}"])
+  (first_odd, second_odd) = each((odd, writes([])), (writes([]), odd))
+  first = temporaries(pattern, common + more, "1") + first_odd
+  second = temporaries(pattern, common, "2") + second_odd
+  vocabulary = vocabulary_of([], first + steady, second + steady)
+
+  later = temporaries(pattern, common + more, "3")
+  expect vocabulary.count(first + second + later).size == 1
+  expect vocabulary.count(steady).keys().map(stage => stage.name)
+    == ["total.tmp", "week-#.tmp", "slips/total.tmp", "slips/week-#.tmp"]
+}
+
+test "a number may change from run to run, in a name that has no random ones beside it" {
+  first = [
+    Event { action: :printed, subject: "run 1" },
+    Event { action: :printed, subject: "run x" },
+  ] + writes(["run-1.log", "3fa.tmp", "day-1.tmp"])
+  second =
+    [Event { action: :printed, subject: "run 2" }] + writes(["run-2.log", "b.tmp", "day-2.tmp"])
+  expect vocabulary_of([], first, second).count(first).keys().map(stage => stage.name)
+    == ["run #", "run *", "run-#.log", "*.tmp"]
+}
+
+test "random new names don't cost a file of the sample its stage, though each run picks another" {
+  first = writes(["book-1.csv", "3fa.csv"])
+  vocabulary = vocabulary_of(["book-1.csv", "book-2.csv"], first, writes(["book-2.csv", "b.csv"]))
+  expect vocabulary.stage_of(first[0]).name == "book-#.csv"
+}
