@@ -77,6 +77,9 @@
 - A name came with the sample only if the sample has that very path, digits and all, or a folder's
   renaming took a file of the sample's there. Those that the clean runs leave alone aren't counted. If
   both kinds are over their limit, they share the wildcard.
+- Random names are those directly under one wildcard, which may be a folder's or an extension. A number
+  anywhere in a path counts, and one path that both clean runs used keeps the stage for all that differ
+  from it only in numbers. This too is judged apart for the sample's names, and not at all for messages.
 - A stage's spaced points are only about even. Five or more reach every step of a loop that has up to
   4 events and runs all through that stage, even one of messages.
 - In a stage of P points, a row of R begins at point (P − R) / 2 + 1, rounded down. A point that's both

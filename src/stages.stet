@@ -66,23 +66,49 @@ fn split_by_sample(events: [Event], sample_paths: Set<Text>) -> (List<Event>, Li
 
 // A name that only one of two clean runs used, such as a temporary file's, can't be aimed at.
 fn useful_names(first_run: [Event], second_run: [Event]) -> Set<Name> {
-  in_second_run = Set.of(second_run.flat_map(event => names_of(event)))
-  var narrower_names = Map<Name, Set<Name>>()
-  for event in first_run {
-    names = names_of(event)
-    for at in 1..names.size {
-      if not in_second_run.has(names[at]) { break }
-      narrower_names.get_or_insert(names[at - 1], Set()).add(names[at])
-    }
-  }
+  second_tree = name_tree(second_run)
+  used_exactly = Set.of(
+    exact_names(first_run)
+      .intersection(exact_names(second_run))
+      .map(name => Name { ..name, text: without_numbers(name.text) })
+  )
 
   var useful = Set<Name>()
-  for wider, narrower in narrower_names {
+  for wider, in_first_run in name_tree(first_run) {
+    in_second_run = second_tree.get(wider) else continue
+    var narrower = in_first_run.intersection(in_second_run)
+
+    // Among random names, two can be alike by chance once their numbers are left out.
+    if not wider.is_message and in_first_run != in_second_run {
+      narrower = narrower.intersection(used_exactly)
+    }
+
     limit = if wider.text == "*" { max_unrelated_names } else { max_similar_names }
     if narrower.size <= limit { useful.add_all(narrower) }
   }
 
   useful
+}
+
+// The names that are directly under each wildcard.
+fn name_tree(events: [Event]) -> Map<Name, Set<Name>> {
+  var tree = Map<Name, Set<Name>>()
+  for event in events {
+    names = names_of(event)
+    for at in 1..names.size { tree.get_or_insert(names[at - 1], Set()).add(names[at]) }
+  }
+
+  tree
+}
+
+// The names of the file changes, digits and all.
+fn exact_names(events: [Event]) -> Set<Name> {
+  var names = Set<Name>()
+  for event in events {
+    if event.action is not :printed { names.extend(names_for(event.subject, is_message: false)) }
+  }
+
+  names
 }
 
 pub fn Vocabulary.stage_of(self, event: Event) -> Stage {
@@ -177,10 +203,14 @@ pub fn Trigger.is_due(edit self, events: [Event]) -> Bool {
   (@trail.counts.get((@point.stage, @point.among)) else 0) >= @point.occurrence
 }
 
+fn without_numbers(text: Str) -> Text { filter.apply_mask("#", text).utf8_lossy() }
+
 // An event's possible names, from the widest to the narrowest.
 fn names_of(event: Event) -> List<Name> {
-  is_message = event.action is :printed
-  subject = filter.apply_mask("#", event.subject).utf8_lossy()
+  names_for(without_numbers(event.subject), is_message: event.action is :printed)
+}
+
+fn names_for(subject: Str, is_message: Bool) -> List<Name> {
   var texts: List<Text> = ["*"]
   if is_message {
     if subject.cut(' ') is (first_word, some(_)) { texts.push("{first_word} *") }
