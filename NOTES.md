@@ -1,9 +1,7 @@
 # Notes
 
 ## Open questions about the spec
-- Should `--clear` force its way into a read-only folder that doesn't match, to delete a lock there?
-  For now it doesn't, and the exit code is 2, since whoever follows the instructions after a crash
-  would be refused too. A folder that does match is deleted whatever its modes.
+None.
 
 ## Rules that must always hold
 1. A duplicated or lost entry is never overlooked: records are compared with their counts.
@@ -113,6 +111,8 @@
   reader that ran out of time, only the first 32 MB that it printed are saved.
 - The `--clear` patterns are read together, as those of `--ignore` are, so a later `!PATTERN` spares what
   an earlier one matched, unless it's in a folder that matches.
+- A folder that `--clear` matches is deleted whatever its modes. It doesn't force its way into a read-only
+  one that doesn't match, and the exit code is then 2.
 - `--clear` follows no link, and to a PATTERN that ends in a slash, a link to a folder isn't a folder.
 - A recovery whose kill came late isn't run again, so nothing is cleared before it's compared.
 - A file of the sample's that's cleared, and that the rerun doesn't make again, is missing like any other.
