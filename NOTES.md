@@ -1,7 +1,9 @@
 # Notes
 
 ## Open questions about the spec
-None.
+- Is a file that the batch itself renames, as from ledger.csv to work.csv, still "a file of the sample"
+  in rule 18? For now it isn't, since nine files renamed to *.csv would then cost the ledger its stage.
+  One whose folder is renamed still is.
 
 ## Rules that must always hold
 1. A duplicated or lost entry is never overlooked: records are compared with their counts.
@@ -87,8 +89,8 @@ None.
 - Recoveries are killed a stage at a time. If a first kill strays into another stage meanwhile, that
   trial's recovery waits until the end. A stage that's in doubt still has its other recoveries killed.
 - A rerun's steps are taken from the trials with one kill, and not from runs that were to be killed.
-- Swapping two folders in one step (renameat2) shows as several changes that no kill can land between,
-  so such a batch is INCOMPLETE at best, and the files that were swapped may get "not tested" rows.
+- Swapping two files or folders in one step (renameat2) shows as several changes that no kill can land
+  between, so such a batch is INCOMPLETE at best, and what was swapped may get "not tested" rows.
 - The points that only make up `--recovery-kills` are among a recovery's first 100,000 events.
 - A kill is credited to the last event before it, and not to its aim. A missed aim gets 3 tries.
 - If a recovery ends before its kill is due, any damage counts against the first kill. One that hangs
