@@ -72,7 +72,7 @@ if command -v perl > /dev/null; then
     setsid; exec "./pay.sh"'
 fi
 
-# A safe batch gets no pass either, unless its session is only in a recovery that isn't killed.
+# A safe batch gets no pass either.
 check 3 --kills 1 -- setsid -w sh -c 'echo ann 1<> ledger; sleep 0.1'
 report_is <<'END'
 Killed after it  Points  Kills  Damaging  Verdict
@@ -85,6 +85,20 @@ Part of the batch ran in a session of its own (setsid), where kills can come lat
 INCOMPLETE: no damage in 2 trials, but kills couldn't be kept exact.
 END
 
+# With recovery kills off, a session in the clean runs still counts.
+cat > sample/pay.sh <<'END'
+echo Ann 1<> ledger; sleep 0.2
+END
+check 3 --recovery-kills 0 -- setsid -w sh pay.sh
+report_is <<'END'
+Killed after it  Points  Kills  Damaging  Verdict
+wrote to ledger       1      1         0  safe
+
+Part of the batch ran in a session of its own (setsid), where kills can come late.
+INCOMPLETE: no damage in 1 trial, but kills couldn't be kept exact.
+END
+
+# A session that's only in a recovery counts unless that recovery isn't to be killed.
 repairs='if [ -s ledger ]; then set -- setsid -w; fi; "$@" sh -c "echo ann 1<> ledger; sleep 0.1"'
 check 3 -- sh -c "$repairs"
 has out 'session of its own'

@@ -111,3 +111,34 @@ renamed a file to closed        1      1         0  safe
 
 NO DAMAGE in 3 trials.
 END
+
+# If the file itself is renamed, its row is its own, though the file that it replaced was written to.
+rm -r sample/*
+echo 0000 > sample/open
+echo none > sample/closed
+cat > sample/pay.py <<'END'
+import mmap, os, time
+if os.path.exists("open"):
+    with open("closed", "r+") as f: f.write("busy\n")
+    time.sleep(0.1)
+    with open("open", "r+b") as f:
+        m = mmap.mmap(f.fileno(), 0)
+        m[:4] = b"%04d" % (int(m[:4]) + 100)
+        m.close()
+    time.sleep(0.06)
+    os.rename("open", "closed")
+    time.sleep(0.06)
+END
+if command -v python3 > /dev/null; then
+  check 3 --recovery-kills 0 -- python3 pay.py
+  report_is <<'END'
+Killed after it           Points  Kills  Damaging  Verdict
+wrote to closed                1      1         0  safe
+renamed a file to closed       1      1         0  safe
+wrote to closed                1      0         0  not tested
+
+Kills that came after completion or never came, and don't count: 3
+Stages in which no kill landed: 1
+INCOMPLETE: no damage in 2 trials, but some file changes weren't tested.
+END
+fi
