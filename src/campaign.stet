@@ -169,22 +169,26 @@ pub fn Results.trials_in(self, place: [Stage]) -> List<Trial> {
   @trials.filter(tested => stages_of(tested) == place)
 }
 
-// The verdict on one row of the map.
-pub fn Results.verdict_in(self, place: [Stage]) -> Verdict {
+// What a row of the map says of the kills that landed there.
+pub type RowVerdict = safe | dangerous | untested | in_doubt
+
+pub fn Results.verdict_in(self, place: [Stage]) -> RowVerdict {
   // It's safe only if a kill landed there, and no such kill did damage.
   claim (result is :untested) == every tested in @trials { stages_of(tested) != place }
   claim (result is :dangerous)
     == any tested in @trials { stages_of(tested) == place and tested.is_damaging }
 
-  claim result is not :inexact
   claim if result is :safe | :in_doubt {
     (result is :in_doubt) == (place.size == 1 and @doubts.has(place[0]))
   }
 
-  verdict = verdict_of(@trials_in(place))
-  if verdict is :safe and place is [stage] and @doubts.has(stage) { :in_doubt } else { verdict }
+  trials = @trials_in(place)
+  if trials.any(tested => tested.is_damaging) { return :dangerous }
+  if trials.is_empty() { return :untested }
+  if place is [stage] and @doubts.has(stage) { :in_doubt } else { :safe }
 }
 
+// What the whole test says of the batch.
 pub table Verdict | exit_code: u8 {
   safe            | 0
   dangerous       | 1
@@ -193,23 +197,8 @@ pub table Verdict | exit_code: u8 {
   inexact         | 3
 }
 
-pub fn verdict_of(trials: [Trial]) -> Verdict {
-  // A lack of evidence is never taken for safety, and no damage is outvoted.
-  claim if result is :safe {
-    trials.size > 0 and every tested in trials { not tested.is_damaging }
-  }
-
-  claim if trials.size > 0 { result is not :untested }
-  claim if result is :dangerous {
-    any tested in trials { tested.is_damaging }
-  }
-
-  if trials.any(tested => tested.is_damaging) { return :dangerous }
-  if trials.is_empty() { :untested } else { :safe }
-}
-
-// The verdict on the batch as a whole. Messages needn't all have been hit, because the files after
-// a message are those after the last change before it.
+// Messages needn't all have been hit, because the files after a message are those after the last
+// change before it.
 pub fn Results.verdict(self) -> Verdict {
   // One damaging trial condemns the batch, and passing takes a kill after every kind of file
   // change, with no recovery in doubt and no process out of a kill's reach.
@@ -224,12 +213,13 @@ pub fn Results.verdict(self) -> Verdict {
         })
   }
 
-  verdict = verdict_of(@trials)
+  if @trials.any(tested => tested.is_damaging) { return :dangerous }
+  if @has_other_session { return :inexact }
+
   has_gap = @event_counts.any((stage, _) => {
     stage.action is not :printed and not @trials.any(tested => stages_of(tested) == [stage])
   })
 
-  if verdict is not :dangerous and @has_other_session { return :inexact }
-  if verdict is not :safe { return verdict }
-  if has_gap { :untested } else if @doubts.is_empty() { :safe } else { :in_doubt }
+  if @trials.is_empty() or has_gap { return :untested }
+  if @doubts.is_empty() { :safe } else { :in_doubt }
 }

@@ -7,8 +7,8 @@ fn run_on(design: Design, recovery_kills: Size = 0) -> Results {
   run(baseline_of(design), Effort { kills: 5, recovery_kills })
 }
 
-fn verdicts(results: Results) -> List<(Text, Verdict)> {
-  results.event_counts.map((stage, _) => (stage.name, verdict_of(results.trials_in([stage]))))
+fn verdicts(results: Results) -> List<(Text, RowVerdict)> {
+  results.event_counts.map((stage, _) => (stage.name, results.verdict_in([stage])))
 }
 
 test "a safe batch is safe in every stage" with Bench = FakeBench { design: :checks_ledger } {
@@ -26,13 +26,13 @@ test "only the stage between paying and noting is dangerous, however slow the ki
 test "if every kill comes too late, nothing is called safe"
     with Bench = FakeBench { design: :checks_ledger, delay: 99 } {
   results = run_on(:checks_ledger)
-  expect verdict_of(results.trials) is :untested
+  expect results.trials.is_empty() and results.verdict() is :untested
   expect results.missed_kills == 6 * max_attempts
 }
 
 test "a batch that only a second kill can damage is found"
     with Bench = FakeBench { design: :forgets_in_recovery } {
-  expect verdict_of(run_on(:forgets_in_recovery).trials) is :safe
+  expect run_on(:forgets_in_recovery).verdict() is :safe
   damaging =
     run_on(:forgets_in_recovery, recovery_kills: 3).trials.filter(tested => tested.is_damaging)
   expect not damaging.is_empty() and damaging.all(tested => tested.kills.size == 2)
@@ -40,7 +40,7 @@ test "a batch that only a second kill can damage is found"
 
 test "killing a safe batch's recoveries raises no false alarm"
     with Bench = FakeBench { design: :checks_ledger, delay: each(0..3) } {
-  expect verdict_of(run_on(:checks_ledger, recovery_kills: 3).trials) is :safe
+  expect run_on(:checks_ledger, recovery_kills: 3).verdict() is :safe
 }
 
 test "a batch doesn't pass if no kill landed after one of its file changes"

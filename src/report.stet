@@ -2,7 +2,7 @@
 import printf
 import unicode
 import ./batch { Ending }
-import ./campaign { Results, Verdict }
+import ./campaign { Results, RowVerdict }
 import ./compare { Difference }
 import ./records { Mismatch }
 import ./stages { Action, Stage }
@@ -34,11 +34,11 @@ fn places_of(results: Results) -> List<List<Stage>> {
   places.keys()
 }
 
-table verdict_text(verdict: Verdict) -> Str {
-  :safe                 => "safe"
-  :dangerous            => "DANGEROUS"
-  :untested             => "not tested"
-  :in_doubt or :inexact => "in doubt"
+table verdict_text(verdict: RowVerdict) -> Str {
+  :safe      => "safe"
+  :dangerous => "DANGEROUS"
+  :untested  => "not tested"
+  :in_doubt  => "in doubt"
 }
 
 fn stage_map(results: Results, places: [List<Stage>]) -> Text {
