@@ -20,13 +20,20 @@ pub data Results {
 // fewest to try in the recovery from each safe stage.
 pub data Effort { kills: plan.KillCount, recovery_kills: plan.Count }
 
-// A recovery that worked when it was left alone, and the points that may make up the number of its
-// kills.
-data Recovery { after: Point, steps: Steps, has_other_session: Bool, points: List<Point> = [] }
+// A rerun that was left to finish after a single kill.
+data Recovery { after: Point, steps: Steps, has_other_session: Bool }
 
 fn Recovery.new(kill: Kill, rerun: Run) -> Recovery {
   Recovery { after: kill.landed, steps: rerun.steps, has_other_session: rerun.has_other_session }
 }
+
+// A recovery that may turn out to be its stage's middle one. That isn't known until every first
+// kill has been made, and a rerun's events are too many to keep, so its aims are chosen at once.
+data Candidate { recovery: Recovery, aims_if_middle: List<Point> }
+
+// A recovery that's waiting to be killed, and where.
+data Turn { recovery: Recovery, scope: Scope }
+type Scope = planned(List<Point>) | new_steps_only
 
 // Every attempt so far is among the trials or counted as missed, and no trial is made up.
 spec fn accounts_for_attempts(results: Results) -> Bool {
@@ -66,6 +73,9 @@ pub fn run(baseline: Baseline, effort: Effort) -> Results {
   // The user's counts are those by which points are chosen.
   claim before plan.kill_points(_, kills) { kills == effort.kills }
   claim before plan.recovery_points(_, _, _, wanted) { wanted == effort.recovery_kills }
+  claim if effort.recovery_kills == 0 {
+    every trial.attempt(_, _, aims) returned _ { aims.size == 1 }
+  }
 
   // A first kill is aimed at each point that's chosen from the clean run's stages.
   claim if succeeds {
@@ -91,54 +101,79 @@ pub fn run(baseline: Baseline, effort: Effort) -> Results {
   }
 
   routine = baseline.vocabulary.steps(baseline.events)
-  var recoveries = Map<Stage, List<Recovery>>()
-  aims = plan.kill_points(results.event_counts, effort.kills)
-  for index, aim in aims {
-    invariant has_every_doubt(results.doubts)
-    invariant every point in aims[..index] { was_aimed_at(point) }
+  candidates = results.kill_first_runs(baseline, routine, effort)
+  if effort.recovery_kills > 0 { results.kill_recoveries(baseline, routine, candidates) }
+  results
+}
 
-    if aim.occurrence == 1 { Log.line("Tried {index} of {aims.size} points.") }
-    results.try_aims(baseline, [aim], (tested, rerun) => {
+// Returns the trials' recoveries, by the stage in which the kill landed.
+fn Results.kill_first_runs(
+  edit self,
+  baseline: Baseline,
+  routine: Steps,
+  effort: Effort,
+) -> Map<Stage, List<Candidate>> {
+  var candidates = Map<Stage, List<Candidate>>()
+  points = plan.kill_points(@event_counts, effort.kills)
+  for index, point in points {
+    invariant has_every_doubt(@doubts)
+    invariant every done in points[..index] { was_aimed_at(done) }
+
+    if point.occurrence == 1 { Log.line("Tried {index} of {points.size} points.") }
+    @try_aims(baseline, [point], (tested, rerun) => {
       passed = baseline.vocabulary.aims(rerun.events)
-      points = plan.recovery_points(routine, rerun.steps, passed, effort.recovery_kills)
-      recovery = Recovery { ..Recovery(tested.kills[0], rerun), points }
-      recoveries.get_or_insert(recovery.after.stage, []).push(recovery)
+      candidates.get_or_insert(tested.kills[0].landed.stage, []).push(Candidate {
+        recovery: Recovery(tested.kills[0], rerun),
+        aims_if_middle: plan.recovery_points(routine, rerun.steps, passed, effort.recovery_kills),
+      })
     })
   }
 
-  if effort.recovery_kills > 0 { Log.line("Now killing recoveries.") }
-  var waiting = Deque.of(recoveries.values().flat_map(candidates => in_killing_order(candidates)))
-  var known_steps = Map<Stage, Steps>()  // the routine's, and those of the recoveries killed so far
-  while waiting.pop_front() is some(recovery) {
-    invariant has_every_doubt(results.doubts)
-    invariant if results.doubts.is_empty() { was_nothing_in_doubt() }
+  candidates
+}
 
-    if recovery.has_other_session and effort.recovery_kills > 0 { results.has_other_session = true }
+fn Results.kill_recoveries(
+  edit self,
+  baseline: Baseline,
+  routine: Steps,
+  candidates: Map<Stage, List<Candidate>>,
+) {
+  Log.line("Now killing recoveries.")
+  var waiting = Deque.of(candidates.values().flat_map(of_stage => in_killing_order(of_stage)))
+  var known_steps = Map<Stage, Steps>()  // the routine's, and those of the recoveries killed so far
+  while waiting.pop_front() is some(turn) {
+    recovery = turn.recovery
+    if recovery.has_other_session { @has_other_session = true }
 
     edit known = known_steps.get_or_insert_by(recovery.after.stage, () => routine)
-    points = plan.recovery_points(known, recovery.steps, recovery.points, effort.recovery_kills)
-    for step, point in recovery.steps { known[step] = point }
+    aims = match turn.scope {
+      :planned(planned) => copy planned
+      :new_steps_only => plan.new_steps(known, recovery.steps)
+    }
+
+    for step, aim in recovery.steps { known[step] = aim }
 
     // Where one kill does damage already, a second would show nothing new.
-    if points.is_empty() or results.verdict_in([recovery.after.stage]) is :dangerous { continue }
+    if aims.is_empty() or @verdict_in([recovery.after.stage]) is :dangerous { continue }
 
-    for aim in points {
-      invariant if results.doubts.is_empty() { was_nothing_in_doubt() }
-
-      results.try_aims(baseline, [recovery.after, aim], (tested, rerun) => {
+    for aim in aims {
+      @try_aims(baseline, [recovery.after, aim], (tested, rerun) => {
         // A first kill that strays into another stage makes one more trial of that stage.
-        if tested.kills is [kill] { waiting.push_back(Recovery(kill, rerun)) }
+        if tested.kills is [kill] {
+          waiting.push_back(Turn { recovery: Recovery(kill, rerun), scope: :new_steps_only })
+        }
       })
     }
   }
-
-  results
 }
 
 // Halfway through a stage, a recovery has both work to skip and work to do. So that one comes
 // first, and the rest are killed only after the steps that it didn't take.
-fn in_killing_order(candidates: [Recovery]) -> List<Recovery> {
-  [candidates[candidates.size / 2]] + candidates.map(other => Recovery { ..other, points: [] })
+fn in_killing_order(candidates: [Candidate]) -> List<Turn> {
+  var others = copy candidates
+  middle = others.remove(others.size / 2)
+  [Turn { recovery: middle.recovery, scope: :planned(middle.aims_if_middle) }]
+    + others.map(other => Turn { recovery: other.recovery, scope: :new_steps_only })
 }
 
 fn Results.try_aims(edit self, baseline: Baseline, aims: [Point], on_trial: fn(Trial, Run)) {

@@ -123,9 +123,16 @@ fn row(stage: Stage, count: Int, kills: KillCount) -> List<Int> {
   numbers
 }
 
-// Where to kill a recovery: after each of its `steps` that isn't `known` from an uninterrupted run
-// or an earlier recovery, since those are untried recovery code. If they're fewer than `wanted`,
-// the rest are spread over its `points`.
+// The places just after each of a recovery's `steps` that isn't `known` from an uninterrupted run
+// or an earlier recovery. Those are untried recovery code.
+pub fn new_steps(known: Steps, steps: Steps) -> List<Point> {
+  claim every step, point in steps { known.has(step) or result.has(point) }
+
+  steps.filter_map((step, point) => if known.has(step) { none } else { point })
+}
+
+// Where to kill a stage's middle recovery: after each of its new steps, and if they're fewer than
+// `wanted`, at others that are spread over its `points`.
 pub fn recovery_points(known: Steps, steps: Steps, points: [Point], wanted: Count) -> List<Point> {
   // No step of the recovery's own is left out, unless none is to be killed.
   claim if wanted == 0 {
@@ -136,7 +143,7 @@ pub fn recovery_points(known: Steps, steps: Steps, points: [Point], wanted: Coun
 
   if wanted == 0 { return [] }
 
-  own = steps.filter_map((step, point) => if known.has(step) { none } else { point })
+  own = new_steps(known, steps)
   if own.size >= wanted { return own }
   others = points.filter(point => not own.has(point))
   own + spread(others.size, wanted - own.size).map(number => others[number - 1])
