@@ -1,10 +1,11 @@
-import ./fake_bench { Design, FakeBench, baseline_of, point }
+import ./fake_bench { Delay, Design, FakeBench, baseline_for }
+import ./helpers { baseline_of, point }
 import ./script_bench { ScriptBench }
 import ./stages { Event }
 import ./trial { Bench }
 
 fn run_on(design: Design, recovery_kills: Size = 0) -> Results {
-  run(baseline_of(design), Effort { kills: 5, recovery_kills })
+  run(baseline_for(design), Effort { kills: 5, recovery_kills })
 }
 
 fn verdicts(results: Results) -> List<(Text, RowVerdict)> {
@@ -57,13 +58,11 @@ test "a batch with a session of its own never passes, and any damage is still fo
   delay: Delay,
 ) with Bench = FakeBench { design, delay } {
   usual = run_on(design, recovery_kills: 3)
-  baseline = Baseline { ..baseline_of(design), has_other_session: true }
+  baseline = Baseline { ..baseline_for(design), has_other_session: true }
   results = run(baseline, Effort { kills: 5, recovery_kills: 3 })
   expect results.trials == usual.trials
   expect results.verdict() == if usual.verdict() is :dangerous { :dangerous } else { :inexact }
 }
-
-type Delay = Size where it <= 4
 
 test "however late each kill is, every trial that the bench saw reaches the results" (
   design: Design,
@@ -80,24 +79,25 @@ test "a trial that was meant to have two kills still counts if it had one"
     with Bench = FakeBench { design: :pays_then_notes, delay: 1 } {
   var results = Results { event_counts: Map() }
   aims = [point(:printed, "pay #", 1), point(:wrote, "ledger", 1)]
-  results.try_aims(baseline_of(:pays_then_notes), aims, (_, _) => {})
+  results.try_aims(baseline_for(:pays_then_notes), aims, (_, _) => {})
   expect results.trials_in([point(:wrote, "ledger", 2).stage]).size == max_attempts
   expect results.verdict() is :dangerous
 }
 
-table Move | action: stages.Action | subject: Str {
-  pay      | :wrote                | "ledger"
-  note     | :wrote                | "done"
-  lock     | :created              | "lock"
-  unlock   | :removed              | "lock"
-  say      | :printed              | "paid"
+// One thing that a scripted batch does.
+table Act | action: stages.Action | subject: Str {
+  pay     | :wrote                | "ledger"
+  note    | :wrote                | "done"
+  lock    | :created              | "lock"
+  unlock  | :removed              | "lock"
+  say     | :printed              | "paid"
 }
 
-type Moves = List<Move> where it.size <= 12
+type Acts = List<Act> where it.size <= 12
 type FewKills = Size where it <= 8
 
-fn events_of(moves: [Move]) -> List<Event> {
-  moves.map(move => Event { action: move.action, subject: move.subject })
+fn events_of(acts: [Act]) -> List<Event> {
+  acts.map(act => Event { action: act.action, subject: act.subject })
 }
 
 type SomeKills = Size where 2 <= it <= 6
@@ -119,9 +119,9 @@ test "a kill lands after each step of a loop that fills the row, whatever the nu
   first = (count - row_size) / 2 + 1
   if count > row_size and (first <= heading or first + row_size - 1 > loop_end) { return }
 
-  clean = events_of(List.filled(count, Move.pay))
+  clean = events_of(List.filled(count, Act.pay))
   with Bench = ScriptBench { clean, recovery: [] } {
-    results = run(script_bench.baseline_of(clean), Effort { kills, recovery_kills: 0 })
+    results = run(baseline_of(clean), Effort { kills, recovery_kills: 0 })
     in_loop = results.trials
       .map(tested => tested.kills[0].landed.occurrence)
       .filter(number => heading < number <= loop_end)
@@ -158,11 +158,11 @@ fn recovery_kills_from(stage: Stage, results: Results) -> List<Point> {
 }
 
 test "a recovery is killed after each kind of step of its own, and at the least number of points" (
-  clean: Moves,
-  recovery: Moves,
+  clean: Acts,
+  recovery: Acts,
   least: FewKills,
 ) with Bench = ScriptBench { clean: events_of(clean), recovery: events_of(recovery) } {
-  baseline = script_bench.baseline_of(events_of(clean))
+  baseline = baseline_of(events_of(clean))
   own = own_steps(baseline, events_of(recovery)).map(step => step.0)
   results = run(baseline, Effort { kills: 1, recovery_kills: least })
   for stage, _ in results.event_counts {
@@ -178,15 +178,15 @@ test "a recovery is killed after each kind of step of its own, and at the least 
 }
 
 test "whatever a rerun merges, each step that it still shows gets its kill in the right place" (
-  clean: Moves,
-  recovery: Moves,
+  clean: Acts,
+  recovery: Acts,
 )
     with Bench = ScriptBench {
       clean: events_of(clean),
       recovery: events_of(recovery),
       merges: true,
     } {
-  baseline = script_bench.baseline_of(events_of(clean))
+  baseline = baseline_of(events_of(clean))
   shown = own_steps(baseline, events_of(recovery)).filter(((step, before)) => before != step.stage)
   results = run(baseline, Effort { kills: 1, recovery_kills: 1 })
   for stage, _ in results.event_counts {
@@ -195,11 +195,11 @@ test "whatever a rerun merges, each step that it still shows gets its kill in th
   }
 }
 
-type FewMoves = List<Move> where it.size <= 4
-type Repairs = List<FewMoves> where it.size <= 12
+type FewActs = List<Act> where it.size <= 4
+type Repairs = List<FewActs> where it.size <= 12
 type Period = Size where 2 <= it <= 5
 
-fn repairing(clean: [Move], repairs: [FewMoves], late_every: Size = 0) -> ScriptBench {
+fn repairing(clean: [Act], repairs: [FewActs], late_every: Size = 0) -> ScriptBench {
   ScriptBench {
     clean: events_of(clean),
     recovery: events_of([:pay, :note]),
@@ -215,12 +215,12 @@ fn ScriptBench.recovery_in(self, tested: Trial, baseline: Baseline) -> List<Even
 }
 
 test "each kind of step of its own that any rerun from a safe stage took gets a kill" (
-  clean: Moves,
+  clean: Acts,
   repairs: Repairs,
   late_every: Period,
 ) {
   bench = repairing(clean, repairs, each(0, late_every))
-  baseline = script_bench.baseline_of(bench.clean)
+  baseline = baseline_of(bench.clean)
   results = {
     with Bench = copy bench { run(baseline, Effort { kills: 2, recovery_kills: 1 }) }
   }
@@ -239,12 +239,12 @@ test "each kind of step of its own that any rerun from a safe stage took gets a 
 }
 
 test "after the middle trial's recovery, the others are killed in order, at just their new steps" (
-  clean: Moves,
+  clean: Acts,
   repairs: Repairs,
   least: FewKills,
 ) {
   bench = repairing(clean, repairs)
-  baseline = script_bench.baseline_of(bench.clean)
+  baseline = baseline_of(bench.clean)
   results = {
     with Bench = copy bench { run(baseline, Effort { kills: 2, recovery_kills: least }) }
   }

@@ -2,6 +2,7 @@ import ./batch { Ending }
 import ./campaign
 import ./fake_bench { Design, FakeBench }
 import ./filter { ReadOption }
+import ./helpers { run_with, said, text_files, writes, wrote }
 import ./observer { Move }
 import ./reader { Reading }
 import ./snapshot { Entry }
@@ -11,10 +12,6 @@ with Bench = FakeBench { design: :checks_ledger }
 
 fn request(order_matters: Bool = false, timeout: Duration? = none) -> Request {
   Request { filter: Filter(["*.log"], []), order_matters, timeout }
-}
-
-fn one_file(name: Str, text: Str) -> Snapshot {
-  Map.of_pairs([(copy name, Entry { content: :file(copy text.bytes) })])
 }
 
 // The first line of the refusal, or none if the clean runs are accepted.
@@ -30,31 +27,25 @@ test "a trial gets ten times a clean run and 10s, unless the user has set a limi
 
 test "clean runs that differ only in their order are refused exactly if order matters" {
   order_matters = each(false, true)
-  Bench.look.answer_next(:found(one_file("ledger", "pay 3\npay 2\npay 1\n")))
+  Bench.look.answer_next(:found(text_files([("ledger", "pay 3\npay 2\npay 1\n")])))
   expect (refusal(request(order_matters)) is not none) == order_matters
 }
 
 test "clean runs that differ in a record's count are refused" {
-  Bench.look.answer_next(:found(one_file("ledger", "pay 1\npay 2\npay 3\npay 3\n")))
+  Bench.look.answer_next(:found(text_files([("ledger", "pay 1\npay 2\npay 3\npay 3\n")])))
   expect refusal(request()) is some(line) and line.starts_with("two uninterrupted runs left")
 }
 
 test "a batch that changes only ignored files is refused" {
-  Bench.look.answer_next(:found(one_file("run.log", "began\n")))
+  Bench.look.answer_next(:found(text_files([("run.log", "began\n")])))
   expect refusal(request()) is some(line) and line.starts_with("the batch changed none")
 }
 
 test "the stages come from the clean run in which more was seen" {
-  events = List.filled(7, Event { action: :wrote, subject: "ledger" })
+  events = List.filled(7, wrote("ledger"))
   seen = each(1, 7)
-  Bench.run.answer_next(:ran(Run {
-    ending: :exited(0),
-    events: events[..seen],
-    output: [],
-    took: 1s,
-  }))
-
-  Bench.look.answer_next(:found(one_file("ledger", "pay 1\npay 2\npay 3\n")))
+  Bench.run.answer_next(:ran(run_with(events[..seen])))
+  Bench.look.answer_next(:found(text_files([("ledger", "pay 1\npay 2\npay 3\n")])))
 
   // The fake's own run, which is the second, has 3 writes and 3 messages.
   baseline = establish(Snapshot(), request()).0
@@ -62,14 +53,8 @@ test "the stages come from the clean run in which more was seen" {
 }
 
 test "a file change that only the shorter clean run made has its stage too" {
-  Bench.run.answer_next(:ran(Run {
-    ending: :exited(0),
-    events: [Event { action: :wrote, subject: "ledger" }, Event { action: :removed, subject: "a" }],
-    output: [],
-    took: 1s,
-  }))
-
-  Bench.look.answer_next(:found(one_file("ledger", "pay 1\npay 2\npay 3\n")))
+  Bench.run.answer_next(:ran(run_with([wrote("ledger"), Event { action: :removed, subject: "a" }])))
+  Bench.look.answer_next(:found(text_files([("ledger", "pay 1\npay 2\npay 3\n")])))
   expect establish(Snapshot(), request()).0.events.any(event => event.action is :removed)
 }
 
@@ -128,7 +113,7 @@ test "a reader that fails after either clean run is refused, with its last ten l
 test "a file of the sample with the reference's records is unchanged, unless its reader failed" {
   ending: Ending = each(:exited(0), :exited(1), :crashed(11), :timed_out)
   ledger_reads_as(first: paid, sample: Reading { ..paid, ending }, second: paid)
-  refused = refusal(reading(), one_file("ledger", "other bytes"))
+  refused = refusal(reading(), text_files([("ledger", "other bytes")]))
   if ending is :exited(0) {
     expect refused is some(line) and line.starts_with("the batch changed none")
   } else {
@@ -155,21 +140,11 @@ test "a --read with no file or no records is refused for that, even if nothing c
 fn vocabulary_of(sample: [Text], first: [Event], second: [Event]) -> Vocabulary {
   files: Snapshot = Map.of(sample, name => (copy name, Entry { content: :file([]) }))
   for events in [first, second] {
-    Bench.run.answer_next(:ran(Run {
-      ending: :exited(0),
-      events: events + [Event { action: :created, subject: "done" }],
-      output: [],
-      took: 1s,
-    }))
-
-    Bench.look.answer_next(:found(one_file("done", "")))
+    Bench.run.answer_next(:ran(run_with(events + [Event { action: :created, subject: "done" }])))
+    Bench.look.answer_next(:found(text_files([("done", "")])))
   }
 
   establish(files, request()).0.vocabulary
-}
-
-fn writes(names: [Text]) -> List<Event> {
-  names.map(name => Event { action: :wrote, subject: name })
 }
 
 // Names that crowd each kind of wildcard.
@@ -225,19 +200,16 @@ test "names that differ only in numbers share a stage, whichever of them came wi
 // those `after`. Its sample has the file open/bal.csv, which ends up changed.
 fn stages_around_rename(before: [Event], after: [Event]) -> List<(Text, Int)> {
   run = Run {
-    ending: :exited(0),
-    events: before + [Event { action: :renamed, subject: "closed" }] + after,
+    ..run_with(before + [Event { action: :renamed, subject: "closed" }] + after),
     moves: [Move { from: "open", to: "closed", events_before: before.size }],
-    output: [],
-    took: 1s,
   }
 
   for _ in 0..2 {
     Bench.run.answer_next(:ran(run))
-    Bench.look.answer_next(:found(one_file("closed/bal.csv", "100")))
+    Bench.look.answer_next(:found(text_files([("closed/bal.csv", "100")])))
   }
 
-  baseline = establish(one_file("open/bal.csv", "0"), request()).0
+  baseline = establish(text_files([("open/bal.csv", "0")]), request()).0
   baseline.vocabulary.count(baseline.events).map((stage, count) => (stage.name, count))
 }
 
@@ -291,12 +263,8 @@ test "names that are seen to be random share one stage, and cost no steady name 
 }
 
 test "a number may change from run to run, in a name that has no random ones beside it" {
-  first = [
-    Event { action: :printed, subject: "run 1" },
-    Event { action: :printed, subject: "run x" },
-  ] + writes(["run-1.log", "3fa.tmp", "day-1.tmp"])
-  second =
-    [Event { action: :printed, subject: "run 2" }] + writes(["run-2.log", "b.tmp", "day-2.tmp"])
+  first = [said("run 1"), said("run x")] + writes(["run-1.log", "3fa.tmp", "day-1.tmp"])
+  second = [said("run 2")] + writes(["run-2.log", "b.tmp", "day-2.tmp"])
   expect vocabulary_of([], first, second).count(first).keys().map(stage => stage.name)
     == ["run #", "run *", "run-#.log", "*.tmp"]
 }

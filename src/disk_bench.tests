@@ -2,10 +2,9 @@
 import file_details
 import system { FakeDisk }
 import ./compare { Difference }
-import ./fake_bench { point }
+import ./helpers { point, wrote }
 import ./reader { Reading }
 import ./snapshot { Entry }
-import ./stages { Event }
 import ./trial { Kill }
 
 with Fs, Disk, FileInfo, FileControl = FakeDisk.new()
@@ -28,7 +27,7 @@ fn trial_with(kills: Size) -> Trial {
   kill = Kill {
     landed: point(:wrote, "out/ledger", 1),
     is_on_aim: true,
-    last_event: Event { action: :wrote, subject: "out/ledger" },
+    last_event: wrote("out/ledger"),
     last_message: none,
   }
 

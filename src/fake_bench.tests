@@ -1,9 +1,9 @@
 // A payroll batch that runs in memory, on a bench whose kills land exactly where a test wants.
 import ./batch { Purpose, Run }
-import ./filter { Filter }
+import ./helpers { baseline_of, run_with }
 import ./reader { Job, Reading }
 import ./snapshot { Entry, Snapshot }
-import ./stages { Action, Event, Point, Stage, Vocabulary }
+import ./stages { Event }
 import ./trial { Baseline, Bench, Remains, Trial }
 
 // Each design pays three employees into the file ledger.
@@ -14,7 +14,10 @@ pub type Design =
   | hangs_on_lock        // A rerun waits forever for the killed run's lock.
   | forgets_in_recovery  // A recovery removes the pending batch before it has paid it.
 
-type Step = add(path: Text, line: Text) | remove(path: Text) | say(Text) | take_batch
+type Instruction = add(path: Text, line: Text) | remove(path: Text) | say(Text) | take_batch
+
+// The delays that tests generate.
+pub type Delay = Size where it <= 4
 
 pub data FakeBench {
   design: Design,
@@ -31,30 +34,30 @@ pub fn text_of(files: Snapshot, path: Str) -> Text {
   if files.get(path)?.content is some(:file(bytes)) { bytes.utf8_lossy() } else { "" }
 }
 
-fn FakeBench.steps(self) -> List<Step> {
-  if @design is :forgets_in_recovery { return @steps_with_pending_batch() }
+fn FakeBench.program(self) -> List<Instruction> {
+  if @design is :forgets_in_recovery { return @program_with_pending_batch() }
 
-  var steps = List<Step>()
-  if @design is :hangs_on_lock { steps.push(:add("lock", "")) }
+  var program = List<Instruction>()
+  if @design is :hangs_on_lock { program.push(:add("lock", "")) }
   for line in ["pay 1\n", "pay 2\n", "pay 3\n"] {
     record = if @design is :pays_then_notes | :notes_then_pays { "done" } else { "ledger" }
     if text_of(@files, record).contains(line) { continue }
     match @design {
-      :checks_ledger | :hangs_on_lock | :forgets_in_recovery => steps.push(:add("ledger", line))
-      :pays_then_notes => steps.extend([:add("ledger", line), :add("done", line)])
-      :notes_then_pays => steps.extend([:add("done", line), :add("ledger", line)])
+      :checks_ledger | :hangs_on_lock | :forgets_in_recovery => program.push(:add("ledger", line))
+      :pays_then_notes => program.extend([:add("ledger", line), :add("done", line)])
+      :notes_then_pays => program.extend([:add("done", line), :add("ledger", line)])
     }
 
-    steps.push(:say(line.trim()))
+    program.push(:say(line.trim()))
   }
 
-  if @design is :hangs_on_lock { steps.push(:remove("lock")) }
-  steps
+  if @design is :hangs_on_lock { program.push(:remove("lock")) }
+  program
 }
 
 // Writing the batch takes it from the inbox for good, which here is noted in the same step.
-fn FakeBench.steps_with_pending_batch(self) -> List<Step> {
-  pay = Step.add("ledger", "pay 1\npay 2\npay 3\n")
+fn FakeBench.program_with_pending_batch(self) -> List<Instruction> {
+  pay = Instruction.add("ledger", "pay 1\npay 2\npay 3\n")
   if not @files.has("batch") {
     return if @files.has("taken") { [] } else { [:take_batch, pay, :remove("batch")] }
   }
@@ -62,8 +65,8 @@ fn FakeBench.steps_with_pending_batch(self) -> List<Step> {
   if @files.has("ledger") { [:remove("batch")] } else { [:remove("batch"), pay] }
 }
 
-fn FakeBench.take_step(edit self, step: Step) -> Event {
-  match step {
+fn FakeBench.carry_out(edit self, instruction: Instruction) -> Event {
+  match instruction {
     :add(path, line) => {
       @files[path] = Entry { content: :file(concat([text_of(@files, path), line])) }
       Event { action: :wrote, subject: path }
@@ -81,14 +84,14 @@ fn FakeBench.take_step(edit self, step: Step) -> Event {
 }
 
 fn FakeBench.play(edit self, take purpose: Purpose) -> Run {
-  var run = Run { ending: :exited(0), events: [], output: [], took: 1s }, steps_overdue = 0
+  var run = run_with([]), steps_overdue = 0
   if @files.has("lock") { return Run { ..run, ending: :timed_out } }
 
   delay = @delay + if @jitter.is_empty() { 0 } else { @jitter[@runs % @jitter.size] }
   run.has_missed_changes = not @overflows.is_empty() and @overflows[@runs % @overflows.size]
   @runs += 1
-  for step in @steps() {
-    event = @take_step(step)
+  for instruction in @program() {
+    event = @carry_out(instruction)
     if not @unwatched.has(event.subject) { run.events.push(event) }
     if edit purpose is :kill(trigger) and trigger.is_due(run.events) {
       if steps_overdue == delay { return Run { ..run, ending: :interrupted } }
@@ -138,20 +141,8 @@ pub FakeBench is Bench {
   }
 }
 
-pub fn baseline_of(design: Design) -> Baseline {
+pub fn baseline_for(design: Design) -> Baseline {
   var bench = FakeBench { design }
   events = bench.play(:observe).events
-  Baseline {
-    reference: Filter([], []).apply(bench.files),
-    filter: Filter([], []),
-    order_matters: false,
-    events,
-    vocabulary: Vocabulary.learn(events, events),
-    time_limit: 1m,
-    reading_time_limit: 1m,
-  }
-}
-
-pub fn point(action: Action, name: Str, occurrence: Int) -> Point {
-  Point { stage: Stage { action, name }, occurrence }
+  baseline_of(events, bench.files)
 }

@@ -1,4 +1,5 @@
 import ./batch { Ending }
+import ./helpers { text_files }
 import ./reader { Reading }
 import ./report
 
@@ -13,10 +14,6 @@ test masked {
 
 test "a mask never adds or removes a record" (text: List<u8>) {
   expect apply_mask("#", text).count(byte => byte == '\n') == text.count(byte => byte == '\n')
-}
-
-fn text_files(pairs: [(Str, Str)]) -> Snapshot {
-  Map.of(pairs, ((name, text)) => (copy name, Entry { content: :file(copy text.bytes) }))
 }
 
 test "ignored files are left out" {

@@ -1,4 +1,5 @@
-import ./stages { Event, Vocabulary }
+import ./helpers { writes }
+import ./stages { Vocabulary }
 
 test spread {
   100, 5 => [1, 26, 51, 75, 100]
@@ -39,12 +40,8 @@ test chosen_in {
   :created, 3, Int.max_value() => [1, 2, 3]
 }
 
-fn wrote(name: Str, occurrence: Int) -> Point {
+fn after_write(name: Str, occurrence: Int) -> Point {
   Point { stage: Stage { action: :wrote, name }, occurrence, among: :non_repeats }
-}
-
-fn writes(names: [Text]) -> List<Event> {
-  names.map(name => Event { action: :wrote, subject: name })
 }
 
 test "a recovery is killed first where it departs from the routine" {
@@ -55,9 +52,9 @@ test "a recovery is killed first where it departs from the routine" {
   steps = vocabulary.steps(recovery)
   points = vocabulary.aims(recovery)
   expect recovery_points(routine, steps, points, 0).is_empty()
-  expect recovery_points(routine, steps, points, 1) == [wrote("ledger", 1)]
+  expect recovery_points(routine, steps, points, 1) == [after_write("ledger", 1)]
   expect recovery_points(routine, steps, points, 3)
-    == [wrote("ledger", 1), wrote("log", 1), wrote("ledger", 2)]
+    == [after_write("ledger", 1), after_write("log", 1), after_write("ledger", 2)]
   expect recovery_points(routine, steps, points, 99).size == recovery.size
 }
 

@@ -1,10 +1,10 @@
 import ./clean_runs
-import ./fake_bench { Design, FakeBench, baseline_of }
+import ./fake_bench { Delay, Design, FakeBench, baseline_for }
 import ./filter { Filter }
 import ./trial { Bench }
 
 fn report_on(design: Design, recovery_kills: Size = 0) -> Text {
-  render(campaign.run(baseline_of(design), campaign.Effort { kills: 2, recovery_kills }))
+  render(campaign.run(baseline_for(design), campaign.Effort { kills: 2, recovery_kills }))
 }
 
 test "a report maps the stages, and shows the damage"
@@ -43,7 +43,7 @@ test "a report says what wasn't tested"
 test "the last paragraph begins with each pattern that was cleared, on a line of its own"
     with Bench = FakeBench { design: :checks_ledger, delay: 99 } {
   results =
-    campaign.run(baseline_of(:checks_ledger), campaign.Effort { kills: 2, recovery_kills: 0 })
+    campaign.run(baseline_for(:checks_ledger), campaign.Effort { kills: 2, recovery_kills: 0 })
   expect render(results, cleared: ["run/", "a\nb", "run/"]).ends_with("""
     not tested
 
@@ -80,8 +80,6 @@ test "a report maps the kills of recoveries too"
     """)
 }
 
-type Delay = Size where it <= 4
-
 // The Kills, Damaging and Verdict columns of both maps.
 fn tallies(text: Str) -> List<(Int, Int, Text)> {
   text.replace("not tested", "untested").lines().filter_map(line => {
@@ -94,7 +92,7 @@ test "the maps count every trial once, and the report names every preserved fold
   design: Design,
   jitter: List<Delay>,
 ) with Bench = FakeBench { design, jitter: jitter.map(delay => Size(delay)) } {
-  results = campaign.run(baseline_of(design), campaign.Effort { kills: 3, recovery_kills: 3 })
+  results = campaign.run(baseline_for(design), campaign.Effort { kills: 3, recovery_kills: 3 })
   text = render(results)
   rows = tallies(text)
   expect rows.sum(row => row.0) == results.trials.size
@@ -114,7 +112,7 @@ test "the maps count every trial once, and the report names every preserved fold
 test "a report doesn't pass a batch with a file change that no kill landed after"
     with Bench = FakeBench { design: :checks_ledger } {
   var results =
-    campaign.run(baseline_of(:checks_ledger), campaign.Effort { kills: 1, recovery_kills: 0 })
+    campaign.run(baseline_for(:checks_ledger), campaign.Effort { kills: 1, recovery_kills: 0 })
   results.event_counts[Stage { action: :removed, name: "lock" }] = 1
   expect render(results).ends_with("""
     removed lock          1      0         0  not tested
@@ -128,7 +126,7 @@ test "a report doesn't pass a batch with a file change that no kill landed after
 test "a report doesn't pass a batch with a recovery that's in doubt"
     with Bench = FakeBench { design: :checks_ledger } {
   var results =
-    campaign.run(baseline_of(:checks_ledger), campaign.Effort { kills: 1, recovery_kills: 0 })
+    campaign.run(baseline_for(:checks_ledger), campaign.Effort { kills: 1, recovery_kills: 0 })
   results.doubts.push(Stage { action: :wrote, name: "ledger" })
   expect render(results) == """
     Killed after it  Points  Kills  Damaging  Verdict

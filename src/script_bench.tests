@@ -1,10 +1,11 @@
-// A harmless batch that's seen to do whatever a test wants, on a bench whose kills land on time.
+// A harmless batch that's seen to do whatever a test wants, on a bench whose kills land on time
+// unless `late_every` holds some back.
 import ./batch { Purpose, Run }
-import ./filter { Filter }
+import ./helpers { run_with }
 import ./reader { Job }
 import ./snapshot { Snapshot }
-import ./stages { Event, Vocabulary }
-import ./trial { Baseline, Bench, Remains, Trial }
+import ./stages { Event }
+import ./trial { Bench, Remains, Trial }
 
 pub data ScriptBench {
   clean: List<Event>,
@@ -32,7 +33,7 @@ pub ScriptBench is Bench {
   fn run(edit self, take purpose: Purpose, _time_limit: Duration) -> Bench.run {
     script = if @killed_after is some(index) { @recovery_after(index) } else { copy @clean }
     var is_late = @killed_after is none and @late_every > 0 and @attempts % @late_every == 0
-    var run = Run { ending: :exited(0), events: [], output: [], took: 1s }
+    var run = run_with([])
     for event in script {
       is_repeat = run.events.last_where(seen => seen.action is not :printed) == event
       if @merges and is_repeat and purpose is :finish(_) { continue }
@@ -55,16 +56,4 @@ pub ScriptBench is Bench {
   fn read(self, _files: Snapshot, _jobs: [Job], _time_limit: Duration) -> Bench.read { :got(Map()) }
 
   fn preserve(self, _trial: Trial, _remains: [Remains]) -> Bench.preserve { :done }
-}
-
-pub fn baseline_of(events: [Event]) -> Baseline {
-  Baseline {
-    reference: Map(),
-    filter: Filter([], []),
-    order_matters: false,
-    events,
-    vocabulary: Vocabulary.learn(events, events),
-    time_limit: 1m,
-    reading_time_limit: 1m,
-  }
 }

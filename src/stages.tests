@@ -1,5 +1,4 @@
-fn said(message: Str) -> Event { Event { action: :printed, subject: message } }
-fn wrote(path: Str) -> Event { Event { action: :wrote, subject: path } }
+import ./helpers { point, said, wrote }
 
 fn names(subject: Str, action: Action) -> List<Text> {
   names_of(Event { action, subject }).map(name => name.text)
@@ -39,8 +38,7 @@ test "a file or a message for each employee makes one stage" {
 test "the last point counts only its own stage's events" {
   run = [wrote("a"), wrote("b"), wrote("a")]
   vocabulary = Vocabulary.learn(run, run)
-  expect vocabulary.points(run).last()
-    == Point { stage: Stage { action: :wrote, name: "a" }, occurrence: 2 }
+  expect vocabulary.points(run).last() == point(:wrote, "a", 2)
   expect vocabulary.points([]).is_empty()
 }
 
@@ -50,17 +48,16 @@ test "any run's events each fall in one stage" (first_run: List<Event>, later_ru
 
 test "a trigger is due from its point on" {
   run = [wrote("a"), wrote("b"), wrote("a"), wrote("b")]
-  point = Point { stage: Stage { action: :wrote, name: "a" }, occurrence: 2 }
-  var trigger = Trigger(Vocabulary.learn(run, run), point)
+  var trigger = Trigger(Vocabulary.learn(run, run), point(:wrote, "a", 2))
   expect not trigger.is_due(run[..1])
   expect not trigger.is_due(run[..2])
   expect trigger.is_due(run)
 }
 
-type Move = pay | note | say
+type Act = pay | note | say
 
-test "a kill that comes at once lands on its aim, whichever point that is" (steps: List<Move>) {
-  run = steps.map(step => if step is :say { said("pay") } else { wrote("{step}") })
+test "a kill that comes at once lands on its aim, whichever point that is" (acts: List<Act>) {
+  run = acts.map(act => if act is :say { said("pay") } else { wrote("{act}") })
   vocabulary = Vocabulary.learn(run, run)
   points = vocabulary.points(run)
   for at, aim in if each(false, true) { vocabulary.aims(run) } else { points } {

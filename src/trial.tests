@@ -1,4 +1,5 @@
-import ./fake_bench { Design, FakeBench, baseline_of, point, text_of }
+import ./fake_bench { Design, FakeBench, baseline_for, text_of }
+import ./helpers { point, run_with, wrote }
 import ./reader { Reading }
 import ./records { Mismatch }
 
@@ -9,7 +10,7 @@ fn tested(outcome: Outcome) -> Trial {
 
 test "a double payment is found, and its folders are preserved"
     with Bench = FakeBench { design: :pays_then_notes } {
-  trial = tested(attempt(baseline_of(:pays_then_notes), 1, [point(:wrote, "ledger", 2)]))
+  trial = tested(attempt(baseline_for(:pays_then_notes), 1, [point(:wrote, "ledger", 2)]))
   expect trial.is_damaging
   expect trial.kills[0].last_message == "pay 1"
   expect trial.differences.map(difference => difference.change)
@@ -20,7 +21,7 @@ test "a double payment is found, and its folders are preserved"
 
 test "a trial isn't affected by the damage of the one before"
     with Bench = FakeBench { design: :notes_then_pays } {
-  baseline = baseline_of(:notes_then_pays)
+  baseline = baseline_for(:notes_then_pays)
   expect tested(attempt(baseline, 1, [point(:wrote, "done", 1)])).is_damaging
   expect not tested(attempt(baseline, 2, [point(:wrote, "ledger", 1)])).is_damaging
   expect Bench.preserved.size == 1
@@ -28,7 +29,7 @@ test "a trial isn't affected by the damage of the one before"
 
 test "a slow kill is credited to where it landed"
     with Bench = FakeBench { design: :pays_then_notes, delay: 1 } {
-  trial = tested(attempt(baseline_of(:pays_then_notes), 1, [point(:wrote, "ledger", 2)]))
+  trial = tested(attempt(baseline_for(:pays_then_notes), 1, [point(:wrote, "ledger", 2)]))
   expect trial.kills.map(kill => kill.landed) == [point(:wrote, "done", 2)]
   expect not trial.is_damaging
 }
@@ -36,13 +37,13 @@ test "a slow kill is credited to where it landed"
 test "a kill after completion, or at a point that never comes, isn't a trial"
     with Bench = FakeBench { design: :pays_then_notes, delay: 1 } {
   aim = each(point(:printed, "pay #", 3), point(:printed, "pay #", 4))
-  expect attempt(baseline_of(:pays_then_notes), 1, [aim]) is :missed(_)
+  expect attempt(baseline_for(:pays_then_notes), 1, [aim]) is :missed(_)
   expect Bench.run.calls.size == 1
 }
 
 test "a rerun that never ends is damage, even if the files match"
     with Bench = FakeBench { design: :hangs_on_lock } {
-  baseline = Baseline { ..baseline_of(:hangs_on_lock), filter: Filter(["lock"], []) }
+  baseline = Baseline { ..baseline_for(:hangs_on_lock), filter: Filter(["lock"], []) }
   trial = tested(attempt(baseline, 1, [point(:wrote, "ledger", 3)]))
   expect trial.differences.is_empty() and trial.is_damaging
 }
@@ -50,14 +51,14 @@ test "a rerun that never ends is damage, even if the files match"
 test "nothing runs if the sample couldn't be laid out"
     with Bench = FakeBench { design: :checks_ledger } {
   Bench.reset.answer_next(each(:failed(Trouble { message: "full" }), :canceled))
-  expect attempt(baseline_of(:checks_ledger), 1, [point(:wrote, "ledger", 1)]) fails Trouble { .. }
+  expect attempt(baseline_for(:checks_ledger), 1, [point(:wrote, "ledger", 1)]) fails Trouble { .. }
   expect Bench.run never called
 }
 
 test "a recovery can be killed too, and both folders are preserved"
     with Bench = FakeBench { design: :pays_then_notes } {
   aims = [point(:wrote, "done", 1), point(:wrote, "ledger", 1)]
-  trial = tested(attempt(baseline_of(:pays_then_notes), 1, aims))
+  trial = tested(attempt(baseline_for(:pays_then_notes), 1, aims))
   expect trial.kills.map(kill => kill.landed) == aims
   expect Bench.preserved[0].1.map(remains => text_of(remains.files, "ledger"))
     == ["pay 1\n", "pay 1\npay 2\n", "pay 1\npay 2\npay 2\npay 3\n"]
@@ -66,19 +67,19 @@ test "a recovery can be killed too, and both folders are preserved"
 test "a recovery that completes doesn't count as interrupted"
     with Bench = FakeBench { design: :checks_ledger } {
   aims = [point(:wrote, "ledger", 3), point(:wrote, "ledger", 1)]
-  expect attempt(baseline_of(:checks_ledger), 1, aims) is :missed(_)
+  expect attempt(baseline_for(:checks_ledger), 1, aims) is :missed(_)
 }
 
 test "a recovery isn't killed if the first kill landed in another stage"
     with Bench = FakeBench { design: :pays_then_notes, delay: 1 } {
   aims = [point(:printed, "pay #", 1), point(:wrote, "ledger", 1)]
-  expect tested(attempt(baseline_of(:pays_then_notes), 1, aims)).kills.size == 1
+  expect tested(attempt(baseline_for(:pays_then_notes), 1, aims)).kills.size == 1
 }
 
 test "damage isn't overlooked because the recovery ended before its own kill was due"
     with Bench = FakeBench { design: :pays_then_notes } {
   aims = [point(:wrote, "ledger", 2), point(:wrote, "ledger", 3)]
-  trial = tested(attempt(baseline_of(:pays_then_notes), 1, aims))
+  trial = tested(attempt(baseline_for(:pays_then_notes), 1, aims))
   expect trial.is_damaging and trial.kills.map(kill => kill.landed) == aims[..1]
   expect Bench.preserved[0].1.map(remains => text_of(remains.files, "ledger"))
     == ["pay 1\npay 2\n", "pay 1\npay 2\npay 2\npay 3\n"]
@@ -87,7 +88,7 @@ test "damage isn't overlooked because the recovery ended before its own kill was
 test "the same payments in another order are damage exactly if order matters"
     with Bench = FakeBench { design: :checks_ledger } {
   order_matters = each(false, true)
-  var baseline = Baseline { ..baseline_of(:checks_ledger), order_matters }
+  var baseline = Baseline { ..baseline_for(:checks_ledger), order_matters }
   baseline.reference["ledger"] = :file("pay 3\npay 2\npay 1\n")
   trial = tested(attempt(baseline, 1, [point(:wrote, "ledger", 1)]))
   expect trial.differences == [Difference { path: "ledger", change: :reordered }]
@@ -97,25 +98,25 @@ test "the same payments in another order are damage exactly if order matters"
 test "a double payment isn't dropped because the recovery's kill came late"
     with Bench = FakeBench { design: :pays_then_notes, jitter: [0, 99] } {
   aims = [point(:wrote, "ledger", 2), point(:wrote, "ledger", 1)]
-  expect attempt(baseline_of(:pays_then_notes), 1, aims) is :in_doubt(stage, [_])
+  expect attempt(baseline_for(:pays_then_notes), 1, aims) is :in_doubt(stage, [_])
     and stage == aims[0].stage
 }
 
 test "a late kill leaves no doubt about a recovery that left the right files"
     with Bench = FakeBench { design: :checks_ledger, jitter: [0, 99] } {
   aims = [point(:wrote, "ledger", 2), point(:wrote, "ledger", 1)]
-  expect attempt(baseline_of(:checks_ledger), 1, aims) is :missed(_)
+  expect attempt(baseline_for(:checks_ledger), 1, aims) is :missed(_)
 }
 
 fn unstartable() -> Bench.run {
   cause = batch.Unstartable { program: "./pay", reason: "it's gone" }
-  :ran(Run { ending: :not_started(cause), events: [], output: [], took: 0s })
+  :ran(Run { ..run_with([]), ending: :not_started(cause) })
 }
 
 test "a command that can't start before any kill is refused, and isn't damage"
     with Bench = FakeBench { design: :checks_ledger } {
   Bench.run.answer_next(unstartable())
-  expect attempt(baseline_of(:checks_ledger), 1, [point(:wrote, "ledger", 1)]) fails Trouble {
+  expect attempt(baseline_for(:checks_ledger), 1, [point(:wrote, "ledger", 1)]) fails Trouble {
     message: "can't run ./pay in a copy of the sample: it's gone",
   }
 
@@ -125,10 +126,9 @@ test "a command that can't start before any kill is refused, and isn't damage"
 test "a rerun that can't start is judged by the files, even if it was to be killed"
     with Bench = FakeBench { design: :checks_ledger } {
   aim = point(:wrote, "ledger", 1)
-  events = [Event { action: :wrote, subject: "ledger" }]
-  Bench.run.answer_next(:ran(Run { ending: :interrupted, events, output: [], took: 1s }))
+  Bench.run.answer_next(:ran(Run { ..run_with([wrote("ledger")]), ending: :interrupted }))
   Bench.run.answer_next(unstartable())
-  trial = tested(attempt(baseline_of(:checks_ledger), 1, List.filled(each(1, 2), aim)))
+  trial = tested(attempt(baseline_for(:checks_ledger), 1, List.filled(each(1, 2), aim)))
   expect trial.rerun_ending is :not_started(_) and trial.kills.size == 1
   expect trial.differences == [Difference { path: "ledger", change: :missing }]
   expect Bench.preserved.size == 1
@@ -137,7 +137,7 @@ test "a rerun that can't start is judged by the files, even if it was to be kill
 // Compares only what the fake's reader for `wanted` prints of the ledger.
 fn reading_for(wanted: Str, design: Design) -> Baseline {
   Baseline {
-    ..baseline_of(design),
+    ..baseline_for(design),
     filter: Filter(["done"], [], ["ledger={wanted}"]),
     reference: Map.of_pairs([("ledger", :file(concat([wanted, "\n"])))]),
   }
@@ -179,7 +179,7 @@ test "the tester's own failure to read ends the test, and isn't damage"
 }
 
 fn clearing(pattern: Text, design: Design) -> Baseline {
-  Baseline { ..baseline_of(design), filter: Filter([], [], cleared: [pattern]) }
+  Baseline { ..baseline_for(design), filter: Filter([], [], cleared: [pattern]) }
 }
 
 test "a stale lock does no damage if it's cleared, after a recovery's kill too"

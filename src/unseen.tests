@@ -1,12 +1,9 @@
 import unix
+import ./helpers { run_with }
 import ./observer { Move, Observer }
 import ./snapshot { Entry }
 
 fn event(action: Action, subject: Str) -> Event { Event { action, subject } }
-
-fn run_with(events: [Event], found_late: [Event] = []) -> Run {
-  Run { ending: :exited(0), events, found_late, output: [], took: 1s }
-}
 
 // What's unseen if the file out/in/a goes from `before` to `after`, with just this event. A
 // rename is from outside.
@@ -46,7 +43,11 @@ test "a write through one of a file's names explains the others" {
 }
 
 test "a file that was found late is unseen, unless it was reported as well" {
-  run = run_with([event(:created, "a")], found_late: [event(:created, "a"), event(:created, "b")])
+  run = Run {
+    ..run_with([event(:created, "a")]),
+    found_late: [event(:created, "a"), event(:created, "b")],
+  }
+
   expect changes(run, Snapshot(), Snapshot()) == [event(:created, "b")]
 }
 

@@ -1,0 +1,36 @@
+// What the tests of several modules share.
+import ./batch { Run }
+import ./filter { Filter }
+import ./snapshot { Entry, Snapshot }
+import ./stages { Action, Event, Point, Stage, Vocabulary }
+import ./trial { Baseline }
+
+pub fn said(message: Str) -> Event { Event { action: :printed, subject: message } }
+pub fn wrote(path: Str) -> Event { Event { action: :wrote, subject: path } }
+pub fn writes(paths: [Text]) -> List<Event> { paths.map(path => wrote(path)) }
+
+pub fn point(action: Action, name: Str, occurrence: Int) -> Point {
+  Point { stage: Stage { action, name }, occurrence }
+}
+
+// A run that took a second, and exited with 0.
+pub fn run_with(events: [Event]) -> Run { Run { ending: :exited(0), events, output: [], took: 1s } }
+
+// Takes each file's path and its text.
+pub fn text_files(pairs: [(Str, Str)]) -> Snapshot {
+  Map.of(pairs, ((name, text)) => (copy name, Entry { content: :file(copy text.bytes) }))
+}
+
+// What's established, with no options, by two clean runs that have these events and leave these
+// files.
+pub fn baseline_of(events: [Event], files: Snapshot = Map()) -> Baseline {
+  Baseline {
+    reference: Filter([], []).apply(files),
+    filter: Filter([], []),
+    order_matters: false,
+    events,
+    vocabulary: Vocabulary.learn(events, events),
+    time_limit: 1m,
+    reading_time_limit: 1m,
+  }
+}
