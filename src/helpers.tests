@@ -1,5 +1,6 @@
 // What the tests of several modules share.
 import ./batch { Run }
+import ./clean_runs { Request }
 import ./filter { Filter }
 import ./snapshot { Entry, Snapshot }
 import ./stages { Action, Event, Point, Stage, Vocabulary }
@@ -19,6 +20,10 @@ pub fn run_with(events: [Event]) -> Run { Run { ending: :exited(0), events, outp
 // Takes each file's path and its text.
 pub fn text_files(pairs: [(Str, Str)]) -> Snapshot {
   Map.of(pairs, ((name, text)) => (copy name, Entry { content: :file(copy text.bytes) }))
+}
+
+pub fn request(order_matters: Bool = false, timeout: Duration? = none) -> Request {
+  Request { filter: Filter(["*.log"], []), order_matters, timeout }
 }
 
 // What's established, with no options, by two clean runs that have these events and leave these

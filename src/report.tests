@@ -1,6 +1,6 @@
 import ./clean_runs
 import ./fake_bench { Delay, Design, FakeBench, baseline_for }
-import ./filter { Filter }
+import ./helpers { request }
 import ./trial { Bench }
 
 fn report_on(design: Design, recovery_kills: Size = 0) -> Text {
@@ -140,8 +140,7 @@ test "a report doesn't pass a batch with a recovery that's in doubt"
 }
 
 fn report_of_whole_test() -> Text {
-  request = clean_runs.Request { filter: Filter([], []), order_matters: false, timeout: none }
-  baseline = clean_runs.establish(Map(), request).0
+  baseline = clean_runs.establish(Map(), request()).0
   render(campaign.run(baseline, campaign.Effort { kills: 2, recovery_kills: 2 }))
 }
 
