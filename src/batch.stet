@@ -8,8 +8,9 @@ import tasks
 import unix
 import ./observer { Move, Observer }
 import ./pace { Pace }
+import ./progress { Steps, Trigger }
 import ./sessions { Lookout }
-import ./stages { Event, Steps, Trail, Trigger, Vocabulary }
+import ./stages { Event, Vocabulary }
 
 // Something that keeps the test from going on, in words for the user.
 pub data Trouble { message: Text }
@@ -94,7 +95,7 @@ pub fn Batch.run(self, take purpose: Purpose, time_limit: Duration) -> Run {
 
   var watch = file_watch.watch_tree(@area, [])
   var observer = match purpose {
-    :finish(vocabulary) => Observer(max_rerun_events, Trail(vocabulary))
+    :finish(vocabulary) => Observer(max_rerun_events, vocabulary)
     :observe | :kill(_) => Observer()
   }
 
@@ -123,7 +124,7 @@ pub fn Batch.run(self, take purpose: Purpose, time_limit: Duration) -> Run {
     events: observer.events,
     found_late: observer.found_late,
     moves: observer.moves,
-    steps: observer.trail?.steps else Map(),
+    steps: observer.trail.steps,
     has_missed_changes: observer.has_missed_changes,
     has_other_session: lookout.has_seen_other_session,
     output: observer.output,

@@ -1,7 +1,8 @@
 // The whole test: a trial for each chosen point, and what the trials say about each stage.
 import ./batch { Run }
 import ./plan
-import ./stages { Point, Stage, Steps }
+import ./progress { Aim, Point, Steps }
+import ./stages { Stage }
 import ./trial { Baseline, Bench, Kill, Trial }
 
 // A kill races with the batch, so one that misses its point is tried again.
@@ -29,11 +30,11 @@ fn Recovery.new(kill: Kill, rerun: Run) -> Recovery {
 
 // A recovery that may turn out to be its stage's middle one. That isn't known until every first
 // kill has been made, and a rerun's events are too many to keep, so its aims are chosen at once.
-data Candidate { recovery: Recovery, aims_if_middle: List<Point> }
+data Candidate { recovery: Recovery, aims_if_middle: List<Aim> }
 
 // A recovery that's waiting to be killed, and where.
 data Turn { recovery: Recovery, scope: Scope }
-type Scope = planned(List<Point>) | new_steps_only
+type Scope = planned(List<Aim>) | new_steps_only
 
 // Every attempt so far is among the trials or counted as missed, and no trial is made up.
 spec fn accounts_for_attempts(results: Results) -> Bool {
@@ -57,7 +58,12 @@ spec fn was_nothing_in_doubt() -> Bool {
 }
 
 spec fn was_aimed_at(point: Point) -> Bool {
-  any trial.attempt(_, _, aims) returned _ { aims.size == 1 and aims[0] == point }
+  any trial.attempt(_, _, aims) returned _ {
+    aims.size == 1
+      and aims[0].stage == point.stage
+      and aims[0].among is :all
+      and aims[0].occurrence == point.occurrence
+  }
 }
 
 pub fn run(baseline: Baseline, effort: Effort) -> Results {
@@ -72,7 +78,7 @@ pub fn run(baseline: Baseline, effort: Effort) -> Results {
 
   // The user's counts are those by which points are chosen.
   claim before plan.kill_points(_, kills) { kills == effort.kills }
-  claim before plan.recovery_points(_, _, _, wanted) { wanted == effort.recovery_kills }
+  claim before plan.recovery_aims(_, _, _, wanted) { wanted == effort.recovery_kills }
   claim if effort.recovery_kills == 0 {
     every trial.attempt(_, _, aims) returned _ { aims.size == 1 }
   }
@@ -100,7 +106,7 @@ pub fn run(baseline: Baseline, effort: Effort) -> Results {
     has_other_session: baseline.has_other_session,
   }
 
-  routine = baseline.vocabulary.steps(baseline.events)
+  routine = progress.steps(baseline.vocabulary.stages_of(baseline.events))
   candidates = results.kill_first_runs(baseline, routine, effort)
   if effort.recovery_kills > 0 { results.kill_recoveries(baseline, routine, candidates) }
   results
@@ -120,11 +126,11 @@ fn Results.kill_first_runs(
     invariant every done in points[..index] { was_aimed_at(done) }
 
     if point.occurrence == 1 { Log.line("Tried {index} of {points.size} points.") }
-    @try_aims(baseline, [point], (tested, rerun) => {
-      passed = baseline.vocabulary.aims(rerun.events)
+    @try_aims(baseline, [point.aim()], (tested, rerun) => {
+      passed = progress.aims(baseline.vocabulary.stages_of(rerun.events))
       candidates.get_or_insert(tested.kills[0].landed.stage, []).push(Candidate {
         recovery: Recovery(tested.kills[0], rerun),
-        aims_if_middle: plan.recovery_points(routine, rerun.steps, passed, effort.recovery_kills),
+        aims_if_middle: plan.recovery_aims(routine, rerun.steps, passed, effort.recovery_kills),
       })
     })
   }
@@ -157,7 +163,7 @@ fn Results.kill_recoveries(
     if aims.is_empty() or @verdict_in([recovery.after.stage]) is :dangerous { continue }
 
     for aim in aims {
-      @try_aims(baseline, [recovery.after, aim], (tested, rerun) => {
+      @try_aims(baseline, [recovery.after.aim(), aim], (tested, rerun) => {
         // A first kill that strays into another stage makes one more trial of that stage.
         if tested.kills is [kill] {
           waiting.push_back(Turn { recovery: Recovery(kill, rerun), scope: :new_steps_only })
@@ -176,7 +182,7 @@ fn in_killing_order(candidates: [Candidate]) -> List<Turn> {
     + others.map(other => Turn { recovery: other.recovery, scope: :new_steps_only })
 }
 
-fn Results.try_aims(edit self, baseline: Baseline, aims: [Point], on_trial: fn(Trial, Run)) {
+fn Results.try_aims(edit self, baseline: Baseline, aims: [Aim], on_trial: fn(Trial, Run)) {
   for _ in 0..max_attempts {
     outcome = trial.attempt(baseline, @trials.size + 1, aims)
     @runs_with_missed_changes += outcome.kills().count(kill => kill.has_missed_changes)

@@ -1,5 +1,5 @@
 import ./fake_bench { Delay, Design, FakeBench, baseline_for }
-import ./helpers { baseline_of, point }
+import ./helpers { aim_at, baseline_of, points_of }
 import ./script_bench { ScriptBench }
 import ./stages { Event }
 import ./trial { Bench }
@@ -78,9 +78,9 @@ test "however late each kill is, every trial that the bench saw reaches the resu
 test "a trial that was meant to have two kills still counts if it had one"
     with Bench = FakeBench { design: :pays_then_notes, delay: 1 } {
   var results = Results { event_counts: Map() }
-  aims = [point(:printed, "pay #", 1), point(:wrote, "ledger", 1)]
+  aims = [aim_at(:printed, "pay #", 1), aim_at(:wrote, "ledger", 1)]
   results.try_aims(baseline_for(:pays_then_notes), aims, (_, _) => {})
-  expect results.trials_in([point(:wrote, "ledger", 2).stage]).size == max_attempts
+  expect results.trials_in([Stage { action: :wrote, name: "ledger" }]).size == max_attempts
   expect results.verdict() is :dangerous
 }
 
@@ -138,8 +138,8 @@ fn takes(run: [Point], before: Stage?, stage: Stage) -> Bool {
 
 // Each point at which the recovery first takes a step of its own, and the file change before it.
 fn own_steps(baseline: Baseline, recovery: [Event]) -> List<(Point, Stage?)> {
-  points = baseline.vocabulary.points(recovery)
-  routine = baseline.vocabulary.points(baseline.events)
+  points = points_of(baseline.vocabulary, recovery)
+  routine = points_of(baseline.vocabulary, baseline.events)
   var own = List<(Point, Stage?)>()
   for at, step in points {
     before = points[..at].last_where(other => other.stage.action is not :printed)?.stage
@@ -210,7 +210,8 @@ fn repairing(clean: [Act], repairs: [FewActs], late_every: Size = 0) -> ScriptBe
 
 // What the batch does when it's run again after a trial's first kill.
 fn ScriptBench.recovery_in(self, tested: Trial, baseline: Baseline) -> List<Event> {
-  index = baseline.vocabulary.points(@clean).find(tested.kills[0].landed) else panic("it landed")
+  index =
+    points_of(baseline.vocabulary, @clean).find(tested.kills[0].landed) else panic("it landed")
   @recovery_after(index)
 }
 
@@ -262,7 +263,7 @@ test "after the middle trial's recovery, the others are killed in order, at just
     rest.remove_range(0, count)
 
     var recoveries = List<List<Point>>()
-    recoveries.push(baseline.vocabulary.points(chosen))
+    recoveries.push(points_of(baseline.vocabulary, chosen))
     for other in trials {
       recovery = bench.recovery_in(other, baseline)
       for (step, before) in own_steps(baseline, recovery) {
@@ -271,7 +272,7 @@ test "after the middle trial's recovery, the others are killed in order, at just
         _ = rest.remove(0)
       }
 
-      recoveries.push(baseline.vocabulary.points(recovery))
+      recoveries.push(points_of(baseline.vocabulary, recovery))
     }
   }
 

@@ -2,8 +2,9 @@
 import ./batch { Run }
 import ./clean_runs { Request }
 import ./filter { Filter }
+import ./progress { Aim, Point }
 import ./snapshot { Entry, Snapshot }
-import ./stages { Action, Event, Point, Stage, Vocabulary }
+import ./stages { Action, Event, Stage, Vocabulary }
 import ./trial { Baseline }
 
 pub fn said(message: Str) -> Event { Event { action: :printed, subject: message } }
@@ -12,6 +13,22 @@ pub fn writes(paths: [Text]) -> List<Event> { paths.map(path => wrote(path)) }
 
 pub fn point(action: Action, name: Str, occurrence: Int) -> Point {
   Point { stage: Stage { action, name }, occurrence }
+}
+
+pub fn aim_at(action: Action, name: Str, occurrence: Int) -> Aim {
+  point(action, name, occurrence).aim()
+}
+
+// A model of the point that a run had reached after each of its events.
+pub fn points_of(vocabulary: Vocabulary, events: [Event]) -> List<Point> {
+  var counts = Map<Stage, Int>(), points = List<Point>()
+  for event in events {
+    stage = vocabulary.stage_of(event)
+    counts.increment(stage)
+    points.push(Point { stage, occurrence: counts[stage] })
+  }
+
+  points
 }
 
 // A run that took a second, and exited with 0.

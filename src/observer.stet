@@ -1,7 +1,8 @@
 // Turns a run's raw output and file notifications into one list of events.
 import system
 import unix
-import ./stages { Action, Event, Trail }
+import ./progress { Trail }
+import ./stages { Action, Event, Vocabulary }
 
 // A rerun that's stuck in a loop can print until its time is up, so only part of its output is
 // kept.
@@ -12,8 +13,9 @@ const kept_message_bytes = 500
 pub data Move { from: Text?, to: Text, events_before: Size }
 
 pub type Observer {
-  max_events: Int,  // Any later ones only reach the trail.
-  pub readonly trail: Trail?,
+  max_events: Int,          // Any later ones only reach the trail.
+  vocabulary: Vocabulary?,  // Without one, the trail stays empty.
+  pub readonly trail: Trail = Trail(),
   pub readonly events: List<Event> = [],
   pub readonly found_late: List<Event> = [],
   pub readonly moves: List<Move> = [],
@@ -23,8 +25,11 @@ pub type Observer {
   unfinished_line: List<u8> = [],
 }
 
-pub fn Observer.new(max_events: Int = system.no_limit, take trail: Trail? = none) -> Observer {
-  Observer { max_events, trail }
+pub fn Observer.new(
+  max_events: Int = system.no_limit,
+  take vocabulary: Vocabulary? = none,
+) -> Observer {
+  Observer { max_events, vocabulary }
 }
 
 pub fn add_to_log(edit log: List<u8>, bytes: [u8]) {
@@ -91,7 +96,7 @@ fn Observer.note_move(edit self, half: unix.Change, prefix: Str) {
 }
 
 fn Observer.record(edit self, take event: Event) {
-  if edit @trail is some(trail) { _ = trail.add(event) }
+  if @vocabulary is some(vocabulary) { _ = @trail.add(vocabulary.stage_of(event)) }
   if @events.size < @max_events { @events.push(event) }
 }
 

@@ -1,5 +1,4 @@
 import unix
-import ./stages { Vocabulary }
 
 fn summary(observer: Observer) -> List<Text> {
   observer.events.map(event => "{event.action.verb} {event.subject}")
@@ -49,7 +48,7 @@ test "a run's steps are all kept, however few of its events are" (
   are_writes: List<Bool>,
   limit: Limit,
 ) {
-  var whole = Observer(), cut = Observer(limit, Trail(Vocabulary.learn([], [])))
+  var whole = Observer(), cut = Observer(limit, Vocabulary.learn([], []))
   for is_write in are_writes {
     changes = [change(if is_write { :written } else { :removed }, "work/a")]
     whole.see(changes, "work/")
@@ -57,7 +56,7 @@ test "a run's steps are all kept, however few of its events are" (
   }
 
   expect cut.events.size <= limit
-  expect cut.trail?.steps == Vocabulary.learn([], []).steps(whole.events)
+  expect cut.trail.steps == progress.steps(Vocabulary.learn([], []).stages_of(whole.events))
 }
 
 fn action_seen(kind: unix.ChangeKind, was_listed: Bool) -> Action? {

@@ -1,5 +1,6 @@
 // Chooses where to kill.
-import ./stages { Point, Stage, Steps }
+import ./progress { Aim, Point, Steps }
+import ./stages { Stage }
 
 pub type Count = Int where it >= 0
 pub type KillCount = Int where it >= 1
@@ -14,9 +15,7 @@ spec fn is_in_row(number: Int, stage: Stage, count: Int, kills: Int) -> Bool {
 }
 
 spec fn has_point(points: [Point], stage: Stage, number: Int) -> Bool {
-  any point in points {
-    point.stage == stage and point.occurrence == number and point.among is :all
-  }
+  any point in points { point.stage == stage and point.occurrence == number }
 }
 
 spec fn is_rising(points: [Point]) -> Bool {
@@ -123,29 +122,29 @@ fn row(stage: Stage, count: Int, kills: KillCount) -> List<Int> {
   numbers
 }
 
-// The places just after each of a recovery's `steps` that isn't `known` from an uninterrupted run
-// or an earlier recovery. Those are untried recovery code.
-pub fn new_steps(known: Steps, steps: Steps) -> List<Point> {
-  claim every step, point in steps { known.has(step) or result.has(point) }
+// An aim at each of a recovery's `steps` that isn't `known` from an uninterrupted run or an earlier
+// recovery. Those are untried recovery code.
+pub fn new_steps(known: Steps, steps: Steps) -> List<Aim> {
+  claim every step, aim in steps { known.has(step) or result.has(aim) }
 
-  steps.filter_map((step, point) => if known.has(step) { none } else { point })
+  steps.filter_map((step, aim) => if known.has(step) { none } else { aim })
 }
 
 // Where to kill a stage's middle recovery: after each of its new steps, and if they're fewer than
-// `wanted`, at others that are spread over its `points`.
-pub fn recovery_points(known: Steps, steps: Steps, points: [Point], wanted: Count) -> List<Point> {
+// `wanted`, at others that are spread over all that it `passed`.
+pub fn recovery_aims(known: Steps, steps: Steps, passed: [Aim], wanted: Count) -> List<Aim> {
   // No step of the recovery's own is left out, unless none is to be killed.
   claim if wanted == 0 {
     result.is_empty()
   } else {
-    every step, point in steps { known.has(step) or result.has(point) }
+    every step, aim in steps { known.has(step) or result.has(aim) }
   }
 
   if wanted == 0 { return [] }
 
   own = new_steps(known, steps)
   if own.size >= wanted { return own }
-  others = points.filter(point => not own.has(point))
+  others = passed.filter(aim => not own.has(aim))
   own + spread(others.size, wanted - own.size).map(number => others[number - 1])
 }
 

@@ -40,22 +40,22 @@ test chosen_in {
   :created, 3, Int.max_value() => [1, 2, 3]
 }
 
-fn after_write(name: Str, occurrence: Int) -> Point {
-  Point { stage: Stage { action: :wrote, name }, occurrence, among: :non_repeats }
+fn after_write(name: Str, occurrence: Int) -> Aim {
+  Aim { stage: Stage { action: :wrote, name }, among: :non_repeats, occurrence }
 }
 
 test "a recovery is killed first where it departs from the routine" {
   clean = writes(["log", "log", "journal", "ledger", "journal"])
   recovery = writes(["log", "log", "ledger", "journal", "ledger"])
   vocabulary = Vocabulary.learn(clean, clean)
-  routine = vocabulary.steps(clean)
-  steps = vocabulary.steps(recovery)
-  points = vocabulary.aims(recovery)
-  expect recovery_points(routine, steps, points, 0).is_empty()
-  expect recovery_points(routine, steps, points, 1) == [after_write("ledger", 1)]
-  expect recovery_points(routine, steps, points, 3)
+  routine = progress.steps(vocabulary.stages_of(clean))
+  steps = progress.steps(vocabulary.stages_of(recovery))
+  passed = progress.aims(vocabulary.stages_of(recovery))
+  expect recovery_aims(routine, steps, passed, 0).is_empty()
+  expect recovery_aims(routine, steps, passed, 1) == [after_write("ledger", 1)]
+  expect recovery_aims(routine, steps, passed, 3)
     == [after_write("ledger", 1), after_write("log", 1), after_write("ledger", 2)]
-  expect recovery_points(routine, steps, points, 99).size == recovery.size
+  expect recovery_aims(routine, steps, passed, 99).size == recovery.size
 }
 
 test "five kills or more reach every step of a short loop, however often it goes round" {

@@ -2,6 +2,7 @@
 // unless `late_every` holds some back.
 import ./batch { Purpose, Run }
 import ./helpers { run_with }
+import ./progress
 import ./reader { Job }
 import ./snapshot { Snapshot }
 import ./stages { Event }
@@ -45,7 +46,10 @@ pub ScriptBench is Bench {
       }
     }
 
-    if purpose is :finish(vocabulary) { run.steps = vocabulary.steps(run.events) }
+    if purpose is :finish(vocabulary) {
+      run.steps = progress.steps(vocabulary.stages_of(run.events))
+    }
+
     :ran(run)
   }
 

@@ -20,15 +20,6 @@ pub data Event { action: Action, subject: Text }
 // Events that are alike, such as every write to ledger.csv, or every "paid #".
 pub data Stage { action: Action, name: Text }
 
-pub type Occurrence = Int where it >= 1
-
-// Which of a stage's events are counted. A repeat is a file change in the same stage as the change
-// before it. The system merges repeats, more in some runs than in others, but never the rest.
-pub type Among = all | repeats | non_repeats
-
-// A place for a kill: just after a stage's first, second or later event.
-pub data Point { stage: Stage, occurrence: Occurrence, among: Among = :all }
-
 // With more names than this under one wildcard, they're taken for data, such as a slip for each
 // employee, and share a stage.
 const max_similar_names = 8
@@ -118,6 +109,10 @@ pub fn Vocabulary.stage_of(self, event: Event) -> Stage {
   Stage { action: event.action, name: names[at].text }
 }
 
+pub fn Vocabulary.stages_of(self, events: [Event]) -> List<Stage> {
+  events.map(event => @stage_of(event))
+}
+
 // Whether each of `others` is in the same stage as one of `events`.
 pub spec fn Vocabulary.covers(self, events: [Event], others: [Event]) -> Bool {
   every other in others {
@@ -130,77 +125,6 @@ pub fn Vocabulary.count(self, events: [Event]) -> Map<Stage, Int> {
   var counts = Map<Stage, Int>()
   for event in events { counts.increment(@stage_of(event)) }
   counts
-}
-
-// The point that a run had reached after each of its events.
-pub fn Vocabulary.points(self, events: [Event]) -> List<Point> {
-  var counts = Map<Stage, Int>(), points = List<Point>()
-  for event in events {
-    stage = @stage_of(event)
-    counts.increment(stage)
-    points.push(Point { stage, occurrence: counts[stage] })
-  }
-
-  points
-}
-
-// A kind of step: a message's stage, or a file change's together with that of the change before it.
-// Only the order of changes is used, because messages arrive by another route, and may overtake
-// them.
-pub data Step { stage: Stage, after: Stage? }
-
-// The point at which a run first took each kind of step, in order.
-pub type Steps = Map<Step, Point>
-
-// Follows a run of any length, in memory that depends only on the number of stages.
-pub type Trail {
-  vocabulary: Vocabulary,
-  counts: Map<(Stage, Among), Int> = Map(),
-  last_change: Stage? = none,
-  pub readonly steps: Steps = Map(),
-}
-
-pub fn Trail.new(vocabulary: Vocabulary) -> Trail { Trail { vocabulary } }
-
-// Returns the point that the run has reached, which merged repeats before it can't move unless it's
-// a repeat itself.
-pub fn Trail.add(edit self, event: Event) -> Point {
-  stage = @vocabulary.stage_of(event)
-  after = if stage.action is :printed { none } else { replace(edit @last_change, stage) }
-  among = if after == stage { Among.repeats } else { Among.non_repeats }
-  @counts.increment((stage, :all))
-  @counts.increment((stage, among))
-  point = Point { stage, occurrence: @counts[(stage, among)], among }
-  step = Step { stage, after }
-  if not @steps.has(step) { @steps[step] = point }
-  point
-}
-
-// The same places as `points`, for aiming at in a run of another pace.
-pub fn Vocabulary.aims(self, events: [Event]) -> List<Point> {
-  var trail = Trail(self)
-  events.map(event => trail.add(event))
-}
-
-pub fn Vocabulary.steps(self, events: [Event]) -> Steps {
-  var trail = Trail(self)
-  for event in events { _ = trail.add(event) }
-  trail.steps
-}
-
-// Tells when a run has reached the point at which it's to be killed.
-pub type Trigger { trail: Trail, point: Point, examined: Size = 0 }
-
-pub fn Trigger.new(vocabulary: Vocabulary, point: Point) -> Trigger {
-  Trigger { trail: Trail(vocabulary), point }
-}
-
-// Pass all the run's events so far. Only the new ones are examined, since the batch runs on
-// meanwhile.
-pub fn Trigger.is_due(edit self, events: [Event]) -> Bool {
-  for event in events[@examined..] { _ = @trail.add(event) }
-  @examined = events.size
-  (@trail.counts.get((@point.stage, @point.among)) else 0) >= @point.occurrence
 }
 
 fn without_numbers(text: Str) -> Text { filter.apply_mask("#", text).utf8_lossy() }

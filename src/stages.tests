@@ -1,7 +1,7 @@
+import ./batch { Run }
 import ./clean_runs { establish }
 import ./fake_bench { FakeBench }
-import ./helpers { point, request, run_with, said, text_files, writes, wrote }
-import ./batch { Run }
+import ./helpers { request, run_with, said, text_files, writes, wrote }
 import ./observer { Move }
 import ./snapshot { Entry, Snapshot }
 import ./trial { Bench }
@@ -43,37 +43,8 @@ test "a file or a message for each employee makes one stage" {
   expect stage_counts(run, run) == [("slips/*.txt", 9), ("a.csv", 9), ("paid *", 9)]
 }
 
-test "the last point counts only its own stage's events" {
-  run = [wrote("a"), wrote("b"), wrote("a")]
-  vocabulary = Vocabulary.learn(run, run)
-  expect vocabulary.points(run).last() == point(:wrote, "a", 2)
-  expect vocabulary.points([]).is_empty()
-}
-
 test "any run's events each fall in one stage" (first_run: List<Event>, later_run: List<Event>) {
   expect Vocabulary.learn(first_run, first_run).count(later_run).values().sum() == later_run.size
-}
-
-test "a trigger is due from its point on" {
-  run = [wrote("a"), wrote("b"), wrote("a"), wrote("b")]
-  var trigger = Trigger(Vocabulary.learn(run, run), point(:wrote, "a", 2))
-  expect not trigger.is_due(run[..1])
-  expect not trigger.is_due(run[..2])
-  expect trigger.is_due(run)
-}
-
-type Act = pay | note | say
-
-test "a kill that comes at once lands on its aim, whichever point that is" (acts: List<Act>) {
-  run = acts.map(act => if act is :say { said("pay") } else { wrote("{act}") })
-  vocabulary = Vocabulary.learn(run, run)
-  points = vocabulary.points(run)
-  for at, aim in if each(false, true) { vocabulary.aims(run) } else { points } {
-    var trigger = Trigger(vocabulary, aim)
-    expect not trigger.is_due(run[..at])
-    expect trigger.is_due(run[..at + 1])
-    expect vocabulary.points(run[..at + 1]).last() == points[at]
-  }
 }
 
 // The stages that come of two clean runs with these events, from a sample that has these names.

@@ -3,9 +3,10 @@
 import ./batch { Ending, Purpose, Run, Trouble }
 import ./compare { Difference, Files }
 import ./filter { Filter }
+import ./progress { Aim, Point, Trigger }
 import ./reader { Job, Readings }
 import ./snapshot { Snapshot }
-import ./stages { Event, Point, Stage, Trigger, Vocabulary }
+import ./stages { Event, Stage, Vocabulary }
 
 // The work folder, and the batch that runs in it.
 pub port Bench {
@@ -122,7 +123,7 @@ spec fn are_all_that_was_seen(folders: [Remains]) -> Bool {
 
 // Kills the first run at the first aim, its recovery at the second, and so on. The last run is left
 // to finish.
-pub fn attempt(baseline: Baseline, number: Int, aims: [Point]) -> Outcome {
+pub fn attempt(baseline: Baseline, number: Int, aims: [Aim]) -> Outcome {
   require aims.size > 0
 
   // Nothing runs until the sample has been laid out afresh, and it isn't laid out again.
@@ -312,10 +313,11 @@ fn Baseline.is_damage(self, ending: Ending, differences: [Difference]) -> Bool {
   ending is :timed_out or differences.any(difference => difference.is_damage(@order_matters))
 }
 
-fn kill_of(killed: Run, aim: Point, vocabulary: Vocabulary) -> Kill {
+fn kill_of(killed: Run, aim: Aim, vocabulary: Vocabulary) -> Kill {
   var trigger = Trigger(vocabulary, aim)
+  passed = vocabulary.stages_of(killed.events)
   Kill {
-    landed: vocabulary.points(killed.events).last() else panic("an event set off the kill"),
+    landed: progress.last_point(passed) else panic("an event set off the kill"),
     is_on_aim: not trigger.is_due(killed.events[..killed.events.size - 1]),
     last_event: killed.events[killed.events.size - 1],
     last_message: killed.events.last_where(event => event.action is :printed)?.subject,
