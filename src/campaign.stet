@@ -92,23 +92,19 @@ pub fn run(baseline: Baseline, effort: Effort) -> Results {
 
   // Every trial is held to the clean runs, and every stage of theirs is in the results.
   claim before trial.attempt(used, _, _) { identical(used, baseline) }
-  claim if succeeds {
-    result.event_counts == baseline.vocabulary.count(baseline.events)
-  }
-
+  claim if succeeds { result.event_counts == baseline.event_counts }
   claim if succeeds and baseline.has_other_session { result.has_other_session }
 
   claim never uses Bench except [trial.attempt]
 
   var results = Results {
-    event_counts: baseline.vocabulary.count(baseline.events),
+    event_counts: baseline.event_counts,
     runs_with_missed_changes: baseline.runs_with_missed_changes,
     has_other_session: baseline.has_other_session,
   }
 
-  routine = progress.steps(baseline.vocabulary.stages_of(baseline.events))
-  candidates = results.kill_first_runs(baseline, routine, effort)
-  if effort.recovery_kills > 0 { results.kill_recoveries(baseline, routine, candidates) }
+  candidates = results.kill_first_runs(baseline, effort)
+  if effort.recovery_kills > 0 { results.kill_recoveries(baseline, candidates) }
   results
 }
 
@@ -116,7 +112,6 @@ pub fn run(baseline: Baseline, effort: Effort) -> Results {
 fn Results.kill_first_runs(
   edit self,
   baseline: Baseline,
-  routine: Steps,
   effort: Effort,
 ) -> Map<Stage, List<Candidate>> {
   var candidates = Map<Stage, List<Candidate>>()
@@ -130,7 +125,9 @@ fn Results.kill_first_runs(
       passed = progress.aims(baseline.vocabulary.stages_of(rerun.events))
       candidates.get_or_insert(tested.kills[0].landed.stage, []).push(Candidate {
         recovery: Recovery(tested.kills[0], rerun),
-        aims_if_middle: plan.recovery_aims(routine, rerun.steps, passed, effort.recovery_kills),
+        aims_if_middle: plan.recovery_aims(
+          baseline.routine, rerun.steps, passed, effort.recovery_kills,
+        ),
       })
     })
   }
@@ -138,12 +135,7 @@ fn Results.kill_first_runs(
   candidates
 }
 
-fn Results.kill_recoveries(
-  edit self,
-  baseline: Baseline,
-  routine: Steps,
-  candidates: Map<Stage, List<Candidate>>,
-) {
+fn Results.kill_recoveries(edit self, baseline: Baseline, candidates: Map<Stage, List<Candidate>>) {
   Log.line("Now killing recoveries.")
   var waiting = Deque.of(candidates.values().flat_map(of_stage => in_killing_order(of_stage)))
   var known_steps = Map<Stage, Steps>()  // the routine's, and those of the recoveries killed so far
@@ -151,7 +143,7 @@ fn Results.kill_recoveries(
     recovery = turn.recovery
     if recovery.has_other_session { @has_other_session = true }
 
-    edit known = known_steps.get_or_insert_by(recovery.after.stage, () => routine)
+    edit known = known_steps.get_or_insert_by(recovery.after.stage, () => baseline.routine)
     aims = match turn.scope {
       :planned(planned) => copy planned
       :new_steps_only => plan.new_steps(known, recovery.steps)

@@ -1,7 +1,7 @@
 import ./fake_bench { Delay, Design, FakeBench, baseline_for }
 import ./helpers { aim_at, baseline_of, points_of }
 import ./script_bench { ScriptBench }
-import ./stages { Event }
+import ./stages { Event, Vocabulary }
 import ./trial { Bench }
 
 fn run_on(design: Design, recovery_kills: Size = 0) -> Results {
@@ -137,9 +137,10 @@ fn takes(run: [Point], before: Stage?, stage: Stage) -> Bool {
 }
 
 // Each point at which the recovery first takes a step of its own, and the file change before it.
-fn own_steps(baseline: Baseline, recovery: [Event]) -> List<(Point, Stage?)> {
-  points = points_of(baseline.vocabulary, recovery)
-  routine = points_of(baseline.vocabulary, baseline.events)
+fn own_steps(clean: [Act], recovery: [Event]) -> List<(Point, Stage?)> {
+  vocabulary = Vocabulary.learn(events_of(clean), events_of(clean))
+  points = points_of(vocabulary, recovery)
+  routine = points_of(vocabulary, events_of(clean))
   var own = List<(Point, Stage?)>()
   for at, step in points {
     before = points[..at].last_where(other => other.stage.action is not :printed)?.stage
@@ -163,7 +164,7 @@ test "a recovery is killed after each kind of step of its own, and at the least 
   least: FewKills,
 ) with Bench = ScriptBench { clean: events_of(clean), recovery: events_of(recovery) } {
   baseline = baseline_of(events_of(clean))
-  own = own_steps(baseline, events_of(recovery)).map(step => step.0)
+  own = own_steps(clean, events_of(recovery)).map(step => step.0)
   results = run(baseline, Effort { kills: 1, recovery_kills: least })
   for stage, _ in results.event_counts {
     killed = recovery_kills_from(stage, results)
@@ -187,7 +188,7 @@ test "whatever a rerun merges, each step that it still shows gets its kill in th
       merges: true,
     } {
   baseline = baseline_of(events_of(clean))
-  shown = own_steps(baseline, events_of(recovery)).filter(((step, before)) => before != step.stage)
+  shown = own_steps(clean, events_of(recovery)).filter(((step, before)) => before != step.stage)
   results = run(baseline, Effort { kills: 1, recovery_kills: 1 })
   for stage, _ in results.event_counts {
     killed = recovery_kills_from(stage, results)
@@ -228,7 +229,7 @@ test "each kind of step of its own that any rerun from a safe stage took gets a 
 
   var taken = Set<(Stage, Stage?, Stage)>(), killed = Set<(Stage, Stage?, Stage)>()
   for tested in results.trials {
-    for (step, before) in own_steps(baseline, bench.recovery_in(tested, baseline)) {
+    for (step, before) in own_steps(clean, bench.recovery_in(tested, baseline)) {
       change_before = if step.stage.action is :printed { none } else { before }
       kind = (tested.kills[0].landed.stage, change_before, step.stage)
       if tested.kills.size == 1 { taken.add(kind) }
@@ -258,7 +259,7 @@ test "after the middle trial's recovery, the others are killed in order, at just
     trials = results.trials_in([stage])
     middle = trials[trials.size / 2]
     chosen = bench.recovery_in(middle, baseline)
-    count = max(own_steps(baseline, chosen).size, min(least, chosen.size))
+    count = max(own_steps(clean, chosen).size, min(least, chosen.size))
     expect rest.first_items(count).count(kills => kills.0 == middle.kills[0].landed) == count
     rest.remove_range(0, count)
 
@@ -266,7 +267,7 @@ test "after the middle trial's recovery, the others are killed in order, at just
     recoveries.push(points_of(baseline.vocabulary, chosen))
     for other in trials {
       recovery = bench.recovery_in(other, baseline)
-      for (step, before) in own_steps(baseline, recovery) {
+      for (step, before) in own_steps(clean, recovery) {
         if recoveries.any(earlier => takes(earlier, before, step.stage)) { continue }
         expect rest.first() == (other.kills[0].landed, step)
         _ = rest.remove(0)

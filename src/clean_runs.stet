@@ -1,14 +1,12 @@
 // Makes the uninterrupted runs that trials are compared with.
-import ./batch { Run, Trouble }
+import ./batch { Trouble }
 import ./compare { Difference }
 import ./filter { Filter }
-import ./history { History }
 import ./reader { Readings }
 import ./report
 import ./snapshot { Snapshot }
-import ./stages { Event, Vocabulary }
+import ./survey { CleanRun, Survey }
 import ./trial { Baseline, Bench, Remains }
-import ./unseen
 
 const max_lines_shown = 10
 
@@ -73,7 +71,7 @@ pub fn establish(sample: Snapshot, request: Request) -> (Baseline, Remains) {
   // Whatever either run was seen to do has its stage on the map.
   claim if succeeds {
     every Bench.run(_, _) returned answer {
-      answer is :ran(ran) and result.0.vocabulary.covers(result.0.events, ran.events)
+      answer is :ran(ran) and result.0.vocabulary.covers(result.0.event_counts, ran.events)
     }
   }
 
@@ -82,13 +80,13 @@ pub fn establish(sample: Snapshot, request: Request) -> (Baseline, Remains) {
     every Bench.run(_, _) returned answer { answer is :ran(ran) and not ran.has_other_session }
   }
 
-  (first, first_left) = run_cleanly(request)
-  if request.filter.pattern_without_records(first_left.readings) is some(pattern) {
+  first = run_cleanly(request)
+  if request.filter.pattern_without_records(first.left.readings) is some(pattern) {
     fail Trouble { message: "--read {pattern} gave no records" }
   }
 
   // A file of the sample's that can't be read differs from any of the reference's.
-  reference = request.filter.apply(first_left.files, first_left.readings)
+  reference = request.filter.apply(first.left.files, first.left.readings)
   sample_readings = trial.read(sample, request.filter, request.timeout else forever)
   if reference == request.filter.apply(sample, sample_readings) {
     fail Trouble {
@@ -96,8 +94,8 @@ pub fn establish(sample: Snapshot, request: Request) -> (Baseline, Remains) {
     }
   }
 
-  (second, second_left) = run_cleanly(request)
-  repeated = request.filter.apply(second_left.files, second_left.readings)
+  second = run_cleanly(request)
+  repeated = request.filter.apply(second.left.files, second.left.readings)
   unstable = compare.differences(reference, repeated)
     .filter(difference => difference.is_damage(request.order_matters))
   if not unstable.is_empty() {
@@ -109,34 +107,24 @@ pub fn establish(sample: Snapshot, request: Request) -> (Baseline, Remains) {
     )
   }
 
-  first_events = first.events + unseen.changes(first, sample, first_left.files)
-  second_events = second.events + unseen.changes(second, sample, second_left.files)
-  sample_paths = Set.of(sample.keys())
-    .union(History(first, sample).sample_paths)
-    .union(History(second, sample).sample_paths)
-  vocabulary = Vocabulary.learn(first_events, second_events, sample_paths)
-  slowest_reading = max(longest_time(first_left.readings), longest_time(second_left.readings))
+  Survey { vocabulary, event_counts, routine } = Survey(sample, first, second)
+  slowest_reading = max(longest_time(first.left.readings), longest_time(second.left.readings))
   baseline = Baseline {
     reference,
     filter: request.filter,
     order_matters: request.order_matters,
-    // The system merges writes to a file that the tester hasn't yet seen, so the longer list is
-    // truer.
-    events: if second.events.size > first.events.size {
-      with_missing_stages(vocabulary, second_events, first_events)
-    } else {
-      with_missing_stages(vocabulary, first_events, second_events)
-    },
     vocabulary,
-    time_limit: request.timeout else allowance(max(first.took, second.took)),
+    event_counts,
+    routine,
+    time_limit: request.timeout else allowance(max(first.run.took, second.run.took)),
     reading_time_limit: request.timeout else allowance(slowest_reading),
-    runs_with_missed_changes: [first.has_missed_changes, second.has_missed_changes].count(
+    runs_with_missed_changes: [first.run.has_missed_changes, second.run.has_missed_changes].count(
       has => has
     ),
-    has_other_session: first.has_other_session or second.has_other_session,
+    has_other_session: first.run.has_other_session or second.run.has_other_session,
   }
 
-  (baseline, first_left)
+  (baseline, first.left)
 }
 
 // A trial's time limit for something that took this long when nothing was killed.
@@ -146,15 +134,7 @@ fn longest_time(readings: Readings) -> Duration {
   readings.map((_, reading) => reading.took).max() else 0s
 }
 
-// Adds those of `others` whose stages `events` doesn't have.
-fn with_missing_stages(vocabulary: Vocabulary, events: [Event], others: [Event]) -> List<Event> {
-  claim vocabulary.covers(result, events) and vocabulary.covers(result, others)
-
-  known = Set.of(events.map(event => vocabulary.stage_of(event)))
-  events + others.filter(event => not known.has(vocabulary.stage_of(event)))
-}
-
-fn run_cleanly(request: Request) -> (Run, Remains) {
+fn run_cleanly(request: Request) -> CleanRun {
   time_limit = request.timeout else forever
   trial.reset()
   run = trial.run(:observe, time_limit)
@@ -165,7 +145,7 @@ fn run_cleanly(request: Request) -> (Run, Remains) {
 
   left = trial.remains_of(run, request.filter, time_limit)
   check_all_read(left.readings)
-  (run, left)
+  CleanRun { run, left }
 }
 
 fn check_all_read(readings: Readings) {

@@ -42,14 +42,13 @@ test "the stages come from the clean run in which more was seen" {
   Bench.look.answer_next(:found(text_files([("ledger", "pay 1\npay 2\npay 3\n")])))
 
   // The fake's own run, which is the second, has 3 writes and 3 messages.
-  baseline = establish(Snapshot(), request()).0
-  expect baseline.vocabulary.count(baseline.events).values() == [max(seen, 3), 3]
+  expect establish(Snapshot(), request()).0.event_counts.values() == [max(seen, 3), 3]
 }
 
 test "a file change that only the shorter clean run made has its stage too" {
   Bench.run.answer_next(:ran(run_with([wrote("ledger"), Event { action: :removed, subject: "a" }])))
   Bench.look.answer_next(:found(text_files([("ledger", "pay 1\npay 2\npay 3\n")])))
-  expect establish(Snapshot(), request()).0.events.any(event => event.action is :removed)
+  expect establish(Snapshot(), request()).0.event_counts.any((stage, _) => stage.action is :removed)
 }
 
 type BatchFile = ledger | done | lock | batch

@@ -5,7 +5,8 @@ import ./filter { Filter }
 import ./progress { Aim, Point }
 import ./snapshot { Entry, Snapshot }
 import ./stages { Action, Event, Stage, Vocabulary }
-import ./trial { Baseline }
+import ./survey { CleanRun, Survey }
+import ./trial { Baseline, Remains }
 
 pub fn said(message: Str) -> Event { Event { action: :printed, subject: message } }
 pub fn wrote(path: Str) -> Event { Event { action: :wrote, subject: path } }
@@ -46,12 +47,15 @@ pub fn request(order_matters: Bool = false, timeout: Duration? = none) -> Reques
 // What's established, with no options, by two clean runs that have these events and leave these
 // files.
 pub fn baseline_of(events: [Event], files: Snapshot = Map()) -> Baseline {
+  clean = CleanRun { run: run_with(events), left: Remains { files: Map(), output: [] } }
+  Survey { vocabulary, event_counts, routine } = Survey(Map(), clean, clean)
   Baseline {
     reference: Filter([], []).apply(files),
     filter: Filter([], []),
     order_matters: false,
-    events,
-    vocabulary: Vocabulary.learn(events, events),
+    vocabulary,
+    event_counts,
+    routine,
     time_limit: 1m,
     reading_time_limit: 1m,
   }

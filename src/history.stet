@@ -19,12 +19,11 @@ const work_folder = 0
 pub type History {
   pasts: List<Past> = [Past {}],
   entries: Map<(Id, Text), Id> = Map(),  // by their folder, and their name in it
-
-  // The paths at which the sample's files had events, even if their folders had been renamed.
-  pub readonly sample_paths: Set<Text> = Set(),
 }
 
-pub fn History.new(run: Run, sample: Snapshot) -> History {
+// `on_change` gets the path of each of the run's file changes, and the past by then of what's
+// there.
+pub fn History.new(run: Run, sample: Snapshot, on_change: fn(Str, Past)) -> History {
   var history = History {}
   history.put_new("..", Past { is_from_outside: true })
   for path, entry in sample {
@@ -37,19 +36,19 @@ pub fn History.new(run: Run, sample: Snapshot) -> History {
 
   var applied = 0
   for move in run.moves {
-    for event in run.events[applied..move.events_before] { history.note(event) }
+    for event in run.events[applied..move.events_before] { history.note(event, on_change) }
     applied = move.events_before
     history.apply(move)
   }
 
-  for event in run.events[applied..] { history.note(event) }
+  for event in run.events[applied..] { history.note(event, on_change) }
   history
 }
 
 // The past of what's at this path once the run has ended.
 pub fn History.past_of(edit self, path: Str) -> Past { @pasts[@id_of(path)] }
 
-fn History.note(edit self, event: Event) {
+fn History.note(edit self, event: Event, on_change: fn(Str, Past)) {
   if event.action is :printed { return }
   if event.action is :created { @put_new(event.subject, Past {}) }
 
@@ -57,7 +56,7 @@ fn History.note(edit self, event: Event) {
   edit past = @pasts[id]
   if event.action is :created | :wrote { past.was_written = true }
   if event.action is :renamed { past.was_renamed = true }
-  if past.sample_path is not none and not past.was_renamed { @sample_paths.add(event.subject) }
+  on_change(event.subject, past)
 }
 
 fn History.apply(edit self, move: Move) {

@@ -1,24 +1,25 @@
 // Sorts what a batch was seen to do into stages, under names that are the same in every run.
 import ./filter
 
-pub table Action  | verb: Str {
-  printed         | "printed"
-  created         | "created"
-  wrote           | "wrote to"
-  renamed         | "renamed a file to"
-  removed         | "removed"
-  touched         | "touched"
-
-  // This is an unseen write to a file of the sample's that ended up at another path. Whatever else
-  // was written at that path, or beside it, no kill is credited to this.
-  wrote_and_moved | "wrote to"
+pub table Action | verb: Str {
+  printed        | "printed"
+  created        | "created"
+  wrote          | "wrote to"
+  renamed        | "renamed a file to"
+  removed        | "removed"
+  touched        | "touched"
 }
 
 // One message or file change. The subject is the message, or the path below the work folder.
 pub data Event { action: Action, subject: Text }
 
 // Events that are alike, such as every write to ledger.csv, or every "paid #".
-pub data Stage { action: Action, name: Text }
+pub data Stage {
+  action: Action,
+  name: Text,
+  // No event that's seen is in it, even one with this action and name.
+  is_unreachable: Bool = false,
+}
 
 // With more names than this under one wildcard, they're taken for data, such as a slip for each
 // employee, and share a stage.
@@ -28,35 +29,10 @@ const max_unrelated_names = 40
 data Name { is_message: Bool, text: Text }
 
 // The names that are specific enough to be useful, and that will come up again in the next run.
-pub type Vocabulary { names: Set<Name> = Set() }
-
-// The sample's files and the rest are learned apart, so that neither crowds the other out.
-pub fn Vocabulary.learn(
-  first_run: [Event],
-  second_run: [Event],
-  sample_paths: Set<Text> = Set(),
-) -> Vocabulary {
-  (first_old, first_new) = split_by_sample(first_run, sample_paths)
-  (second_old, second_new) = split_by_sample(second_run, sample_paths)
-  Vocabulary {
-    names: useful_names(first_old, second_old).union(useful_names(first_new, second_new)),
-  }
-}
-
-// Returns the changes to the sample's files, and then all the other events.
-fn split_by_sample(events: [Event], sample_paths: Set<Text>) -> (List<Event>, List<Event>) {
-  var in_sample = List<Event>(), others = List<Event>()
-  for event in events {
-    is_in_sample = event.action is :wrote_and_moved
-      or (event.action is not :printed and sample_paths.has(event.subject))
-    if is_in_sample { in_sample.push(event) } else { others.push(event) }
-  }
-
-  (in_sample, others)
-}
+pub type Vocabulary { names: Set<Name> }
 
 // A name that only one of two clean runs used, such as a temporary file's, can't be aimed at.
-fn useful_names(first_run: [Event], second_run: [Event]) -> Set<Name> {
+pub fn Vocabulary.learn(first_run: [Event], second_run: [Event]) -> Vocabulary {
   second_tree = name_tree(second_run)
   used_exactly = Set.of(
     exact_names(first_run)
@@ -78,7 +54,11 @@ fn useful_names(first_run: [Event], second_run: [Event]) -> Set<Name> {
     if narrower.size <= limit { useful.add_all(narrower) }
   }
 
-  useful
+  Vocabulary { names: useful }
+}
+
+pub fn Vocabulary.union(self, other: Vocabulary) -> Vocabulary {
+  Vocabulary { names: @names.union(other.names) }
 }
 
 // The names that are directly under each wildcard.
@@ -113,17 +93,15 @@ pub fn Vocabulary.stages_of(self, events: [Event]) -> List<Stage> {
   events.map(event => @stage_of(event))
 }
 
-// Whether each of `others` is in the same stage as one of `events`.
-pub spec fn Vocabulary.covers(self, events: [Event], others: [Event]) -> Bool {
-  every other in others {
-    any event in events { @stage_of(event) == @stage_of(other) }
-  }
+// Whether the stage of each of `events` is among those that were counted.
+pub spec fn Vocabulary.covers(self, event_counts: Map<Stage, Int>, events: [Event]) -> Bool {
+  every event in events { event_counts.has(@stage_of(event)) }
 }
 
-// How many events each stage has, in the order in which the stages began.
-pub fn Vocabulary.count(self, events: [Event]) -> Map<Stage, Int> {
+// How often a run passed each stage, in the order in which the stages began.
+pub fn count(passed: [Stage]) -> Map<Stage, Int> {
   var counts = Map<Stage, Int>()
-  for event in events { counts.increment(@stage_of(event)) }
+  for stage in passed { counts.increment(stage) }
   counts
 }
 

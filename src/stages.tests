@@ -19,10 +19,10 @@ test names {
   "out.d/lock", :created     => ["*", "out.d/*", "out.d/lock"]
 }
 
+fn Vocabulary.count(self, events: [Event]) -> Map<Stage, Int> { count(@stages_of(events)) }
+
 fn stage_counts(first_run: [Event], second_run: [Event]) -> List<(Text, Int)> {
-  Vocabulary.learn(first_run, second_run)
-    .count(first_run)
-    .map((stage, count) => (stage.name, count))
+  Vocabulary.learn(first_run, second_run).count(first_run).map((stage, size) => (stage.name, size))
 }
 
 test "events that differ only in their numbers share a stage" {
@@ -121,7 +121,7 @@ fn stages_around_rename(before: [Event], after: [Event]) -> List<(Text, Int)> {
   }
 
   baseline = establish(text_files([("open/bal.csv", "0")]), request()).0
-  baseline.vocabulary.count(baseline.events).map((stage, count) => (stage.name, count))
+  baseline.event_counts.map((stage, size) => (stage.name, size))
 }
 
 test "a file of the sample's keeps its stage in a renamed folder, whether or not its write is seen" {

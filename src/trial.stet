@@ -3,7 +3,7 @@
 import ./batch { Ending, Purpose, Run, Trouble }
 import ./compare { Difference, Files }
 import ./filter { Filter }
-import ./progress { Aim, Point, Trigger }
+import ./progress { Aim, Point, Steps, Trigger }
 import ./reader { Job, Readings }
 import ./snapshot { Snapshot }
 import ./stages { Event, Stage, Vocabulary }
@@ -35,8 +35,9 @@ pub data Baseline {
   reference: Files,
   filter: Filter,
   order_matters: Bool,
-  events: List<Event>,
   vocabulary: Vocabulary,
+  event_counts: Map<Stage, Int>,
+  routine: Steps,  // the steps that a clean run takes
   time_limit: Duration,
   reading_time_limit: Duration,
   runs_with_missed_changes: Int = 0,

@@ -5,6 +5,11 @@ import ./snapshot { Entry }
 
 fn event(action: Action, subject: Str) -> Event { Event { action, subject } }
 
+fn unseen_in(run: Run, sample: Snapshot, files: Snapshot) -> List<Unseen> {
+  var history = History(run, sample, (_, _) => {})
+  changes(run, sample, files, edit history)
+}
+
 // What's unseen if the file out/in/a goes from `before` to `after`, with just this event. A
 // rename is from outside.
 fn unseen_actions(before: Content?, after: Content, action: Action, subject: Str) -> List<Action> {
@@ -16,7 +21,9 @@ fn unseen_actions(before: Content?, after: Content, action: Action, subject: Str
     run.moves.push(Move { from: none, to: subject, events_before: 0 })
   }
 
-  changes(run, sample, files).map(unseen => unseen.action)
+  found = unseen_in(run, sample, files)
+  expect not found.any(unseen => unseen.has_moved)
+  found.map(unseen => unseen.event.action)
 }
 
 test unseen_actions {
@@ -39,7 +46,7 @@ fn linked(text: Str) -> Snapshot {
 }
 
 test "a write through one of a file's names explains the others" {
-  expect changes(run_with([event(:wrote, each("a", "b"))]), linked("1"), linked("2")).is_empty()
+  expect unseen_in(run_with([event(:wrote, each("a", "b"))]), linked("1"), linked("2")).is_empty()
 }
 
 test "a file that was found late is unseen, unless it was reported as well" {
@@ -48,7 +55,7 @@ test "a file that was found late is unseen, unless it was reported as well" {
     found_late: [event(:created, "a"), event(:created, "b")],
   }
 
-  expect changes(run, Snapshot(), Snapshot()) == [event(:created, "b")]
+  expect unseen_in(run, Snapshot(), Snapshot()) == [Unseen { event: event(:created, "b") }]
 }
 
 table Folder | path: Str {
@@ -165,5 +172,5 @@ test "whatever is renamed, just the files that changed unreported are unseen, by
   })
 
   run = Run { ..run_with(observer.events), moves: observer.moves }
-  expect changes(run, sample, files).map(unseen => unseen.subject) == expected
+  expect unseen_in(run, sample, files).map(unseen => unseen.event.subject) == expected
 }
