@@ -1,6 +1,6 @@
 // Makes the uninterrupted runs that trials are compared with.
 import ./batch { Trouble }
-import ./compare { Difference }
+import ./compare { Difference, Files }
 import ./filter { Filter }
 import ./reader { Readings }
 import ./report
@@ -81,31 +81,12 @@ pub fn establish(sample: Snapshot, request: Request) -> (Baseline, Remains) {
   }
 
   first = run_cleanly(request)
-  if request.filter.pattern_without_records(first.left.readings) is some(pattern) {
-    fail Trouble { message: "--read {pattern} gave no records" }
-  }
-
-  // A file of the sample's that can't be read differs from any of the reference's.
+  check_all_give_records(first.left.readings, request)
   reference = request.filter.apply(first.left.files, first.left.readings)
-  sample_readings = trial.read(sample, request.filter, request.timeout else forever)
-  if reference == request.filter.apply(sample, sample_readings) {
-    fail Trouble {
-      message: "the batch changed none of the compared files. It has to write below its working folder",
-    }
-  }
+  check_differs_from_sample(reference, sample, request)
 
   second = run_cleanly(request)
-  repeated = request.filter.apply(second.left.files, second.left.readings)
-  unstable = compare.differences(reference, repeated)
-    .filter(difference => difference.is_damage(request.order_matters))
-  if not unstable.is_empty() {
-    fail trouble(
-      "two uninterrupted runs left different files. Leave out what varies, with --ignore or --mask",
-      unstable
-        .flat_map(difference => report.difference_lines(difference))
-        .first_items(max_lines_shown),
-    )
-  }
+  check_repeated(reference, second.left, request)
 
   Survey { vocabulary, event_counts, routine } = Survey(sample, first, second)
   slowest_reading = max(longest_time(first.left.readings), longest_time(second.left.readings))
@@ -116,8 +97,8 @@ pub fn establish(sample: Snapshot, request: Request) -> (Baseline, Remains) {
     vocabulary,
     event_counts,
     routine,
-    time_limit: request.timeout else allowance(max(first.run.took, second.run.took)),
-    reading_time_limit: request.timeout else allowance(slowest_reading),
+    time_limit: request.trial_time_limit(max(first.run.took, second.run.took)),
+    reading_time_limit: request.trial_time_limit(slowest_reading),
     runs_with_missed_changes: [first.run.has_missed_changes, second.run.has_missed_changes].count(
       has => has
     ),
@@ -127,23 +108,24 @@ pub fn establish(sample: Snapshot, request: Request) -> (Baseline, Remains) {
   (baseline, first.left)
 }
 
+fn Request.clean_time_limit(self) -> Duration { @timeout else forever }
+
 // A trial's time limit for something that took this long when nothing was killed.
-fn allowance(took: Duration) -> Duration { took * 10 + 10s }
+fn Request.trial_time_limit(self, took: Duration) -> Duration { @timeout else (took * 10 + 10s) }
 
 fn longest_time(readings: Readings) -> Duration {
   readings.map((_, reading) => reading.took).max() else 0s
 }
 
 fn run_cleanly(request: Request) -> CleanRun {
-  time_limit = request.timeout else forever
   trial.reset()
-  run = trial.run(:observe, time_limit)
+  run = trial.run(:observe, request.clean_time_limit())
   if run.ending is :not_started(cause) { fail cause.refusal() }
   if run.ending is not :exited(0) {
     fail trouble("an uninterrupted run {report.ending_text(run.ending)}", last_lines(run.output))
   }
 
-  left = trial.remains_of(run, request.filter, time_limit)
+  left = trial.remains_of(run, request.filter, request.clean_time_limit())
   check_all_read(left.readings)
   CleanRun { run, left }
 }
@@ -156,6 +138,35 @@ fn check_all_read(readings: Readings) {
       line = report.difference_lines(Difference { path, change: :unreadable(reading.ending) })
       fail trouble(report.as_text(line).trim_end(), last_lines(reading.errors))
     }
+  }
+}
+
+fn check_all_give_records(readings: Readings, request: Request) {
+  if request.filter.pattern_without_records(readings) is some(pattern) {
+    fail Trouble { message: "--read {pattern} gave no records" }
+  }
+}
+
+// A file of the sample's that can't be read differs from any of the reference's.
+fn check_differs_from_sample(reference: Files, sample: Snapshot, request: Request) {
+  readings = trial.read(sample, request.filter, request.clean_time_limit())
+  if reference == request.filter.apply(sample, readings) {
+    fail Trouble {
+      message: "the batch changed none of the compared files. It has to write below its working folder",
+    }
+  }
+}
+
+fn check_repeated(reference: Files, second: Remains, request: Request) {
+  unstable = compare.differences(reference, request.filter.apply(second.files, second.readings))
+    .filter(difference => difference.is_damage(request.order_matters))
+  if not unstable.is_empty() {
+    fail trouble(
+      "two uninterrupted runs left different files. Leave out what varies, with --ignore or --mask",
+      unstable
+        .flat_map(difference => report.difference_lines(difference))
+        .first_items(max_lines_shown),
+    )
   }
 }
 
