@@ -7,6 +7,7 @@ import system
 import tasks
 import unix
 import ./observer { Move, Observer }
+import ./orphans { Survival }
 import ./pace { Pace }
 import ./progress { Steps, Trigger }
 import ./sessions { Lookout }
@@ -103,7 +104,7 @@ pub fn Batch.run(self, take purpose: Purpose, time_limit: Duration) -> Run {
   started_at = Clock.monotonic()
   pace = if purpose is :finish(_) { Pace.usual } else { @pace }
   child = @start(take batch_side, pace) catch Unstartable(cause) {
-    check_all_gone()
+    orphans.check_all_gone() catch e { fail survival_trouble(e) }
     return Run { ending: :not_started(cause), events: [], output: [], took: 0s }
   }
 
@@ -318,19 +319,13 @@ fn wait_until_gone(child: exec.ChildId) -> Status {
     :gone | :timed_out => fail stopped()
   }
 
-  exec.stop_adopted(:kill, 0s) catch e {
-    fail trouble("can't kill all of the batch's processes", e)
-  }
-
-  // Until it's reaped, a dead process still looks alive to a batch that checks a lock's owner.
-  while Exec.reap() is :exited(_, _) | :killed(_, _) {}
-
-  check_all_gone()
+  orphans.end_all() catch e { fail survival_trouble(e) }
   status
 }
 
-fn check_all_gone() {
-  if not (Exec.adopted() is :ok(survivors) and survivors.is_empty()) {
-    fail Trouble { message: "some of the batch's processes may still be running" }
+fn survival_trouble(survival: Survival) -> Trouble {
+  match survival {
+    :kill_failed(reason) => trouble("can't kill all of the batch's processes", reason)
+    :still_listed => Trouble { message: "some of the batch's processes may still be running" }
   }
 }

@@ -6,6 +6,7 @@ import net
 import tasks
 import ./batch { Ending, Trouble }
 import ./observer
+import ./orphans
 import ./snapshot { Snapshot }
 
 pub data Job { path: Text, reader: Text }
@@ -166,14 +167,11 @@ fn wait_for_all(child: exec.ChildId) -> Ending {
   // One that ended while they were being listed may have left another.
   loop {
     :ok(survivors) = Exec.adopted() else fail Trouble { message: "can't list a reader's processes" }
-    if reap() { continue }
+    if orphans.reap_one() { continue }
     if survivors.is_empty() { return ending }
     if tasks.sleep(poll_interval) is not :woke { return :timed_out }
   }
 }
-
-// Returns whether any orphan had ended.
-fn reap() -> Bool { Exec.reap() is :exited(_, _) | :killed(_, _) }
 
 fn kill_what_is_left(job: Job, child: exec.ChildId) {
   // A stop only waits for a second.
@@ -181,10 +179,10 @@ fn kill_what_is_left(job: Job, child: exec.ChildId) {
     fail batch.stopped()
   }
 
-  exec.stop_adopted(:kill, 0s) catch e { fail job.trouble("kill", "{e}") }
-  while reap() {}
-
-  if not (Exec.adopted() is :ok(survivors) and survivors.is_empty()) {
-    fail job.trouble("kill", "some of its processes may still be running")
+  orphans.end_all() catch e {
+    fail match e {
+      :kill_failed(reason) => job.trouble("kill", "{reason}")
+      :still_listed => job.trouble("kill", "some of its processes may still be running")
+    }
   }
 }
