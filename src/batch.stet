@@ -6,24 +6,14 @@ import net
 import system
 import tasks
 import unix
+import ./ending { Ending, Unstartable }
 import ./observer { Move, Observer }
 import ./orphans { Survival }
 import ./pace { Pace }
 import ./progress { Steps, Trigger }
 import ./sessions { Lookout }
 import ./stages { Event, Vocabulary }
-
-// Something that keeps the test from going on, in words for the user.
-pub data Trouble { message: Text }
-
-pub fn stopped() -> Trouble { Trouble { message: "the test was stopped" } }
-
-// The command is missing, or can't be executed.
-pub data Unstartable { program: Text, reason: Text }
-
-pub fn Unstartable.refusal(self) -> Trouble {
-  Trouble { message: "can't run {@program} in a copy of the sample: {@reason}" }
-}
+import ./trouble { Trouble }
 
 // The batch runs in `area`/work. The whole area is watched, and the tester alone uses the rest of
 // it.
@@ -35,14 +25,6 @@ pub type Purpose =
 
   // This has the usual priority, so that a busy machine can't make it seem to hang.
   | finish(Vocabulary)
-
-pub type Ending =
-  | exited(Int)
-  | crashed(signal: Int)  // A signal ended it, which the tester didn't send.
-  | not_started(Unstartable)
-  | timed_out
-  | interrupted    // The tester's kill ended it.
-  | kill_too_late  // The command had ended by itself when the kill arrived.
 
 pub data Run {
   ending: Ending,
@@ -116,7 +98,7 @@ pub fn Batch.run(self, take purpose: Purpose, time_limit: Duration) -> Run {
   status = as_cleanup(() => wait_until_gone(child.id()))
 
   // Ctrl-C ends the wait just as the time limit does, and mustn't be taken for a hang.
-  if tasks.is_canceled() { fail stopped() }
+  if tasks.is_canceled() { fail Trouble.stopped() }
   took = Clock.monotonic() - started_at
   @catch_up(terminal.id(), edit watch, edit observer)
 
@@ -284,7 +266,7 @@ fn Batch.catch_up(self, terminal: net.ConnId, edit watch: TreeWatch, edit observ
   marker: Path = "{@area}/{end_marker}"
   _ = io.create_new(marker, none)
   loop {
-    changes = watch.next() else fail stopped()
+    changes = watch.next() else fail Trouble.stopped()
     observer.see(changes, work_prefix)
     if changes.any(change => change.name == end_marker.bytes or change.kind is :events_lost) {
       break
@@ -316,7 +298,7 @@ fn wait_until_gone(child: exec.ChildId) -> Status {
   status: Status = match exec.wait_for_end(child) {
     :exited(code) => :exited(code)
     :killed(signal) => :killed(signal)
-    :gone | :timed_out => fail stopped()
+    :gone | :timed_out => fail Trouble.stopped()
   }
 
   orphans.end_all() catch e { fail survival_trouble(e) }

@@ -1,5 +1,4 @@
 // Makes the uninterrupted runs that trials are compared with.
-import ./batch { Trouble }
 import ./compare { Difference, Files }
 import ./filter { Filter }
 import ./reader { Readings }
@@ -7,6 +6,7 @@ import ./report
 import ./snapshot { Snapshot }
 import ./survey { CleanRun, Survey }
 import ./trial { Baseline, Bench, Remains }
+import ./trouble { Trouble }
 
 const max_lines_shown = 10
 

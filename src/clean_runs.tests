@@ -1,5 +1,5 @@
-import ./batch { Ending }
 import ./campaign
+import ./ending { Ending }
 import ./fake_bench { Design, FakeBench }
 import ./filter { ReadOption }
 import ./helpers { request, run_with, text_files, wrote }

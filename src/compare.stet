@@ -1,5 +1,5 @@
 // Finds how the files that a rerun left differ from those of an uninterrupted run.
-import ./batch { Ending }
+import ./ending { Ending }
 import ./records { Mismatch, Record, copies }
 
 pub type Content =

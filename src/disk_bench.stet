@@ -1,11 +1,12 @@
 // The real bench: a work folder on disk, and the user's command.
 import io
-import ./batch { Batch, Purpose, Trouble }
-import ./observer
+import ./batch { Batch, Purpose }
+import ./logs
 import ./reader { Desk, Job, Readings }
 import ./report
 import ./snapshot { Snapshot }
 import ./trial { Bench, Remains, Trial }
+import ./trouble { Trouble }
 
 // Every run has the same work folder, so that a path that the batch records is the same too.
 pub data DiskBench {
@@ -110,7 +111,7 @@ fn DiskBench.save_trial(self, trial: Trial, remains: [Remains]) {
   if @has_readers and remains.last() is some(rerun) {
     save_records("{folder}/records", rerun.readings)
     var log = List<u8>()
-    for _, reading in rerun.readings { observer.add_to_log(edit log, reading.errors) }
+    for _, reading in rerun.readings { logs.add(edit log, reading.errors) }
     io.save("{folder}/readers.log", log, durable: false)
   }
 

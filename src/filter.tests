@@ -1,4 +1,4 @@
-import ./batch { Ending }
+import ./ending { Ending }
 import ./helpers { text_files }
 import ./reader { Reading }
 import ./report

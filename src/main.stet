@@ -5,7 +5,7 @@ import io
 import sockets
 import system
 import unix
-import ./batch { Batch, Trouble }
+import ./batch { Batch }
 import ./campaign
 import ./clean_runs
 import ./disk_bench { DiskBench }
@@ -16,6 +16,7 @@ import ./reader { Desk }
 import ./report
 import ./snapshot { Snapshot }
 import ./trial { Bench }
+import ./trouble { Trouble }
 
 // Kills COMMAND at different stages in copies of the folder SAMPLE, runs it again, and checks that
 // the final files match those of an uninterrupted run. The results go in the new folder REPORT.

@@ -1,12 +1,10 @@
 // Turns a run's raw output and file notifications into one list of events.
 import system
 import unix
+import ./logs
 import ./progress { Trail }
 import ./stages { Action, Event, Vocabulary }
 
-// A rerun that's stuck in a loop can print until its time is up, so only part of its output is
-// kept.
-const kept_output_bytes = 16 << 20
 const kept_message_bytes = 500
 
 // A rename. A path outside the work folder begins with ../, and `from` is none if it isn't watched.
@@ -32,16 +30,9 @@ pub fn Observer.new(
   Observer { max_events, vocabulary }
 }
 
-pub fn add_to_log(edit log: List<u8>, bytes: [u8]) {
-  log.extend(bytes)
-  if log.size > 2 * kept_output_bytes {
-    log = concat(["[earlier output was left out]\n", log.last_items(kept_output_bytes)])
-  }
-}
-
 // A message ends at a line feed, or at the carriage return with which a progress bar redraws.
 pub fn Observer.hear(edit self, bytes: [u8]) {
-  add_to_log(edit @output, bytes)
+  logs.add(edit @output, bytes)
   for byte in bytes {
     if byte is not '\n' | '\r' {
       if @unfinished_line.size < kept_message_bytes { @unfinished_line.push(byte) }

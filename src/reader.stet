@@ -4,10 +4,11 @@ import exec
 import io
 import net
 import tasks
-import ./batch { Ending, Trouble }
-import ./observer
+import ./ending { Ending }
+import ./logs
 import ./orphans
 import ./snapshot { Snapshot }
+import ./trouble { Trouble }
 
 pub data Job { path: Text, reader: Text }
 
@@ -90,7 +91,7 @@ fn Desk.run(self, job: Job, time_limit: Duration) -> Reading {
   as_cleanup(() => kill_what_is_left(job, child.id()))
 
   // Ctrl-C ends the wait just as the time limit does, and mustn't be taken for a hang.
-  if tasks.is_canceled() { fail batch.stopped() }
+  if tasks.is_canceled() { fail Trouble.stopped() }
   took = Clock.monotonic() - started_at
   size = if ending is :timed_out {
     min(printed.size(), kept_unfinished_bytes)
@@ -132,7 +133,7 @@ fn follow(child: exec.ChildId, spool: io.File, edit errors: List<u8>) -> Ending 
   output_pipe = Exec.stream(child, :output) else panic("the reader's output is a pipe")
   error_pipe = Exec.stream(child, :error) else panic("the reader's errors go to a pipe")
   (has_all_errors, has_all_output, ending) = tasks.all(
-    () => drain(error_pipe, bytes => observer.add_to_log(edit errors, bytes)),
+    () => drain(error_pipe, bytes => logs.add(edit errors, bytes)),
     () => drain(output_pipe, bytes => as_cleanup(() => spool.add(bytes))),
     () => wait_for_all(child),
   )
@@ -176,7 +177,7 @@ fn wait_for_all(child: exec.ChildId) -> Ending {
 fn kill_what_is_left(job: Job, child: exec.ChildId) {
   // A stop only waits for a second.
   if exec.stop(child, :kill, 0s) is :timed_out and exec.wait_for_end(child) is :timed_out {
-    fail batch.stopped()
+    fail Trouble.stopped()
   }
 
   orphans.end_all() catch e {

@@ -1,9 +1,9 @@
 // Words the results: a map of the stages, and what each damaging trial did to the records.
 import printf
 import unicode
-import ./batch { Ending }
 import ./campaign { Results, RowVerdict }
 import ./compare { Difference }
+import ./ending { Ending }
 import ./records { Mismatch }
 import ./stages { Action, Stage }
 import ./trial { Kill, Trial }

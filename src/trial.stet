@@ -1,12 +1,14 @@
 // One trial: lay out the sample, kill the batch, clear its locks, run it again, and compare the
 // files.
-import ./batch { Ending, Purpose, Run, Trouble }
+import ./batch { Purpose, Run }
 import ./compare { Difference, Files }
+import ./ending { Ending }
 import ./filter { Filter }
 import ./progress { Aim, Point, Steps, Trigger }
 import ./reader { Job, Readings }
 import ./snapshot { Snapshot }
 import ./stages { Event, Stage, Vocabulary }
+import ./trouble { Trouble }
 
 // The work folder, and the batch that runs in it.
 pub port Bench {
@@ -329,14 +331,14 @@ fn kill_of(killed: Run, aim: Aim, vocabulary: Vocabulary) -> Kill {
 pub fn reset() {
   answer = Bench.reset()
   if answer is :failed(trouble) { fail trouble }
-  if answer is not :done { fail batch.stopped() }
+  if answer is not :done { fail Trouble.stopped() }
 }
 
 pub fn run(take purpose: Purpose, time_limit: Duration) -> Run {
   match Bench.run(purpose, time_limit) {
     :ran(ran) => ran
     :failed(trouble) => fail trouble
-    else => fail batch.stopped()
+    else => fail Trouble.stopped()
   }
 }
 
@@ -344,26 +346,26 @@ pub fn look() -> Snapshot {
   match Bench.look() {
     :found(files) => files
     :failed(trouble) => fail trouble
-    else => fail batch.stopped()
+    else => fail Trouble.stopped()
   }
 }
 
 fn clear(files: Snapshot, filter: Filter) {
   answer = Bench.clear(filter.paths_to_clear(files))
   if answer is :failed(trouble) { fail trouble }
-  if answer is not :done { fail batch.stopped() }
+  if answer is not :done { fail Trouble.stopped() }
 }
 
 pub fn read(files: Snapshot, filter: Filter, time_limit: Duration) -> Readings {
   match Bench.read(files, filter.jobs(files), time_limit) {
     :got(readings) => readings
     :failed(trouble) => fail trouble
-    else => fail batch.stopped()
+    else => fail Trouble.stopped()
   }
 }
 
 fn preserve(trial: Trial, remains: [Remains]) {
   answer = Bench.preserve(trial, remains)
   if answer is :failed(trouble) { fail trouble }
-  if answer is not :done { fail batch.stopped() }
+  if answer is not :done { fail Trouble.stopped() }
 }

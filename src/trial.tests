@@ -1,3 +1,4 @@
+import ./ending { Unstartable }
 import ./fake_bench { Design, FakeBench, baseline_for, text_of }
 import ./helpers { aim_at, point, run_with, wrote }
 import ./reader { Reading }
@@ -112,7 +113,7 @@ test "a late kill leaves no doubt about a recovery that left the right files"
 }
 
 fn unstartable() -> Bench.run {
-  cause = batch.Unstartable { program: "./pay", reason: "it's gone" }
+  cause = Unstartable { program: "./pay", reason: "it's gone" }
   :ran(Run { ..run_with([]), ending: :not_started(cause) })
 }
 
