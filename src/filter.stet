@@ -1,15 +1,12 @@
 // Takes out of a snapshot what rightly varies from run to run, such as logs and timestamps, and
 // says which files are compared through a reader, and which are deleted after a kill.
 import glob
-import siphash
 import system
 import ./compare { Content, Files }
+import ./masks { Mask }
+import ./pairing { Masked }
 import ./reader { Job, Readings }
-import ./records { Record }
 import ./snapshot { Entry, Snapshot }
-
-// Text in which each # stands for a run of digits.
-pub type Mask = Text where it.contains("#"), "needs a # to stand for a number"
 
 // PATTERN=READER, split at the first =.
 pub type ReadOption = Text where has_both_sides(it), "has to be PATTERN=READER"
@@ -136,21 +133,12 @@ pub fn Filter.apply(self, entries: Snapshot, readings: Readings = Map()) -> File
     })
   }
 
-  spec unsorted = kept
   prove every name, entry in entries {
     @ignored.ignores(name, entry.content is :folder)
       or any file in kept { file.content == @content_of(name, entry, readings) }
   }
 
-  // Names that have become the same are put in order by their contents, so that the masked numbers
-  // have no say in which file is compared with which.
-  if Set.of(kept.map(file => file.name)).size < kept.size {
-    hashes = content_hashes(kept)
-    kept.sort_by(file => (file.name[..], hashes[file.true_name]))
-  }
-
-  prove every file in unsorted { kept.has(file) }
-  with_distinct_paths(kept)
+  pairing.files_of(kept)
 }
 
 fn Filter.content_of(self, name: Str, entry: Entry, readings: Readings) -> Content {
@@ -184,107 +172,8 @@ fn Filter.file_of(self, bytes: [u8]) -> Content {
   :file(if bytes.has(0) { copy bytes } else { @masked(bytes) })
 }
 
-data Masked { true_name: Text, name: Text, content: Content }
-
-// If two names differ only in masked numbers, both stay, since one may be a duplicate. The second
-// gets " (2)", and if it's a folder, it keeps its own files.
-fn with_distinct_paths(take kept: List<Masked>) -> Files {
-  claim result.size == (old kept).size
-  claim every file in old kept { result.values().has(file.content) }
-
-  var files = Files(), folders = Map<Text, Text>(), uses = Map<Text, Int>()
-  for file in take kept {
-    wanted = if folders.get(parent_of(file.true_name)) is some(folder) {
-      "{folder}/{last_part(file.name)}"
-    } else {
-      file.name
-    }
-
-    var path = copy wanted
-    while files.has(path) {
-      uses.increment(wanted)
-      path = "{wanted} ({uses[wanted] + 1})"
-    }
-
-    if file.content is :folder { folders[file.true_name] = path }
-    files[path] = take file.content
-  }
-
-  files
-}
-
-// Two hashes for each true name, which for a folder cover all that's in it. The first leaves out
-// the order of records. They only pair files up, so a collision can't hide a difference.
-fn content_hashes(kept: [Masked]) -> Map<Text, (u64, u64)> {
-  var hashes = Map<Text, (u64, u64)>()
-  for file in reverse kept {
-    own = match file.content {
-      :file(bytes) => (sum_of_hashes(records.split(bytes)), hash(0, bytes))
-      // This sorts last, so that it doesn't take the place of a file that's right.
-      :unreadable(_) => (u64.max_value(), u64(0))
-      :link(target) => (hash(1, target), u64(0))
-      :pipe => (u64(1), u64(0))
-      :socket_or_device => (u64(2), u64(0))
-      :folder => hashes.get(file.true_name) else (u64(0), u64(0))
-    }
-
-    hashes[file.true_name] = own
-    edit folder = hashes.get_or_insert(parent_of(file.true_name), (0, 0))
-    folder = (folder.0 +% hash(own.0, file.name), folder.1 +% hash(own.1, file.name))
-  }
-
-  hashes
-}
-
-fn sum_of_hashes(lines: [Record]) -> u64 {
-  var sum = hash(0, [])
-  for line in lines { sum = sum +% hash(0, line) }
-  sum
-}
-
-fn hash(first: u64, bytes: [u8]) -> u64 { siphash.siphash13([0; 16], first, bytes) }
-
-fn parent_of(path: Str) -> Str { path[..path.find_last('/') else 0] }
-fn last_part(path: Str) -> Str { path.cut_last('/').1 else path }
-
 fn Filter.masked(self, text: [u8]) -> List<u8> {
   var result = copy text
-  for mask in @masks { result = apply_mask(mask, result) }
+  for mask in @masks { result = masks.apply(mask, result) }
   result
-}
-
-// Replaces each match of `mask` with the mask itself.
-pub fn apply_mask(mask: Mask, text: [u8]) -> List<u8> {
-  var masked = List<u8>(), at = 0
-  while at < text.size {
-    if match_end(mask, text, at) is some(end) {
-      masked.extend(mask)
-      at = end
-    } else {
-      masked.push(text[at])
-      at += 1
-    }
-  }
-
-  masked
-}
-
-const digits = ascii_set("0123456789")
-
-fn match_end(mask: Mask, text: [u8], start: Size) -> Size? {
-  var at = start
-  for index, wanted in mask.bytes {
-    byte = try text.get(at)
-    if wanted != '#' {
-      if byte != wanted { return none }
-      at += 1
-      continue
-    }
-
-    // A number is taken whole, and `####` means the same as `#`.
-    if not byte.is_digit() or (index == 0 and at > 0 and text[at - 1].is_digit()) { return none }
-    if mask.get(index + 1) != '#' { at = text.skip(at, digits) }
-  }
-
-  at
 }

@@ -3,19 +3,6 @@ import ./helpers { text_files }
 import ./reader { Reading }
 import ./report
 
-fn masked(mask: Mask, text: Str) -> Text { apply_mask(mask, text).utf8_lossy() }
-
-test masked {
-  "#:#:#", "ann,1200,09:15:02\n"        => "ann,1200,#:#:#\n"
-  "##:##", "9:15 and 10:20"             => "##:## and ##:##"
-  "pid #", "pid 7, pid x, paid 7, pid " => "pid #, pid x, paid 7, pid "
-  "#:#", "12:"                          => "12:"
-}
-
-test "a mask never adds or removes a record" (text: List<u8>) {
-  expect apply_mask("#", text).count(byte => byte == '\n') == text.count(byte => byte == '\n')
-}
-
 test "ignored files are left out" {
   entries = text_files([("a.csv", ""), ("a.log", ""), ("old/b.log", ""), ("tmp/c", "")])
   expect Filter(["*.log", "tmp/"], []).apply(entries).keys() == ["a.csv"]

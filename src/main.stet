@@ -9,7 +9,8 @@ import ./batch { Batch }
 import ./campaign
 import ./clean_runs
 import ./disk_bench { DiskBench }
-import ./filter { Filter, Mask, ReadOption }
+import ./filter { Filter, ReadOption }
+import ./masks { Mask }
 import ./pace { Pace }
 import ./plan { Count, KillCount }
 import ./reader { Desk }

@@ -1,5 +1,5 @@
 // Sorts what a batch was seen to do into stages, under names that are the same in every run.
-import ./filter
+import ./masks
 
 pub table Action | verb: Str {
   printed        | "printed"
@@ -105,7 +105,7 @@ pub fn count(passed: [Stage]) -> Map<Stage, Int> {
   counts
 }
 
-fn without_numbers(text: Str) -> Text { filter.apply_mask("#", text).utf8_lossy() }
+fn without_numbers(text: Str) -> Text { masks.apply("#", text).utf8_lossy() }
 
 // An event's possible names, from the widest to the narrowest.
 fn names_of(event: Event) -> List<Name> {
