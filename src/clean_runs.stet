@@ -1,6 +1,8 @@
 // Makes the uninterrupted runs that trials are compared with.
+import ./clearing { Clearing }
 import ./compare { Difference, Files }
 import ./filter { Filter }
+import ./read_rules { ReadRules }
 import ./reader { Readings }
 import ./report
 import ./snapshot { Snapshot }
@@ -10,7 +12,13 @@ import ./trouble { Trouble }
 
 const max_lines_shown = 10
 
-pub data Request { filter: Filter, order_matters: Bool, timeout: Duration? }
+pub data Request {
+  filter: Filter,
+  read_rules: ReadRules,
+  clearing: Clearing,
+  order_matters: Bool,
+  timeout: Duration?,
+}
 
 spec fn have_all_worked(readings: Readings) -> Bool {
   every _, reading in readings { reading.ending is :exited(0) }
@@ -23,6 +31,8 @@ pub fn establish(sample: Snapshot, request: Request) -> (Baseline, Remains) {
   claim if succeeds {
     baseline = result.0
     identical(baseline.filter, request.filter)
+      and identical(baseline.read_rules, request.read_rules)
+      and identical(baseline.clearing, request.clearing)
       and baseline.order_matters == request.order_matters
       and (request.timeout is none or request.timeout == baseline.time_limit)
       and (request.timeout is none or request.timeout == baseline.reading_time_limit)
@@ -43,11 +53,12 @@ pub fn establish(sample: Snapshot, request: Request) -> (Baseline, Remains) {
 
   claim if succeeds { have_all_worked(result.1.readings) }
   claim if succeeds {
-    request.filter.pattern_without_records(result.1.readings) is none
+    request.read_rules.pattern_without_records(result.1.readings) is none
   }
 
   claim before Bench.read(files, jobs, time_limit) {
-    jobs == request.filter.jobs(files) and time_limit == (request.timeout else forever)
+    jobs == request.read_rules.jobs(request.filter, files)
+      and time_limit == (request.timeout else forever)
   }
 
   // Both runs begin from the sample, are left alone and exit with 0, and their files agree.
@@ -81,7 +92,7 @@ pub fn establish(sample: Snapshot, request: Request) -> (Baseline, Remains) {
   }
 
   first = run_cleanly(request)
-  check_all_give_records(first.left.readings, request)
+  check_all_give_records(first.left.readings, request.read_rules)
   reference = request.filter.apply(first.left.files, first.left.readings)
   check_differs_from_sample(reference, sample, request)
 
@@ -93,6 +104,8 @@ pub fn establish(sample: Snapshot, request: Request) -> (Baseline, Remains) {
   baseline = Baseline {
     reference,
     filter: request.filter,
+    read_rules: request.read_rules,
+    clearing: request.clearing,
     order_matters: request.order_matters,
     vocabulary,
     event_counts,
@@ -125,7 +138,7 @@ fn run_cleanly(request: Request) -> CleanRun {
     fail trouble("an uninterrupted run {report.ending_text(run.ending)}", last_lines(run.output))
   }
 
-  left = trial.remains_of(run, request.filter, request.clean_time_limit())
+  left = trial.remains_of(run, request.read_rules, request.filter, request.clean_time_limit())
   check_all_read(left.readings)
   CleanRun { run, left }
 }
@@ -141,15 +154,16 @@ fn check_all_read(readings: Readings) {
   }
 }
 
-fn check_all_give_records(readings: Readings, request: Request) {
-  if request.filter.pattern_without_records(readings) is some(pattern) {
+fn check_all_give_records(readings: Readings, rules: ReadRules) {
+  if rules.pattern_without_records(readings) is some(pattern) {
     fail Trouble { message: "--read {pattern} gave no records" }
   }
 }
 
 // A file of the sample's that can't be read differs from any of the reference's.
 fn check_differs_from_sample(reference: Files, sample: Snapshot, request: Request) {
-  readings = trial.read(sample, request.filter, request.clean_time_limit())
+  jobs = request.read_rules.jobs(request.filter, sample)
+  readings = trial.read(sample, jobs, request.clean_time_limit())
   if reference == request.filter.apply(sample, readings) {
     fail Trouble {
       message: "the batch changed none of the compared files. It has to write below its working folder",

@@ -1,8 +1,8 @@
 import ./campaign
 import ./ending { Ending }
 import ./fake_bench { Design, FakeBench }
-import ./filter { ReadOption }
 import ./helpers { request, run_with, text_files, wrote }
+import ./read_rules { ReadOption }
 import ./reader { Reading }
 import ./stages { Event }
 
@@ -67,7 +67,7 @@ test "whichever files can't be watched, a pass takes a kill after a change to ea
 }
 
 fn reading(reads: [ReadOption] = ["ledger=pay"], timeout: Duration? = none) -> Request {
-  Request { filter: Filter([], [], reads), order_matters: false, timeout }
+  Request { ..request(timeout: timeout), read_rules: ReadRules(reads) }
 }
 
 const paid = Reading { ending: :exited(0), printed: "pay 1\n" }

@@ -1,16 +1,16 @@
 import ./ending { Ending }
-import ./helpers { text_files }
+import ./helpers { printing, text_files }
 import ./reader { Reading }
 import ./report
 
 test "ignored files are left out" {
   entries = text_files([("a.csv", ""), ("a.log", ""), ("old/b.log", ""), ("tmp/c", "")])
-  expect Filter(["*.log", "tmp/"], []).apply(entries).keys() == ["a.csv"]
+  expect Filter(["*.log", "tmp/"], []).apply(entries, Map()).keys() == ["a.csv"]
 }
 
 test "a second file whose name differs only in a masked number isn't hidden" {
   entries = text_files([("bank-0915", "ann,12 at 0915"), ("bank-0916", "")])
-  expect Filter([], ["bank-#", "at #"]).apply(entries)
+  expect Filter([], ["bank-#", "at #"]).apply(entries, Map())
     == Map.of_pairs([("bank-#", :file("")), ("bank-# (2)", :file("ann,12 at #"))])
 }
 
@@ -31,7 +31,7 @@ test "with no options, every name and content is compared as it is" (
     listed[names[at]] = Entry { content }
   }
 
-  expect Filter([], []).apply(listed) == files
+  expect Filter([], []).apply(listed, Map()) == files
 }
 
 test "a mask applies to a link's target, but not to a file that isn't text" {
@@ -39,7 +39,7 @@ test "a mask applies to a link's target, but not to a file that isn't text" {
     ("db", Entry { content: :file("\0 12") }),
     ("latest", Entry { content: :link("bank-12") }),
   ])
-  expect Filter([], ["#"]).apply(entries)
+  expect Filter([], ["#"]).apply(entries, Map())
     == Map.of_pairs([("db", :file("\0 12")), ("latest", :link("bank-#"))])
 }
 
@@ -49,7 +49,7 @@ type Cents = Int where 9 <= it <= 10
 
 fn masked_ledger(payments: [Payment]) -> Files {
   lines = payments.map(paid => "{paid.employee} {paid.cents} at {paid.time}\n")
-  Filter(["*.log"], ["at #"]).apply(text_files([("ledger", lines.join(""))]))
+  Filter(["*.log"], ["at #"]).apply(text_files([("ledger", lines.join(""))]), Map())
 }
 
 fn amounts(payments: [Payment]) -> List<(Text, Int)> {
@@ -71,13 +71,13 @@ test "the same slips under other masked numbers are no difference" {
   filter = Filter([], ["slip-#"])
   reference = text_files([("slip-8", "ann\n"), ("slip-9", "bo\n")])
   later = text_files([("slip-10", "bo\n"), ("slip-9", "ann\n")])
-  expect compare.differences(filter.apply(reference), filter.apply(later)).is_empty()
+  expect compare.differences(filter.apply(reference, Map()), filter.apply(later, Map())).is_empty()
 }
 
 test "a masked name for each of 60,000 employees takes no longer than other names" {
   var slips = Snapshot()
   for number in 0..60_000 { slips["slip-{number}"] = Entry { content: :file([]) } }
-  expect Filter([], ["slip-#"]).apply(slips).size == slips.size
+  expect Filter([], ["slip-#"]).apply(slips, Map()).size == slips.size
 }
 
 // A folder of slips, each of which has a line for each of its employees.
@@ -93,7 +93,7 @@ fn masked_tree(folders: [SlipFolder]) -> Files {
     }
   }
 
-  Filter([], ["-#"]).apply(entries)
+  Filter([], ["-#"]).apply(entries, Map())
 }
 
 fn without_numbers(folders: [SlipFolder], order_matters: Bool) -> List<List<List<Text>>> {
@@ -128,8 +128,6 @@ test "trees with masked names match exactly if they'd be the same with other num
     == (without_numbers(due, order_matters) != without_numbers(found, order_matters))
 }
 
-fn printing(text: Str) -> Reading { Reading { ending: :exited(0), printed: copy text.bytes } }
-
 // Every file has the same bytes, which aren't text.
 fn as_read(filter: Filter, files: [(Str, Reading)]) -> Files {
   readings: Readings = Map.of(files, ((name, reading)) => (copy name, copy reading))
@@ -144,7 +142,7 @@ fn findings(filter: Filter, due: [(Str, Reading)], found: [(Str, Reading)]) -> L
 test "what a reader prints is compared just as a file with those bytes is" (printed: List<u8>) {
   filter = Filter([], ["#"])
   expect as_read(filter, [("db-7", Reading { ending: :exited(0), printed })])
-    == filter.apply(Map.of_pairs([("db-7", Entry { content: :file(printed) })]))
+    == filter.apply(Map.of_pairs([("db-7", Entry { content: :file(printed) })]), Map())
 }
 
 fn after_reader(ending: Ending) -> List<Text> {
@@ -167,70 +165,4 @@ test "a left-over file whose reader fails is only left over, even beside one wit
   found: List<(Str, Reading)> = [("db-1", torn), ("db-2", printing("ann\n"))]
   expect findings(Filter([], ["#"]), [("db-9", printing("ann\n"))], found)
     == ["db-# (2) is left over: an uninterrupted run doesn't leave it"]
-}
-
-test has_both_sides {
-  "a=b"  => true
-  "a=="  => true
-  "a"    => false
-  "a="   => false
-  "=a=b" => false
-}
-
-test "only regular files are read, --ignore wins, and then the first --read that matches" {
-  var entries = text_files([("a.db", ""), ("a.db-wal", ""), ("b.db", ""), ("c", ""), ("out/d", "")])
-  entries["folder.db"] = Entry { content: :folder }
-  entries["link.db"] = Entry { content: :link("a.db") }
-  entries["pipe.db"] = Entry { content: :pipe }
-  expect Filter(["*-wal"], [], ["a.*=x=1 first", "*.db=second", "out/=third"]).jobs(entries) == [
-    Job { path: "a.db", reader: "x=1 first" },
-    Job { path: "b.db", reader: "second" },
-    Job { path: "out/d", reader: "third" },
-  ]
-}
-
-test "files are read in byte order of path, which isn't a listing's" {
-  names: List<Text> = ["B", "a.db", "a/db", system.decode_file_name([0x80]), "é"]
-  entries = Map.of(names.reversed(), name => (name, Entry { content: :file([]) }))
-  expect Filter([], [], ["*=cat"]).jobs(entries).map(job => job.path) == names
-}
-
-fn without_records(reads: [ReadOption]) -> Text? {
-  readings: Readings = Map.of_pairs([("a.db", printing("")), ("b.db", printing("\n"))])
-  Filter([], [], reads).pattern_without_records(readings)
-}
-
-test without_records {
-  ["*.db=cat"]             => none
-  ["*.db=cat", "*.gz=cat"] => "*.gz"
-  ["*.db=cat", "b.db=cat"] => "b.db"
-  ["*.db=cat", "*.db=cat"] => "*.db"
-  ["a.db=cat", "*.db=cat"] => "a.db"
-}
-
-// Every file is ignored and every number masked, which has to make no difference.
-fn cleared_by(patterns: [Text]) -> Text {
-  entries: Snapshot = Map.of_pairs([
-    ("latest", Entry { content: :link("run") }),
-    ("old", Entry { content: :folder }),
-    ("old/pay7.lock", Entry { content: :file("") }),
-    ("pay7.lock", Entry { content: :link("nobody") }),
-    ("pay8.lock", Entry { content: :socket_or_device }),
-    ("run", Entry { content: :folder }),
-    ("run/owner", Entry { content: :file("12\n") }),
-  ])
-  Filter(["*"], ["#"], cleared: patterns).paths_to_clear(entries).join(" ")
-}
-
-test cleared_by {
-  []                        => ""
-  ["", "/", "other.lock"]   => ""
-  ["pay#.lock"]             => ""
-  ["pay7.lock"]             => "old/pay7.lock pay7.lock"
-  ["/pay7.lock"]            => "pay7.lock"
-  ["run/", "*.lock", "run"] => "old/pay7.lock pay7.lock pay8.lock run run/owner"
-  ["run/*"]                 => "run/owner"
-  ["latest/", "latest/*"]   => ""
-  ["*.lock", "!pay7.lock"]  => "pay8.lock"
-  ["run", "!run/owner"]     => "run run/owner"
 }

@@ -1,8 +1,11 @@
 // What the tests of several modules share.
 import ./batch { Run }
 import ./clean_runs { Request }
+import ./clearing { Clearing }
 import ./filter { Filter }
 import ./progress { Aim, Point }
+import ./read_rules { ReadRules }
+import ./reader { Reading }
 import ./snapshot { Entry, Snapshot }
 import ./stages { Action, Event, Stage, Vocabulary }
 import ./survey { CleanRun, Survey }
@@ -41,8 +44,16 @@ pub fn text_files(pairs: [(Str, Str)]) -> Snapshot {
 }
 
 pub fn request(order_matters: Bool = false, timeout: Duration? = none) -> Request {
-  Request { filter: Filter(["*.log"], []), order_matters, timeout }
+  Request {
+    filter: Filter(["*.log"], []),
+    read_rules: ReadRules([]),
+    clearing: Clearing([]),
+    order_matters,
+    timeout,
+  }
 }
+
+pub fn printing(text: Str) -> Reading { Reading { ending: :exited(0), printed: copy text.bytes } }
 
 // What's established, with no options, by two clean runs that have these events and leave these
 // files.
@@ -50,13 +61,17 @@ pub fn baseline_of(events: [Event], files: Snapshot = Map()) -> Baseline {
   clean = CleanRun { run: run_with(events), left: Remains { files: Map(), output: [] } }
   Survey { vocabulary, event_counts, routine } = Survey(Map(), clean, clean)
   Baseline {
-    reference: Filter([], []).apply(files),
+    reference: Filter([], []).apply(files, Map()),
     filter: Filter([], []),
+    read_rules: ReadRules([]),
+    clearing: Clearing([]),
     order_matters: false,
     vocabulary,
     event_counts,
     routine,
     time_limit: 1m,
     reading_time_limit: 1m,
+    runs_with_missed_changes: 0,
+    has_other_session: false,
   }
 }

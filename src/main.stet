@@ -8,11 +8,13 @@ import unix
 import ./batch { Batch }
 import ./campaign
 import ./clean_runs
+import ./clearing { Clearing }
 import ./disk_bench { DiskBench }
-import ./filter { Filter, ReadOption }
+import ./filter { Filter }
 import ./masks { Mask }
 import ./pace { Pace }
 import ./plan { Count, KillCount }
+import ./read_rules { ReadOption, ReadRules }
 import ./reader { Desk }
 import ./report
 import ./snapshot { Snapshot }
@@ -166,7 +168,9 @@ fn run(options: Options) -> u8 {
 
   // Every option reaches the code that it's for.
   claim before clean_runs.establish(_, request) {
-    identical(request.filter, Filter(options.ignore, options.mask, options.read, options.clear))
+    identical(request.filter, Filter(options.ignore, options.mask))
+      and identical(request.read_rules, ReadRules(options.read))
+      and identical(request.clearing, Clearing(options.clear))
       and request.order_matters == options.ordered
       and request.timeout == options.timeout
   }
@@ -219,7 +223,9 @@ fn run(options: Options) -> u8 {
   }
 
   request = clean_runs.Request {
-    filter: Filter(options.ignore, options.mask, options.read, options.clear),
+    filter: Filter(options.ignore, options.mask),
+    read_rules: ReadRules(options.read),
+    clearing: Clearing(options.clear),
     order_matters: options.ordered,
     timeout: options.timeout,
   }

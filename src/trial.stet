@@ -1,10 +1,12 @@
 // One trial: lay out the sample, kill the batch, clear its locks, run it again, and compare the
 // files.
 import ./batch { Purpose, Run }
+import ./clearing { Clearing }
 import ./compare { Difference, Files }
 import ./ending { Ending }
 import ./filter { Filter }
 import ./progress { Aim, Point, Steps, Trigger }
+import ./read_rules { ReadRules }
 import ./reader { Job, Readings }
 import ./snapshot { Snapshot }
 import ./stages { Event, Stage, Vocabulary }
@@ -32,18 +34,20 @@ pub port Bench {
   preserve(trial: Trial, remains: [Remains]) keeps within forever -> done | failed(Trouble)
 }
 
-// What the clean runs established, and how to compare with them.
+// What the clean runs established, and what the user asked of each trial.
 pub data Baseline {
   reference: Files,
   filter: Filter,
+  read_rules: ReadRules,
+  clearing: Clearing,
   order_matters: Bool,
   vocabulary: Vocabulary,
   event_counts: Map<Stage, Int>,
   routine: Steps,  // the steps that a clean run takes
   time_limit: Duration,
   reading_time_limit: Duration,
-  runs_with_missed_changes: Int = 0,
-  has_other_session: Bool = false,
+  runs_with_missed_changes: Int,
+  has_other_session: Bool,
 }
 
 // A kill that interrupted a run. It's credited to where it landed, which may be past its aim.
@@ -98,16 +102,17 @@ pub spec fn was_last_seen_intact(baseline: Baseline) -> Bool {
     )
 }
 
-spec fn has_unreadable_file(filter: Filter, files: Snapshot, readings: Readings) -> Bool {
+spec fn has_unreadable_file(baseline: Baseline, files: Snapshot, readings: Readings) -> Bool {
   any path, reading in readings {
-    filter.is_to_be_read(files, path) and reading.ending is not :exited(0)
+    baseline.read_rules.is_to_be_read(baseline.filter, files, path)
+      and reading.ending is not :exited(0)
   }
 }
 
-spec fn has_reader_failed(filter: Filter) -> Bool {
+spec fn has_reader_failed(baseline: Baseline) -> Bool {
   last Bench.read(files, _, _) returned answer
     and answer is :got(readings)
-    and has_unreadable_file(filter, files, readings)
+    and has_unreadable_file(baseline, files, readings)
 }
 
 spec fn has_bench_failed() -> Bool {
@@ -147,7 +152,7 @@ pub fn attempt(baseline: Baseline, number: Int, aims: [Aim]) -> Outcome {
       and Bench.look.calls.size == Bench.run.calls.size
       and last Bench.look returned seen
       and seen is :found(files)
-      and paths == baseline.filter.paths_to_clear(files)
+      and paths == baseline.clearing.paths_in(files)
   }
 
   // A trial counts only if a kill interrupted it, and it lists as many kills as did.
@@ -179,7 +184,7 @@ pub fn attempt(baseline: Baseline, number: Int, aims: [Aim]) -> Outcome {
   }
 
   // Nor is it harmless, or forgotten, if one of those files couldn't be read.
-  claim if succeeds and has_reader_failed(baseline.filter) {
+  claim if succeeds and has_reader_failed(baseline) {
     result is :in_doubt(_, _) or (result is :tested(tested, _) and tested.is_damaging)
   }
 
@@ -188,7 +193,7 @@ pub fn attempt(baseline: Baseline, number: Int, aims: [Aim]) -> Outcome {
     last Bench.look returned seen
       and seen is :found(last_files)
       and identical(files, last_files)
-      and jobs == baseline.filter.jobs(files)
+      and jobs == baseline.read_rules.jobs(baseline.filter, files)
       and time_limit == baseline.reading_time_limit
   }
 
@@ -253,7 +258,7 @@ pub fn attempt(baseline: Baseline, number: Int, aims: [Aim]) -> Outcome {
       }
 
       if killed.ending is :kill_too_late | :timed_out {
-        left = remains_of(killed, baseline.filter, baseline.reading_time_limit)
+        left = remains_of(killed, baseline.read_rules, baseline.filter, baseline.reading_time_limit)
         is_harmless = not baseline.is_damage(killed.ending, baseline.differences(left))
         return if is_harmless { :missed(kills) } else { :in_doubt(kills[0].landed.stage, kills) }
       }
@@ -266,7 +271,7 @@ pub fn attempt(baseline: Baseline, number: Int, aims: [Aim]) -> Outcome {
     kill = kill_of(killed, aim, baseline.vocabulary)
     kills.push(kill)
     files = look()
-    clear(files, baseline.filter)
+    clear(baseline.clearing.paths_in(files))
     remains.push(Remains { files, output: killed.output })
 
     // The next aim was chosen for another state, and would take the blame for this one's damage.
@@ -285,7 +290,7 @@ fn judge(
   take remains: List<Remains>,
   rerun: Run,
 ) -> Trial {
-  left = remains_of(rerun, baseline.filter, baseline.reading_time_limit)
+  left = remains_of(rerun, baseline.read_rules, baseline.filter, baseline.reading_time_limit)
   differences = baseline.differences(left)
   is_damaging = baseline.is_damage(rerun.ending, differences)
   trial = Trial { number, kills, rerun_ending: rerun.ending, differences, is_damaging }
@@ -298,14 +303,19 @@ fn judge(
 }
 
 // What a run has just left, and what the readers make of it.
-pub fn remains_of(finished: Run, filter: Filter, reading_time_limit: Duration) -> Remains {
+pub fn remains_of(
+  finished: Run,
+  rules: ReadRules,
+  filter: Filter,
+  reading_time_limit: Duration,
+) -> Remains {
   files = look()
-  readings = read(files, filter, reading_time_limit)
+  readings = read(files, rules.jobs(filter, files), reading_time_limit)
   Remains { files, output: finished.output, readings }
 }
 
 fn Baseline.differences(self, left: Remains) -> List<Difference> {
-  claim if has_unreadable_file(@filter, left.files, left.readings) {
+  claim if has_unreadable_file(self, left.files, left.readings) {
     result.any(difference => difference.change is not :reordered)
   }
 
@@ -350,14 +360,14 @@ pub fn look() -> Snapshot {
   }
 }
 
-fn clear(files: Snapshot, filter: Filter) {
-  answer = Bench.clear(filter.paths_to_clear(files))
+fn clear(paths: [Text]) {
+  answer = Bench.clear(paths)
   if answer is :failed(trouble) { fail trouble }
   if answer is not :done { fail Trouble.stopped() }
 }
 
-pub fn read(files: Snapshot, filter: Filter, time_limit: Duration) -> Readings {
-  match Bench.read(files, filter.jobs(files), time_limit) {
+pub fn read(files: Snapshot, jobs: [Job], time_limit: Duration) -> Readings {
+  match Bench.read(files, jobs, time_limit) {
     :got(readings) => readings
     :failed(trouble) => fail trouble
     else => fail Trouble.stopped()

@@ -142,7 +142,8 @@ test "a rerun that can't start is judged by the files, even if it was to be kill
 fn reading_for(wanted: Str, design: Design) -> Baseline {
   Baseline {
     ..baseline_for(design),
-    filter: Filter(["done"], [], ["ledger={wanted}"]),
+    filter: Filter(["done"], []),
+    read_rules: ReadRules(["ledger={wanted}"]),
     reference: Map.of_pairs([("ledger", :file(concat([wanted, "\n"])))]),
   }
 }
@@ -183,7 +184,7 @@ test "the tester's own failure to read ends the test, and isn't damage"
 }
 
 fn clearing(pattern: Text, design: Design) -> Baseline {
-  Baseline { ..baseline_for(design), filter: Filter([], [], cleared: [pattern]) }
+  Baseline { ..baseline_for(design), clearing: Clearing([pattern]) }
 }
 
 test "a stale lock does no damage if it's cleared, after a recovery's kill too"
