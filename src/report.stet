@@ -14,7 +14,7 @@ const max_lines_shown = 6
 pub fn folder_of(tested: Trial) -> Text { "trial-{tested.number.zero_pad(3)}" }
 
 // `cleared` holds the patterns of what was deleted after each kill.
-pub fn render(results: Results, cleared: [Text] = []) -> Text {
+pub fn render(results: Results, cleared: [Text]) -> Text {
   places = places_of(results)
   sections = [
     stage_map(results, places),

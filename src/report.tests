@@ -4,7 +4,10 @@ import ./helpers { request }
 import ./trial { Bench }
 
 fn report_on(design: Design, recovery_kills: Size = 0) -> Text {
-  render(campaign.run(baseline_for(design), campaign.Effort { kills: 2, recovery_kills }))
+  render(
+    campaign.run(baseline_for(design), campaign.Effort { kills: 2, recovery_kills }),
+    cleared: [],
+  )
 }
 
 test "a report maps the stages, and shows the damage"
@@ -93,7 +96,7 @@ test "the maps count every trial once, and the report names every preserved fold
   jitter: List<Delay>,
 ) with Bench = FakeBench { design, jitter: jitter.map(delay => Size(delay)) } {
   results = campaign.run(baseline_for(design), campaign.Effort { kills: 3, recovery_kills: 3 })
-  text = render(results)
+  text = render(results, cleared: [])
   rows = tallies(text)
   expect rows.sum(row => row.0) == results.trials.size
   expect rows.sum(row => row.1) == Bench.preserved.size
@@ -114,7 +117,7 @@ test "a report doesn't pass a batch with a file change that no kill landed after
   var results =
     campaign.run(baseline_for(:checks_ledger), campaign.Effort { kills: 1, recovery_kills: 0 })
   results.event_counts[Stage { action: :removed, name: "lock" }] = 1
-  expect render(results).ends_with("""
+  expect render(results, cleared: []).ends_with("""
     removed lock          1      0         0  not tested
 
     Stages in which no kill landed: 1
@@ -128,7 +131,7 @@ test "a report doesn't pass a batch with a recovery that's in doubt"
   var results =
     campaign.run(baseline_for(:checks_ledger), campaign.Effort { kills: 1, recovery_kills: 0 })
   results.doubts.push(Stage { action: :wrote, name: "ledger" })
-  expect render(results) == """
+  expect render(results, cleared: []) == """
     Killed after it  Points  Kills  Damaging  Verdict
     wrote to ledger       3      1         0  in doubt
     printed "pay #"       3      1         0  safe
@@ -141,7 +144,7 @@ test "a report doesn't pass a batch with a recovery that's in doubt"
 
 fn report_of_whole_test() -> Text {
   baseline = clean_runs.establish(Map(), request()).0
-  render(campaign.run(baseline, campaign.Effort { kills: 2, recovery_kills: 2 }))
+  render(campaign.run(baseline, campaign.Effort { kills: 2, recovery_kills: 2 }), cleared: [])
 }
 
 test "every clean or killed run that missed changes is counted, and nothing else in the report changes" (
