@@ -95,7 +95,7 @@ fn trouble(cause: io.Error) -> Trouble { Trouble { message: cause.unquoted() } }
 
 fn DiskBench.lay_out_sample(self) {
   // This takes whatever the last run put beside its work folder too.
-  for name in io.list_names(@batch.area) { snapshot.remove_folder("{@batch.area}/{name}") }
+  for name in io.list_names(@batch.area) { snapshot.remove_path("{@batch.area}/{name}") }
   snapshot.write_folder(@batch.work_folder(), @sample)
 }
 

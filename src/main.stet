@@ -240,11 +240,11 @@ fn run(options: Options) -> u8 {
       campaign.run(baseline, effort)
     }
   } catch e {
-    as_cleanup(() => snapshot.remove_folder(area))
+    as_cleanup(() => snapshot.remove_path(area))
     fail e
   }
 
-  snapshot.remove_folder(area)
+  snapshot.remove_path(area)
   text = report.render(results, options.clear)
   io.save("{report_folder}/report.txt", text)
 

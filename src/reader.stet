@@ -51,10 +51,10 @@ pub fn Desk.read(self, files: Snapshot, jobs: [Job], time_limit: Duration) -> Re
   if jobs.is_empty() { return readings }
 
   // The batch may have left something of that name beside its work folder.
-  snapshot.remove_folder(@scratch_folder())
+  snapshot.remove_path(@scratch_folder())
   snapshot.write_folder(@scratch_folder(), files)
   for job in jobs { readings[job.path] = @run(job, time_limit) }
-  snapshot.remove_folder(@scratch_folder())
+  snapshot.remove_path(@scratch_folder())
   readings
 }
 
@@ -75,7 +75,7 @@ fn Desk.run(self, job: Job, time_limit: Duration) -> Reading {
   // What's printed waits on disk, so that a reader that's stuck in a loop can't use up the memory.
   // It comes through a pipe, since `> /dev/stdout` would empty a file.
   spool_path: Path = "{@area}/printed"
-  snapshot.remove_folder(spool_path)
+  snapshot.remove_path(spool_path)
   spool = io.create_new(spool_path, none)
   printed = io.open(spool_path)
   io.remove(spool_path, durable: false)

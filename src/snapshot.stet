@@ -151,9 +151,9 @@ fn create(top: io.Folder, name: Str, entry: Entry) {
   }
 }
 
-// Removes the folder if it's there, even if parts of it are read-only. If it's a file or a link,
-// just that is removed.
-pub fn remove_folder(path: Path) {
+// Removes whatever is at `path`, if anything: a file, a link but not what it leads to, or a folder
+// with all that's in it, even if parts of that are read-only.
+pub fn remove_path(path: Path) {
   if io.stat_no_follow(path)?.kind == :folder {
     file_details.chmod(path, 0o700)
     top = io.Folder.open_to_edit(path)
@@ -173,21 +173,21 @@ pub fn remove_entries(top: Path, names: [Text]) {
   claim if succeeds {
     every name in names {
       (name.cut_last('/') is (parent, some(_)) and names.has(parent))
-        or any remove_folder(removed) returned _ { identical(removed, path_of(top, name)) }
+        or any remove_path(removed) returned _ { identical(removed, path_of(top, name)) }
     }
   }
 
-  claim before remove_folder(removed) {
+  claim before remove_path(removed) {
     any name in names { identical(removed, path_of(top, name)) }
   }
 
-  claim never uses files except [remove_folder]
+  claim never uses files except [remove_path]
 
   named = Set.of(names)
   for name in names {
     // What's deep in a folder may have too long a path to be removed by itself.
     if name.cut_last('/') is (parent, some(_)) and named.has(parent) { continue }
-    remove_folder(path_of(top, name))
+    remove_path(path_of(top, name))
   }
 }
 

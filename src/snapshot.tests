@@ -25,7 +25,7 @@ test "a copy is never written over older files" {
   write_folder("copy", every_kind())
   expect write_folder("copy", Snapshot()) fails io.Error { reason: :exists, .. }
 
-  remove_folder("copy")
+  remove_path("copy")
   write_folder("copy", Snapshot())
   expect read_folder("copy").is_empty()
 }
@@ -57,7 +57,7 @@ test "whatever its modes, a folder can be copied, read without changing them, an
   expect read_folder("copy") == entries
   Fs.ignores_modes = false
 
-  remove_folder("copy")
+  remove_path("copy")
   expect not io.exists("copy")
 }
 
