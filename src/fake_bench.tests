@@ -1,7 +1,7 @@
 // A payroll batch that runs in memory, on a bench whose kills land exactly where a test wants.
 import ./batch { Purpose, Run }
 import ./helpers { baseline_of, run_with }
-import ./progress
+import ./progress { Trail }
 import ./reader { Job, Reading }
 import ./snapshot { Entry, Snapshot }
 import ./stages { Event }
@@ -101,7 +101,7 @@ fn FakeBench.play(edit self, take purpose: Purpose) -> Run {
     }
   }
 
-  if purpose is :finish(vocabulary) { run.steps = progress.steps(vocabulary.stages_of(run.events)) }
+  if purpose is :finish(vocabulary) { run.steps = Trail(vocabulary.stages_of(run.events)).steps }
   run
 }
 

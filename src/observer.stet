@@ -13,7 +13,7 @@ pub data Move { from: Text?, to: Text, events_before: Size }
 pub type Observer {
   max_events: Int,          // Any later ones only reach the trail.
   vocabulary: Vocabulary?,  // Without one, the trail stays empty.
-  pub readonly trail: Trail = Trail(),
+  pub readonly trail: Trail = Trail([]),
   pub readonly events: List<Event> = [],
   pub readonly found_late: List<Event> = [],
   pub readonly moves: List<Move> = [],

@@ -56,7 +56,7 @@ test "a run's steps are all kept, however few of its events are" (
   }
 
   expect cut.events.size <= limit
-  expect cut.trail.steps == progress.steps(Vocabulary.learn([], []).stages_of(whole.events))
+  expect cut.trail.steps == Trail(Vocabulary.learn([], []).stages_of(whole.events)).steps
 }
 
 fn action_seen(kind: unix.ChangeKind, was_listed: Bool) -> Action? {

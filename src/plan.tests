@@ -1,4 +1,5 @@
 import ./helpers { writes }
+import ./progress { Trail }
 import ./stages { Vocabulary }
 
 test spread {
@@ -48,8 +49,8 @@ test "a recovery is killed first where it departs from the routine" {
   clean = writes(["log", "log", "journal", "ledger", "journal"])
   recovery = writes(["log", "log", "ledger", "journal", "ledger"])
   vocabulary = Vocabulary.learn(clean, clean)
-  routine = progress.steps(vocabulary.stages_of(clean))
-  steps = progress.steps(vocabulary.stages_of(recovery))
+  routine = Trail(vocabulary.stages_of(clean)).steps
+  steps = Trail(vocabulary.stages_of(recovery)).steps
   passed = progress.aims(vocabulary.stages_of(recovery))
   expect recovery_aims(routine, steps, passed, 0).is_empty()
   expect recovery_aims(routine, steps, passed, 1) == [after_write("ledger", 1)]

@@ -38,7 +38,12 @@ pub type Trail {
   pub readonly steps: Steps = Map(),
 }
 
-pub fn Trail.new() -> Trail { Trail {} }
+// Takes the stage of each event so far.
+pub fn Trail.new(passed: [Stage]) -> Trail {
+  var trail = Trail {}
+  for stage in passed { _ = trail.add(stage) }
+  trail
+}
 
 // Takes the stage of the run's next event. Returns an aim at that event, which merged repeats
 // before it can't move unless it's a repeat itself.
@@ -53,20 +58,18 @@ pub fn Trail.add(edit self, stage: Stage) -> Aim {
   aim
 }
 
+pub fn Trail.has_reached(self, aim: Aim) -> Bool {
+  (@counts.get((aim.stage, aim.among)) else 0) >= aim.occurrence
+}
+
 // An aim at each of a run's events, given their stages.
 pub fn aims(passed: [Stage]) -> List<Aim> {
-  var trail = Trail()
+  var trail = Trail([])
   passed.map(stage => trail.add(stage))
 }
 
-pub fn steps(passed: [Stage]) -> Steps {
-  var trail = Trail()
-  for stage in passed { _ = trail.add(stage) }
-  trail.steps
-}
-
 // Tells when a run has reached the aim at which it's to be killed.
-pub type Trigger { vocabulary: Vocabulary, aim: Aim, trail: Trail = Trail(), examined: Size = 0 }
+pub type Trigger { vocabulary: Vocabulary, aim: Aim, trail: Trail = Trail([]), examined: Size = 0 }
 
 pub fn Trigger.new(vocabulary: Vocabulary, aim: Aim) -> Trigger { Trigger { vocabulary, aim } }
 
@@ -75,5 +78,5 @@ pub fn Trigger.new(vocabulary: Vocabulary, aim: Aim) -> Trigger { Trigger { voca
 pub fn Trigger.is_due(edit self, events: [Event]) -> Bool {
   for event in events[@examined..] { _ = @trail.add(@vocabulary.stage_of(event)) }
   @examined = events.size
-  (@trail.counts.get((@aim.stage, @aim.among)) else 0) >= @aim.occurrence
+  @trail.has_reached(@aim)
 }

@@ -2,7 +2,7 @@
 // unless `late_every` holds some back.
 import ./batch { Purpose, Run }
 import ./helpers { run_with }
-import ./progress
+import ./progress { Trail }
 import ./reader { Job }
 import ./snapshot { Snapshot }
 import ./stages { Event }
@@ -46,9 +46,7 @@ pub ScriptBench is Bench {
       }
     }
 
-    if purpose is :finish(vocabulary) {
-      run.steps = progress.steps(vocabulary.stages_of(run.events))
-    }
+    if purpose is :finish(vocabulary) { run.steps = Trail(vocabulary.stages_of(run.events)).steps }
 
     :ran(run)
   }

@@ -1,7 +1,7 @@
 // Works out a batch's stages from its two clean runs.
 import ./batch { Run }
 import ./history { History }
-import ./progress { Steps }
+import ./progress { Steps, Trail }
 import ./sample_names { SampleNames, Split }
 import ./snapshot { Snapshot }
 import ./stages { Event, Stage, Vocabulary }
@@ -40,7 +40,7 @@ pub fn Survey.new(sample: Snapshot, first: CleanRun, second: CleanRun) -> Survey
     with_missing_stages(first_stages, second_stages)
   }
 
-  Survey { vocabulary, event_counts: stages.count(passed), routine: progress.steps(passed) }
+  Survey { vocabulary, event_counts: stages.count(passed), routine: Trail(passed).steps }
 }
 
 // Tells `names` where a run changed each file, and returns the changes that weren't seen.

@@ -5,7 +5,7 @@ import ./clearing { Clearing }
 import ./compare { Difference, Files }
 import ./ending { Ending }
 import ./filter { Filter }
-import ./progress { Aim, Point, Steps, Trigger }
+import ./progress { Aim, Point, Steps, Trail, Trigger }
 import ./read_rules { ReadRules }
 import ./reader { Job, Readings }
 import ./snapshot { Snapshot }
@@ -327,11 +327,10 @@ fn Baseline.is_damage(self, ending: Ending, differences: [Difference]) -> Bool {
 }
 
 fn kill_of(killed: Run, aim: Aim, vocabulary: Vocabulary) -> Kill {
-  var trigger = Trigger(vocabulary, aim)
   passed = vocabulary.stages_of(killed.events)
   Kill {
     landed: progress.last_point(passed) else panic("an event set off the kill"),
-    is_on_aim: not trigger.is_due(killed.events[..killed.events.size - 1]),
+    is_on_aim: not Trail(passed[..passed.size - 1]).has_reached(aim),
     last_event: killed.events[killed.events.size - 1],
     last_message: killed.events.last_where(event => event.action is :printed)?.subject,
     has_missed_changes: killed.has_missed_changes,
