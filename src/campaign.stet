@@ -57,6 +57,30 @@ spec fn was_nothing_in_doubt() -> Bool {
   every trial.attempt(_, _, _) returned outcome { outcome is not :in_doubt(_, _) }
 }
 
+// `after` is `before` with the outcome of every attempt since added to it, and nothing lost.
+spec fn has_added_attempts(before: Results, after: Results) -> Bool {
+  after.trials.size + after.missed_kills
+      == before.trials.size + before.missed_kills + trial.attempt.calls.size
+    and trial.attempt never failed
+    and (every tested in before.trials { after.trials.has(tested) })
+    and (every trial.attempt(_, _, _) returned outcome {
+      if outcome is :tested(tested, _) { after.trials.has(tested) }
+    })
+    and (every tested in after.trials {
+      before.trials.has(tested) or any trial.attempt(_, _, _) returned outcome {
+        outcome is :tested(made, _) and made == tested
+      }
+    })
+    and (every stage in before.doubts { after.doubts.has(stage) })
+    and has_every_doubt(after.doubts)
+    and identical(after.event_counts, before.event_counts)
+    and (after.has_other_session or not before.has_other_session)
+}
+
+spec fn is_numbered(trials: [Trial]) -> Bool {
+  every at in 0..trials.size { trials[at].number == at + 1 }
+}
+
 spec fn was_aimed_at(point: Point) -> Bool {
   any trial.attempt(_, _, aims) returned _ {
     aims.size == 1
@@ -72,9 +96,7 @@ pub fn run(baseline: Baseline, effort: Effort) -> Results {
   claim if succeeds and result.doubts.is_empty() { was_nothing_in_doubt() }
 
   // A trial's number names its folder, so no two may share one.
-  claim if succeeds {
-    every at, tested in result.trials { tested.number == at + 1 }
-  }
+  claim if succeeds { is_numbered(result.trials) }
 
   // The user's counts are those by which points are chosen.
   claim before plan.kill_points(_, kills) { kills == effort.kills }
@@ -114,10 +136,15 @@ fn Results.kill_first_runs(
   baseline: Baseline,
   effort: Effort,
 ) -> Map<Stage, List<Candidate>> {
+  proved require is_numbered(@trials)
+  claim is_numbered(@trials)
+  claim if succeeds { has_added_attempts(old self, self) }
+
   var candidates = Map<Stage, List<Candidate>>()
   points = plan.kill_points(@event_counts, effort.kills)
   for index, point in points {
-    invariant has_every_doubt(@doubts)
+    invariant is_numbered(@trials)
+    invariant has_added_attempts(old self, self)
     invariant every done in points[..index] { was_aimed_at(done) }
 
     if point.occurrence == 1 { Log.line("Tried {index} of {points.size} points.") }
@@ -136,10 +163,17 @@ fn Results.kill_first_runs(
 }
 
 fn Results.kill_recoveries(edit self, baseline: Baseline, candidates: Map<Stage, List<Candidate>>) {
+  proved require is_numbered(@trials)
+  claim is_numbered(@trials)
+  claim if succeeds { has_added_attempts(old self, self) }
+
   Log.line("Now killing recoveries.")
   var waiting = Deque.of(candidates.values().flat_map(of_stage => in_killing_order(of_stage)))
   var known_steps = Map<Stage, Steps>()  // the routine's, and those of the recoveries killed so far
   while waiting.pop_front() is some(turn) {
+    invariant is_numbered(@trials)
+    invariant has_added_attempts(old self, self)
+
     recovery = turn.recovery
     if recovery.has_other_session { @has_other_session = true }
 
@@ -155,6 +189,9 @@ fn Results.kill_recoveries(edit self, baseline: Baseline, candidates: Map<Stage,
     if aims.is_empty() or @verdict_in([recovery.after.stage]) is :dangerous { continue }
 
     for aim in aims {
+      invariant is_numbered(@trials)
+      invariant has_added_attempts(old self, self)
+
       @try_aims(baseline, [recovery.after.aim(), aim], (tested, rerun) => {
         // A first kill that strays into another stage makes one more trial of that stage.
         if tested.kills is [kill] {
@@ -175,7 +212,14 @@ fn in_killing_order(candidates: [Candidate]) -> List<Turn> {
 }
 
 fn Results.try_aims(edit self, baseline: Baseline, aims: [Aim], on_trial: fn(Trial, Run)) {
+  proved require is_numbered(@trials)
+  claim is_numbered(@trials)
+  claim if succeeds { has_added_attempts(old self, self) }
+
   for _ in 0..max_attempts {
+    invariant is_numbered(@trials)
+    invariant has_added_attempts(old self, self)
+
     outcome = trial.attempt(baseline, @trials.size + 1, aims)
     @runs_with_missed_changes += outcome.kills().count(kill => kill.has_missed_changes)
     if outcome is :in_doubt(stage, _) { @doubts.push(stage) }

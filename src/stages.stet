@@ -100,6 +100,8 @@ pub spec fn Vocabulary.covers(self, event_counts: Map<Stage, Int>, events: [Even
 
 // How often a run passed each stage, in the order in which the stages began.
 pub fn count(passed: [Stage]) -> Map<Stage, Int> {
+  claim every stage in passed { result.has(stage) }
+
   var counts = Map<Stage, Int>()
   for stage in passed { counts.increment(stage) }
   counts

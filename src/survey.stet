@@ -57,6 +57,8 @@ fn learn(first: Split, second: Split) -> Vocabulary {
 // A kill after some other write at a moved file's final path says nothing about the unseen one, so
 // that gets a stage in which no kill can land.
 fn stages_passed(vocabulary: Vocabulary, seen: [Event], unseen_changes: [Unseen]) -> List<Stage> {
+  claim every event in seen { result.has(vocabulary.stage_of(event)) }
+
   vocabulary.stages_of(seen) + unseen_changes.map(change => {
     Stage { ..vocabulary.stage_of(change.event), is_unreachable: change.has_moved }
   })
