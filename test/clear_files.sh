@@ -4,7 +4,6 @@ set -eu
 . "$(dirname "$0")/common.sh"
 mkdir sample elsewhere
 touch sample/ledger elsewhere/kept.lock
-export HERE="$PWD"
 
 # The rerun does nothing, so its preserved folder is what it began with.
 once='if [ -s ledger ]; then exit; fi'

@@ -4,15 +4,38 @@
 exec 9< "$PROGRAM"
 flock 9
 
-# Runs the tester with the sample folder, and checks its exit code. Its report is then in the file
-# out, and its other messages in err. Usage: check CODE [OPTIONS] -- COMMAND...
+# A batch runs in a copy of the sample, and reaches the script's own folder by this.
+export HERE="$PWD"
+
+# Runs the tester, and sets $code to its exit code. Its report is then in the file out, and its other
+# messages in err. Usage: run_tester SAMPLE REPORT [OPTIONS] -- COMMAND...
+run_tester() {
+  code=0
+  "$PROGRAM" "$@" > out 2> err 9<&- || code=$?
+}
+
+# Runs it on the folder sample, with a new report folder. Usage: try_sample [OPTIONS] -- COMMAND...
+try_sample() {
+  rm -rf report
+  run_tester sample report "$@"
+}
+
+# Checks the exit code of that. Usage: check CODE [OPTIONS] -- COMMAND...
 check() {
   expected_code=$1
   shift
+  try_sample "$@"
+  exited_with "$expected_code" "$*"
+}
+
+# Usage: exited_with CODE WHAT_WAS_RUN
+exited_with() { [ "$code" = "$1" ] || fail "$2: expected exit code $1, but got $code"; }
+
+# Like try_sample, but leaves the tester running, and sets $tester to its process ID.
+start_on_sample() {
   rm -rf report
-  code=0
-  "$PROGRAM" sample report "$@" > out 2> err 9<&- || code=$?
-  [ "$code" = "$expected_code" ] || fail "$*: expected exit code $expected_code, but got $code"
+  "$PROGRAM" sample report "$@" > out 2> err 9<&- &
+  tester=$!
 }
 
 fail() {

@@ -6,7 +6,6 @@ mkdir -p sample/staff
 seq 200000 | sed 's/$/,employee,160/' > sample/hours
 (cd sample/staff && seq 2000 | xargs touch)
 touch sample/ledger
-export HERE="$PWD"
 
 # The rerun pays one employee again, somewhere in the middle.
 check 1 --kills 1 --recovery-kills 0 -- sh -c '

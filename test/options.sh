@@ -4,7 +4,6 @@ set -eu
 . "$(dirname "$0")/common.sh"
 mkdir sample
 touch sample/ledger sample/run.log
-export HERE="$PWD"
 
 # A rerun pays the same people in another order.
 reorders='

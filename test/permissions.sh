@@ -2,7 +2,6 @@
 # Tests read-only and unreadable files and folders, which only get in an ordinary user's way.
 set -eu
 . "$(dirname "$0")/common.sh"
-export HERE="$PWD"
 
 # Root is held to a file's mode like any other owner, once it has given up its capabilities.
 held_to_modes=
@@ -26,8 +25,8 @@ mkdir -m 700 sample
 mkdir -m 755 open linked
 ln -s linked link
 for folder in open link; do
-  "$PROGRAM" sample $folder --kills 1 --recovery-kills 0 -- \
-    sh -c 'stat -c %a ../.. > mode; sleep 0.1' > out 2> err 9<&- || fail "$folder wasn't used"
+  run_tester sample $folder --kills 1 --recovery-kills 0 -- sh -c 'stat -c %a ../.. > mode; sleep 0.1'
+  exited_with 0 "a test into $folder"
   has $folder/reference/mode '^700$'
   has_mode $folder/ 700
 done
@@ -36,7 +35,8 @@ done
 mkdir -m 755 sample/inside
 chmod 755 open
 for folder in open sample/inside; do
-  ! "$PROGRAM" sample $folder -- true > out 2> err 9<&- || fail "$folder wasn't refused"
+  run_tester sample $folder -- true
+  exited_with 2 "a test into $folder"
   has_mode $folder 755
 done
 rm -r sample
@@ -44,9 +44,9 @@ rm -r sample
 # Another user's folder can't be made private, though anyone may write in it.
 mkdir -m 777 sample theirs
 if chown 12345 theirs 2> /dev/null; then
-  code=0
-  "$PROGRAM" sample theirs -- sh -c 'echo ann > ledger; sleep 0.1' > out 2> err 9<&- || code=$?
-  [ $code = 2 ] && [ -z "$(ls theirs)" ] || fail "another user's folder was used"
+  run_tester sample theirs -- sh -c 'echo ann > ledger; sleep 0.1'
+  exited_with 2 "a test into another user's folder"
+  [ -z "$(ls theirs)" ] || fail "another user's folder was used"
   has err "theirs can't be made private"
 fi
 rmdir sample theirs

@@ -4,7 +4,6 @@ set -eu
 . "$(dirname "$0")/common.sh"
 mkdir sample
 touch sample/ledger
-export HERE="$PWD"
 
 # Each run's worker has left the process group, ignores other signals, and has lost its parent.
 # A run notes if the last run's worker still exists, even as a zombie.
@@ -56,9 +55,8 @@ has out '^Reruns that failed, but left the right files: [2-9]'
 
 # However the tester is stopped, the batch stops too. Given the chance, it also tidies up.
 for signal in TERM KILL; do
-  rm -rf pid report
-  "$PROGRAM" sample report -- sh -c 'setsid sleep 20 & echo $! > "$HERE/pid"; wait' > out 2> err 9<&- &
-  tester=$!
+  rm -f pid
+  start_on_sample -- sh -c 'setsid sleep 20 & echo $! > "$HERE/pid"; wait'
   wait_until '[ -s pid ]'
 
   # Meanwhile, a second tester can't have the same report folder, and leaves the first one's alone.

@@ -2,7 +2,7 @@
 # Tests how real readers are run: what they get, how long they last, and what they can't reach.
 set -eu
 . "$(dirname "$0")/common.sh"
-export HERE="$PWD" LC_ALL=C
+export LC_ALL=C
 mkdir sample
 touch sample/db
 
@@ -55,10 +55,8 @@ has out "its reader didn't finish"
 for file in records/db readers.log; do [ "$(wc -c < report/trial-001/$file)" -lt 34000000 ]; done
 
 # If the tester is stopped, so is the reader, and its copy is removed.
-rm -rf pid report
-"$PROGRAM" sample report --read 'db=setsid sleep 20 & echo $! > "$HERE/pid"' -- sh -c "$PAYS" \
-  > out 2> err 9<&- &
-tester=$!
+rm -f pid
+start_on_sample --read 'db=setsid sleep 20 & echo $! > "$HERE/pid"' -- sh -c "$PAYS"
 wait_until '[ -s pid ]'
 [ -f report/running/scratch/db ]
 kill $tester

@@ -4,7 +4,6 @@ set -eu
 . "$(dirname "$0")/common.sh"
 mkdir sample
 echo 1,Ann,4000 > sample/hours.csv
-export HERE="$PWD"
 
 # The recovery takes three harmless steps before the one that loses the payroll.
 cat > sample/pay.sh <<'END'

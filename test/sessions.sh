@@ -32,9 +32,7 @@ never_passes() {
   times=$1
   shift
   for _ in $(seq "$times"); do
-    rm -rf report
-    code=0
-    "$PROGRAM" sample report -- "$@" > out 2> err 9<&- || code=$?
+    try_sample -- "$@"
     case $code in
       1) has out 'duplicated record .*: pay' ;;
       3) has out 'session of its own'; has out '^INCOMPLETE' ;;

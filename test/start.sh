@@ -5,7 +5,6 @@ set -eu
 mkdir sample
 echo 1,Ann,4000 > sample/hours.csv
 touch sample/ready
-export HERE="$PWD"
 
 cat > sample/away.sh <<'END'
 #!/bin/sh
@@ -79,7 +78,8 @@ chmod +x sample/plain.sh
 check 2 -- ./plain.sh
 has err "can't run ./plain.sh in a copy of the sample: a script needs a #! line$"
 report_is < /dev/null
-"$PROGRAM" sample report -- sh plain.sh > out 2> err 9<&- || fail "the corrected command failed"
+run_tester sample report -- sh plain.sh
+exited_with 0 "the corrected command"
 report_is <<'END'
 Killed after it               Points  Kills  Damaging  Verdict
 renamed a file to ledger.csv       1      1         0  safe

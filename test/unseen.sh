@@ -5,7 +5,6 @@ set -eu
 mkdir sample
 echo ann > sample/hours
 touch sample/ledger
-export HERE="$PWD"
 
 # A write through a name outside the folder isn't reported, like one through a memory mapping.
 check 3 --recovery-kills 0 -- sh -c '
