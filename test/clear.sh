@@ -3,10 +3,10 @@
 set -eu
 . "$(dirname "$0")/common.sh"
 needs_idle_cpu
-mkdir sample
+new_sample
 touch sample/ledger
 
-cat > sample/pay.sh <<'END'
+write_batch <<'END'
 if [ -e pay.lock ]; then exit 1; fi
 : > pay.lock; sleep 0.06
 for name in Ann Bo; do
@@ -61,7 +61,7 @@ report_is < /dev/null
 rm sample/pay.lock
 
 # A killed recovery's lock is deleted too.
-cat > sample/pay.sh <<'END'
+write_batch <<'END'
 if [ -e pay.lock ]; then exit 1; fi
 : > pay.lock; sleep 0.06
 echo Ann 1<> ledger; sleep 0.06
@@ -90,7 +90,7 @@ NO DAMAGE in 12 trials.
 END
 
 # So are a folder and a link, though the link is ignored.
-cat > sample/pay.sh <<'END'
+write_batch <<'END'
 set -e
 mkdir run; sleep 0.06
 : > run/owner; sleep 0.06
@@ -111,7 +111,7 @@ NO DAMAGE in 4 trials.
 END
 
 # A lock that the rerun leaves is left over.
-cat > sample/pay.sh <<'END'
+write_batch <<'END'
 if [ -s ledger ]; then : > retry.lock; fi
 for name in Ann Bo; do
   if grep -qx $name ledger; then continue; fi
@@ -136,7 +136,7 @@ END
 # Real names are matched, before masking.
 mkdir sample/old
 echo kept | tee sample/old/pay7.lock > sample/pay8.lock
-cat > sample/pay.sh <<'END'
+write_batch <<'END'
 if [ -e pay7.lock ]; then exit 1; fi
 : > pay7.lock; sleep 0.06
 for name in Ann Bo; do

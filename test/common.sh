@@ -7,6 +7,22 @@ flock 9
 # A batch runs in a copy of the sample, and reaches the script's own folder by this.
 export HERE="$PWD"
 
+new_sample() {
+  rm -rf sample
+  mkdir sample
+}
+
+# Makes the standard input the script sample/pay.sh. With SECONDS, that stops at its first error, and
+# has a command pause, which sleeps for so long. Usage: write_batch [SECONDS]
+write_batch() {
+  {
+    echo '#!/bin/sh'
+    [ $# = 0 ] || printf 'set -e\npause() { sleep %s; }\n' "$1"
+    cat
+  } > sample/pay.sh
+  chmod +x sample/pay.sh
+}
+
 # Runs the tester, and sets $code to its exit code. Its report is then in the file out, and its other
 # messages in err. Usage: run_tester SAMPLE REPORT [OPTIONS] -- COMMAND...
 run_tester() {

@@ -3,7 +3,7 @@
 set -eu
 . "$(dirname "$0")/common.sh"
 needs_idle_cpu
-mkdir sample
+new_sample
 touch sample/ledger sample/done
 
 check 1 --recovery-kills 0 -- sh -c '

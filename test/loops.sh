@@ -3,26 +3,24 @@
 set -eu
 . "$(dirname "$0")/common.sh"
 needs_idle_cpu
-mkdir sample
+new_sample
 touch sample/log
 payments='log=grep ^pay "$1"'
 
-# Writes a batch that logs each step for each name, and skips a name once its last step is logged.
-# Usage: write_batch PAUSE NAMES STEPS
-write_batch() {
-  cat > sample/pay.sh <<END
+# This logs each step for each name, and skips a name once its last step is logged.
+# Usage: pay.sh SECONDS NAMES STEPS
+write_batch <<'END'
 set -e
-if [ -s log ]; then pause=:; else pause='sleep $1'; fi
+if [ -s log ]; then pause=:; else pause="sleep $1"; fi
 for name in $2; do
-  if grep -qx "${3##* } \$name" log; then continue; fi
-  for step in $3; do echo "\$step \$name" >> log; \$pause; done
+  if grep -qx "${3##* } $name" log; then continue; fi
+  for step in $3; do echo "$step $name" >> log; $pause; done
 done
 END
-}
 
 # In these two, evenly spaced points all miss the steps between paying and being done.
-write_batch 0.02 'Ann Bo Cy Di' 'begin rate pay post done'
-check 1 --recovery-kills 0 --read "$payments" -- sh pay.sh
+check 1 --recovery-kills 0 --read "$payments" \
+  -- sh pay.sh 0.02 'Ann Bo Cy Di' 'begin rate pay post done'
 report_is <<'END'
 Killed after it  Points  Kills  Damaging  Verdict
 wrote to log         20     18         7  DANGEROUS
@@ -36,8 +34,8 @@ Dangerous: after it wrote to log
 NOT SAFE to run again: damage in 7 of 18 trials.
 END
 
-write_batch 0.04 'Ann Bo' 'begin rate tax net slip post pay done'
-check 1 --kills 3 --recovery-kills 0 --read "$payments" -- sh pay.sh
+check 1 --kills 3 --recovery-kills 0 --read "$payments" \
+  -- sh pay.sh 0.04 'Ann Bo' 'begin rate tax net slip post pay done'
 report_is <<'END'
 Killed after it  Points  Kills  Damaging  Verdict
 wrote to log         16     10         1  DANGEROUS
@@ -52,8 +50,8 @@ NOT SAFE to run again: damage in 1 of 10 trials.
 END
 
 # The row can't be exactly in the middle here, so it begins at the earlier point.
-write_batch 0.06 Ann 'begin rate pay tax net slip post bank done'
-check 1 --kills 2 --recovery-kills 0 --read "$payments" -- sh pay.sh
+check 1 --kills 2 --recovery-kills 0 --read "$payments" \
+  -- sh pay.sh 0.06 Ann 'begin rate pay tax net slip post bank done'
 report_is <<'END'
 Killed after it  Points  Kills  Damaging  Verdict
 wrote to log          9      6         4  DANGEROUS
@@ -68,8 +66,8 @@ NOT SAFE to run again: damage in 4 of 6 trials.
 END
 
 # A stage that's shorter than the row has every point tried, once.
-write_batch 0.06 Ann 'begin rate tax net slip post pay'
-check 0 --recovery-kills 0 --read "$payments" -- sh pay.sh
+check 0 --recovery-kills 0 --read "$payments" \
+  -- sh pay.sh 0.06 Ann 'begin rate tax net slip post pay'
 report_is <<'END'
 Killed after it  Points  Kills  Damaging  Verdict
 wrote to log          7      7         0  safe
@@ -78,8 +76,8 @@ NO DAMAGE in 7 trials.
 END
 
 # There's no row with --kills 1, in a stage of messages, or in a recovery.
-write_batch 0.06 'Ann Bo Cy' 'begin rate pay'
-check 0 --kills 1 --recovery-kills 0 --read "$payments" -- sh pay.sh
+check 0 --kills 1 --recovery-kills 0 --read "$payments" \
+  -- sh pay.sh 0.06 'Ann Bo Cy' 'begin rate pay'
 report_is <<'END'
 Killed after it  Points  Kills  Damaging  Verdict
 wrote to log          9      1         0  safe
@@ -88,7 +86,7 @@ NO DAMAGE in 1 trial.
 END
 
 mv sample/log sample/ledger
-cat > sample/pay.sh <<'END'
+write_batch <<'END'
 set -e
 if [ -s ledger ]; then pause=:; else pause='sleep 0.04'; fi
 for id in 1 2 3 4 5 6 7; do
@@ -107,7 +105,7 @@ NO DAMAGE in 8 trials.
 END
 
 echo old > sample/ledger
-cat > sample/pay.sh <<'END'
+write_batch <<'END'
 set -e
 : > ledger; sleep 0.03
 for id in 1 2 3 4 5 6 7; do echo "$id,4000" >> ledger; sleep 0.03; done

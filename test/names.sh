@@ -2,11 +2,11 @@
 # Tests which files get a stage of their own.
 set -eu
 . "$(dirname "$0")/common.sh"
-mkdir sample
+new_sample
 
 # The sample's ledger isn't lost among nine new slips.
 echo 'last month' > sample/ledger.csv
-cat > sample/pay.sh <<'END'
+write_batch <<'END'
 for name in ann bo cy di ed flo gus hal ida; do
   if [ -s $name.csv ]; then continue; fi
   : > $name.csv; sleep 0.02
@@ -35,9 +35,9 @@ NOT SAFE to run again: damage in 1 of 4 trials.
 END
 
 # Nor is a new file lost among nine slips of the sample's.
-rm sample/*
+new_sample
 for name in ann bo cy di ed flo gus hal ida; do : > sample/$name.csv; done
-cat > sample/pay.sh <<'END'
+write_batch <<'END'
 for name in ann bo cy di ed flo gus hal ida; do
   if [ -s $name.csv ]; then continue; fi
   echo 100 >> $name.csv; sleep 0.04
@@ -54,8 +54,8 @@ NO DAMAGE in 2 trials.
 END
 
 # A random name that happens to have the same shape in both clean runs gets no stage of its own.
-rm sample/*
-cat > sample/pay.sh <<'END'
+new_sample
+write_batch <<'END'
 for n in 1 2 3 4 5 6; do
   if [ $n = 3 ]; then form=u4; else form=x4; fi
   name=$(od -An -N4 -t$form /dev/urandom | tr -d ' ').tmp

@@ -2,7 +2,7 @@
 # Tests that each option makes a difference to a real batch. run.sh has --timeout.
 set -eu
 . "$(dirname "$0")/common.sh"
-mkdir sample
+new_sample
 touch sample/ledger sample/run.log
 
 # A rerun pays the same people in another order.

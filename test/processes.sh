@@ -2,7 +2,7 @@
 # Tests that no process or file of one run reaches the next, and that a hung rerun is ended.
 set -eu
 . "$(dirname "$0")/common.sh"
-mkdir sample
+new_sample
 touch sample/ledger
 
 # Each run's worker has left the process group, ignores other signals, and has lost its parent.

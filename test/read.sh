@@ -4,18 +4,12 @@ set -eu
 . "$(dirname "$0")/common.sh"
 export LC_ALL=C
 
-# Makes a new sample, whose batch is the standard input.
-new_sample() {
-  rm -rf sample
-  mkdir sample
-  { echo 'set -e'; echo 'pause() { sleep 0.08; }'; cat; } > sample/pay.sh
-}
-
 # Usage: check_pay CODE OPTIONS...
 check_pay() { check "$@" --recovery-kills 0 -- sh pay.sh; }
 
 # A double payment in an archive is named.
-new_sample <<'EOF'
+new_sample
+write_batch 0.08 <<'EOF'
 if [ ! -e done ]; then
   { pause; echo 1,Ann,4000; } | gzip >> ledger.gz; pause
   : > done; pause
@@ -40,8 +34,20 @@ EOF
 [ "$(xargs < report/reference-records/ledger.gz)" = '1,Ann,4000' ]
 [ "$(xargs < report/trial-002/records/ledger.gz)" = '1,Ann,4000 1,Ann,4000' ]
 
+# A reader that fails after a clean run is refused.
+check_pay 2 --read 'ledger.gz=echo no such table: PAYMNETS | tr A-Z a-z >&2; exit 4'
+report_is < /dev/null
+has err "^safe-to-run-again: ledger.gz can't be read: its reader exited with 4\$"
+has err '^  no such table: paymnets$'
+
+# So is one that prints nothing.
+check_pay 2 --read '*.gz=gzip -d "$1"'
+report_is < /dev/null
+has err '--read \*\.gz gave no records$'
+
 # Masks and the order of records are treated as in any other file.
-new_sample <<'EOF'
+new_sample
+write_batch 0.08 <<'EOF'
 if [ -e started ]; then rows="2,Bo 1,Ann"; else rows="1,Ann 2,Bo"; : > started; pause; fi
 { pause; for row in $rows; do echo "$row,run $$"; done; } | gzip > ledger.gz; pause
 EOF
@@ -61,7 +67,8 @@ has report/reference-records/ledger.gz '^1,Ann,run [0-9]+$'
 has report/trial-001/records/ledger.gz '^1,Ann,run [0-9]+$'
 
 # An archive that was cut short is damage, though its reader prints the right record.
-new_sample <<'EOF'
+new_sample
+write_batch 0.08 <<'EOF'
 if [ ! -s ledger.gz ]; then
   : >> ledger.gz; pause
   echo 1,Ann,4000 | gzip -n | head -c -8 >> ledger.gz; pause
@@ -85,7 +92,8 @@ EOF
 has report/trial-002/readers.log 'unexpected end of file'
 
 # The rows are in an ignored journal, and the reader changes its copy.
-new_sample <<'EOF'
+new_sample
+write_batch 0.08 <<'EOF'
 if [ ! -e done ]; then
   : >> pay.db-wal; pause
   echo 1,Ann,4000 >> pay.db-wal; pause
@@ -113,7 +121,8 @@ EOF
 cmp sample/pay.db report/reference/pay.db
 
 # The first --read that matches wins, and a left-over file is only that, though its reader fails.
-new_sample <<'EOF'
+new_sample
+write_batch 0.08 <<'EOF'
 if [ ! -e done ]; then
   if [ -s "out/may pay.csv" ]; then : > retry.csv; fi
   echo "$$,Ann,4000" >> "out/may pay.csv"; pause
@@ -139,31 +148,9 @@ Dangerous: after it wrote to out/may pay.csv
 NOT SAFE to run again: damage in 1 of 2 trials.
 EOF
 
-# A reader that fails after a clean run is refused.
-new_sample <<'EOF'
-if [ ! -e done ]; then
-  { pause; echo 1,Ann,4000; } | gzip >> ledger.gz; pause
-  : > done; pause
-fi
-EOF
-check_pay 2 --read 'ledger.gz=echo no such table: PAYMNETS | tr A-Z a-z >&2; exit 4'
-report_is < /dev/null
-has err "^safe-to-run-again: ledger.gz can't be read: its reader exited with 4\$"
-has err '^  no such table: paymnets$'
-
-# So is one that prints nothing.
-new_sample <<'EOF'
-if [ ! -e done ]; then
-  { pause; echo 1,Ann,4000; } | gzip >> ledger.gz; pause
-  : > done; pause
-fi
-EOF
-check_pay 2 --read '*.gz=gzip -d "$1"'
-report_is < /dev/null
-has err '--read \*\.gz gave no records$'
-
-# So is a batch that changes a file, but not its records.
-new_sample <<'EOF'
+# A batch that changes a file, but not its records, is refused.
+new_sample
+write_batch 0.08 <<'EOF'
 echo checked >> ledger.csv; pause
 EOF
 echo 1,Ann,4000 > sample/ledger.csv

@@ -3,7 +3,7 @@
 set -eu
 . "$(dirname "$0")/common.sh"
 export LC_ALL=C
-mkdir sample
+new_sample
 touch sample/db
 
 # Makes one trial, whose rerun pays again. Usage: check_twice CODE OPTIONS...

@@ -2,13 +2,11 @@
 # Tests that a recovery is killed after every step of its own.
 set -eu
 . "$(dirname "$0")/common.sh"
-mkdir sample
+new_sample
 echo 1,Ann,4000 > sample/hours.csv
 
 # The recovery takes three harmless steps before the one that loses the payroll.
-cat > sample/pay.sh <<'END'
-set -e
-pause() { sleep 0.06; }
+write_batch 0.06 <<'END'
 if [ -e hours.csv ]; then
   mv hours.csv journal.csv; pause
   mv journal.csv ledger.csv; pause
@@ -63,9 +61,7 @@ NO DAMAGE in 2 trials.
 END
 
 # A safe recovery gets all four of its kills, though only one was asked for.
-cat > sample/pay.sh <<'END'
-set -e
-pause() { sleep 0.06; }
+write_batch 0.06 <<'END'
 if [ -e hours.csv ]; then
   mv hours.csv journal.csv; pause
   mv journal.csv ledger.csv; pause
@@ -93,7 +89,7 @@ END
 
 # The system merges more of a burst of writes in a rerun than in the slowed run that's killed.
 # Only the write that follows the journal's removal is dangerous.
-cat > sample/pay.sh <<'END'
+write_batch <<'END'
 pause() { sleep 0.1; }
 if [ -e hours.csv ]; then
   mv hours.csv journal; pause
@@ -113,25 +109,23 @@ has out 'journal +wrote to draft .* DANGEROUS'
 has out 'ledger has a duplicated record \(found 2, expected 1\): total'
 
 # A ledger that ends in a half-done payment is repaired first. The middle trial's doesn't.
-# Usage: write_payroll REPAIR
-write_payroll() {
-  cat > sample/pay.sh <<END
+# Usage: pay.sh REPAIR
+write_batch <<'END'
 if tail -n 1 ledger | grep -q ^pay; then
-  kept=\$(sed '\$d' ledger)
-  $1
+  kept=$(sed '$d' ledger)
+  eval "$1"
 fi
 for name in Ann Bo Cy; do
-  if grep -qsx "done \$name" ledger; then continue; fi
-  echo "pay \$name" >> ledger; sleep 0.04
-  echo "done \$name" >> ledger; sleep 0.04
+  if grep -qsx "done $name" ledger; then continue; fi
+  echo "pay $name" >> ledger; sleep 0.04
+  echo "done $name" >> ledger; sleep 0.04
 done
 END
-}
 
 rm sample/hours.csv
 echo 'last month' > sample/ledger
-write_payroll 'rm ledger; sleep 0.04; : > ledger; sleep 0.04; echo "$kept" >> ledger; sleep 0.04'
-check 1 -- sh pay.sh
+check 1 -- sh pay.sh \
+  'rm ledger; sleep 0.04; : > ledger; sleep 0.04; echo "$kept" >> ledger; sleep 0.04'
 report_is <<'END'
 Killed after it  Points  Kills  Damaging  Verdict
 wrote to ledger       6      6         0  safe
@@ -158,8 +152,8 @@ Dangerous: in recovery, after it created ledger
 NOT SAFE to run again: damage in 2 of 11 trials.
 END
 
-write_payroll ': > mended; sleep 0.04; echo "$kept" >> mended; sleep 0.04; mv mended ledger; sleep 0.04'
-check 0 -- sh pay.sh
+check 0 -- sh pay.sh \
+  ': > mended; sleep 0.04; echo "$kept" >> mended; sleep 0.04; mv mended ledger; sleep 0.04'
 report_is <<'END'
 Killed after it  Points  Kills  Damaging  Verdict
 wrote to ledger       6      6         0  safe

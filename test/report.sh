@@ -2,11 +2,11 @@
 # Tests the report's words for each kind of damage, and for a test that came to nothing.
 set -eu
 . "$(dirname "$0")/common.sh"
-mkdir sample
+new_sample
 touch sample/ledger
 
 # The rerun pays the same people in another order.
-cat > sample/pay.sh <<'END'
+write_batch <<'END'
 if [ -s ledger ]; then rows='Bo\nAnn\n'; else rows='Ann\nBo\n'; fi
 printf "$rows" 1<> ledger; sleep 0.1
 END
@@ -25,7 +25,7 @@ NOT SAFE to run again: damage in 1 of 1 trial.
 END
 
 # The rerun waits forever for the killed run's lock.
-cat > sample/pay.sh <<'END'
+write_batch <<'END'
 while [ -e lock ]; do sleep 0.1; done
 : > lock; sleep 0.06
 echo Ann 1<> ledger; sleep 0.06
@@ -55,7 +55,7 @@ NOT SAFE to run again: damage in 2 of 3 trials.
 END
 
 # A long list of differences is cut short, and a rerun that fails isn't damage by itself.
-cat > sample/pay.sh <<'END'
+write_batch <<'END'
 if [ -s ledger ]; then exit 3; fi
 echo paying; sleep 0.06
 echo Ann >> ledger; sleep 0.06
@@ -82,7 +82,7 @@ NOT SAFE to run again: damage in 1 of 3 trials.
 END
 
 # The command has completed before its worker writes, so no kill counts.
-cat > sample/pay.sh <<'END'
+write_batch <<'END'
 (sleep 0.3; echo Ann >> ledger; sleep 0.1) &
 END
 check 3 -- sh pay.sh
@@ -96,7 +96,7 @@ NOTHING WAS TESTED: no kill arrived before the batch completed.
 END
 
 # A time in the records makes the clean runs differ, and the refusal says what to do.
-cat > sample/pay.sh <<'END'
+write_batch <<'END'
 echo "Ann at $(date +%s%N)" >> ledger; sleep 0.06
 END
 check 2 -- sh pay.sh
@@ -105,7 +105,7 @@ has err '--mask'
 
 # The rerun changes a file that isn't text, leaves half a line, and makes a folder of a file.
 touch sample/index sample/out
-cat > sample/pay.sh <<'END'
+write_batch <<'END'
 if [ -s index ]; then
   printf '\000' >> index; printf Ann >> ledger; rm out; mkdir out
   exit 0

@@ -3,7 +3,7 @@
 set -eu
 . "$(dirname "$0")/common.sh"
 
-mkdir sample
+new_sample
 echo ann > sample/hours
 
 # These batches pause after each change, so that kills land in time even on a busy machine.

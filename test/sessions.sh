@@ -3,11 +3,11 @@
 set -eu
 . "$(dirname "$0")/common.sh"
 needs_idle_cpu
-mkdir sample
+new_sample
 touch sample/ledger
 
 # With pauses, the damage is found, and reported as for any batch.
-cat > sample/pay.sh <<'END'
+write_batch <<'END'
 if grep -qx "done Ann" ledger; then exit 0; fi
 echo "pay Ann" >> ledger; sleep 0.2
 echo "done Ann" >> ledger; sleep 0.2
@@ -41,15 +41,13 @@ never_passes() {
   done
 }
 
-cat > sample/pay.sh <<'END'
-#!/bin/sh
+write_batch <<'END'
 seen=$(cat ledger)
 for e in 1 2 3 4 5 6; do
   case "$seen" in *"done $e"*) continue;; esac
   echo "pay $e" >> ledger; echo "done $e" >> ledger
 done
 END
-chmod +x sample/pay.sh
 never_passes 3 setsid -w ./pay.sh
 never_passes 3 sh -c 'setsid -w ./pay.sh; exit $?'
 
@@ -84,7 +82,7 @@ INCOMPLETE: no damage in 2 trials, but kills couldn't be kept exact.
 END
 
 # With recovery kills off, a session in the clean runs still counts.
-cat > sample/pay.sh <<'END'
+write_batch <<'END'
 echo Ann 1<> ledger; sleep 0.2
 END
 check 3 --recovery-kills 0 -- setsid -w sh pay.sh

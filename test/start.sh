@@ -2,7 +2,7 @@
 # Tests commands that can't be started, before a kill or because of one.
 set -eu
 . "$(dirname "$0")/common.sh"
-mkdir sample
+new_sample
 echo 1,Ann,4000 > sample/hours.csv
 touch sample/ready
 

@@ -2,7 +2,7 @@
 # Tests that a batch doesn't pass on the strength of what the tester didn't see or couldn't judge.
 set -eu
 . "$(dirname "$0")/common.sh"
-mkdir sample
+new_sample
 echo ann > sample/hours
 touch sample/ledger
 
@@ -67,7 +67,7 @@ tail -n 2 out | head -n 1 > above_verdict
 has above_verdict "^Runs in which changes were missed, so a stage may be wrongly named: $((trials + 2))$"
 
 # Renaming a folder doesn't hide an unseen write, which gets its row under the file's final name.
-rm -r sample/*
+new_sample
 mkdir -p sample/open/old
 echo 0000 > sample/open/bal
 echo Ann > sample/open/old/staff
@@ -112,7 +112,7 @@ NO DAMAGE in 3 trials.
 END
 
 # If the file itself is renamed, its row is its own, though the file that it replaced was written to.
-rm -r sample/*
+new_sample
 echo 0000 > sample/open
 echo none > sample/closed
 cat > sample/pay.py <<'END'
