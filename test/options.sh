@@ -1,5 +1,6 @@
 #!/bin/sh
-# Tests that each option makes a difference to a real batch. run.sh has --timeout.
+# Tests --ordered, --mask, --ignore, --kills, --recovery-kills and --full-speed on real batches.
+# report.sh has --timeout, read.sh has --read, and clear.sh has --clear.
 set -eu
 . "$(dirname "$0")/common.sh"
 new_sample
