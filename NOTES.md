@@ -92,9 +92,9 @@ There are no open questions about the spec.
   trial's recovery waits until the end. A stage that's in doubt still has its other recoveries killed.
 - A rerun's steps are taken from the trials with one kill, and not from runs that were to be killed.
   The points that only make up `--recovery-kills` are among its first 100,000 events.
-- If a recovery ends before its kill is due, any damage counts against the first kill. If it hangs
-  before its kill, or gets it late and leaves files that differ or can't be read, the first kill's stage
-  is in doubt. Nothing is then cleared or run again, and no folder is preserved.
+- If a recovery ends before its kill is due, any damage counts against the first kill. One whose kill
+  came late isn't cleared or run again. If it left files that differ or can't be read, or if it hung
+  before its kill, the first kill's stage is in doubt, and no folder is preserved.
 - The warning about missed changes counts the clean runs and each run that a kill interrupted, even if
   its attempt was then given up. It leaves out reruns that were left to finish, and runs whose kill
   came late or never.
