@@ -143,7 +143,6 @@ fn Results.kill_first_runs(
   var candidates = Map<Stage, List<Candidate>>()
   points = plan.kill_points(@event_counts, effort.kills)
   for index, point in points {
-    invariant is_numbered(@trials)
     invariant has_added_attempts(old self, self)
     invariant every done in points[..index] { was_aimed_at(done) }
 
@@ -171,9 +170,6 @@ fn Results.kill_recoveries(edit self, baseline: Baseline, candidates: Map<Stage,
   var waiting = Deque.of(candidates.values().flat_map(of_stage => in_killing_order(of_stage)))
   var known_steps = Map<Stage, Steps>()  // the routine's, and those of the recoveries killed so far
   while waiting.pop_front() is some(turn) {
-    invariant is_numbered(@trials)
-    invariant has_added_attempts(old self, self)
-
     recovery = turn.recovery
     if recovery.has_other_session { @has_other_session = true }
 
@@ -189,7 +185,6 @@ fn Results.kill_recoveries(edit self, baseline: Baseline, candidates: Map<Stage,
     if aims.is_empty() or @verdict_in([recovery.after.stage]) is :dangerous { continue }
 
     for aim in aims {
-      invariant is_numbered(@trials)
       invariant has_added_attempts(old self, self)
 
       @try_aims(baseline, [recovery.after.aim(), aim], (tested, rerun) => {

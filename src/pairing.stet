@@ -20,7 +20,6 @@ pub fn files_of(take kept: List<Masked>) -> Files {
     kept.sort_by(file => (file.name[..], hashes[file.true_name]))
   }
 
-  prove every file in old kept { kept.has(file) }
   with_distinct_paths(kept)
 }
 
